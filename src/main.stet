@@ -8,9 +8,13 @@ import server/config
 import server/http
 import server/members
 import server/saved_state
+import ./access
 import ./accounts
 import ./facilities
 import ./state { admin_role, database }
+
+// Every read goes through the one function that asks for a role.
+claim never uses saved_state.Database.read except [access.read]
 
 fn add_routes(edit router: http.Router<Text>) {
   accounts.add_routes(edit router)

@@ -1,0 +1,46 @@
+import server/scenarios { anonymous, kill, start }
+import ./scenes { hire, log_in, open_facility, sign_up, with_server }
+
+test "only an administrator adds a facility, and it survives a crash" with scenarios {
+  with_server(() => {
+    (admin, body) = (log_in("admin"), `{"name":"north"}`)
+    expect anonymous().post("/facilities", body).status() == 401
+    expect sign_up("ann").post("/facilities", body).status() == 403
+    expect admin.post("/facilities", `{"name":"no spaces"}`).status() == 400
+    expect admin.post("/facilities", body).status() == 201
+
+    kill()
+    start([])
+    expect admin.post("/facilities", body).status() == 409
+  })
+}
+
+test "a lead appoints people at their own facility only" with scenarios {
+  with_server(() => {
+    (north, south) = (open_facility("north"), open_facility("south"))
+    (technician, as_lead) = (hire(north, "north", "technician"), `{"role":"lead"}`)
+    path = "/facilities/north/people/north_technician"
+    for outsider in [south, technician] {
+      expect outsider.put(path, as_lead).status() == 403
+      expect outsider.delete(path).status() == 403
+    }
+
+    expect north.put("/facilities/north/people/nobody", as_lead).status() == 404
+    expect log_in("admin").put("/facilities/west/people/admin", as_lead).status() == 404
+    people = south.get("/facilities/north/people")
+    expect people.int_at("people.size") == 2
+    expect people.contains(`{"name":"north_technician","role":"technician"}`)
+  })
+}
+
+test "reading takes a role, and ends with it" with scenarios {
+  with_server(() => {
+    lead = open_facility("north")
+    expect sign_up("stranger").get("/facilities").status() == 403
+
+    researcher = hire(lead, "north", "researcher")
+    expect researcher.get("/facilities").text_at("facilities.0.name") == "north"
+    expect lead.delete("/facilities/north/people/north_researcher").status() == 204
+    expect researcher.get("/facilities").status() == 403
+  })
+}

@@ -1,0 +1,30 @@
+// These tests break each rule in `State.rules` on purpose. The routes never do, so nothing else
+// would notice if a rule were weakened.
+
+// Two facilities, where each member is named after their role at the north one.
+fn center() -> State {
+  var state = State {}
+  for name in ["north", "south"] { state.facilities.insert(name, Facility { description: "" }) }
+  for role in Role.all { state.roles.insert((role.name, "north"), role) }
+  state
+}
+
+fn is_allowed(member: Str, change: fn(edit State)) -> Bool {
+  before = center()
+  var after = copy before, tx = saved_state.fake_tx(member, Moment.epoch())
+  change(edit after)
+  saved_state.run_rules(before, after, edit tx)
+  tx.broken_rule is none
+}
+
+test "a lead can't add or remove a facility" {
+  expect not is_allowed("lead", state => state.facilities.put("west", Facility { description: "" }))
+  expect not is_allowed("lead", state => state.facilities.remove("north"))
+}
+
+test "only a facility's lead changes its roles" {
+  expect is_allowed("lead", state => state.roles.put(("ann", "north"), :lead))
+  expect not is_allowed("lead", state => state.roles.put(("ann", "south"), :lead))
+  expect not is_allowed("technician", state => state.roles.put(("technician", "north"), :lead))
+  expect not is_allowed("researcher", state => state.roles.remove(("lead", "north")))
+}
