@@ -1,0 +1,96 @@
+// Exact fractions, for exponents. An operation whose answer doesn't fit returns none, and never
+// rounds.
+import server/store
+
+// With parts of this size, the cross products in a sum still fit in an Int.
+pub const max_part = 1_000_000_000
+
+pub type Numerator = Int where -max_part <= it <= max_part
+pub type Denominator = Int where 1 <= it <= max_part
+
+// A Fraction is in lowest terms, so `==` compares values.
+pub type Fraction { pub readonly numerator: Numerator, pub readonly denominator: Denominator }
+
+pub Fraction is store.Row
+
+pub Fraction is Shown {
+  fn text(self) -> Text {
+    if @denominator == 1 { "{@numerator}" } else { "{@numerator}/{@denominator}" }
+  }
+}
+
+pub const zero = whole(0)
+pub const one = whole(1)
+
+pub fn whole(n: Numerator) -> Fraction { Fraction { numerator: n, denominator: 1 } }
+
+// Whether this fraction is exactly `top / bottom`.
+pub spec fn Fraction.is_exactly(self, top: Int, bottom: Int) -> Bool {
+  bottom != 0 and @numerator * bottom == top * @denominator
+}
+
+// Returns `top / bottom`, or none if `bottom` is 0 or its lowest terms are too large.
+pub fn ratio(top: Int, bottom: Int) -> Fraction? {
+  require top > Int.min_value(), bottom > Int.min_value()
+  claim if result is some(exact) { exact.is_exactly(top, bottom) }
+
+  if bottom == 0 { return none }
+  divisor = top.gcd(bottom)
+  (numerator, denominator) = (top / divisor, bottom / divisor)
+  prove top == numerator * divisor and bottom == denominator * divisor
+  prove numerator * bottom == top * denominator
+  reduced = Fraction {
+    numerator: try Numerator.of(numerator),
+    denominator: try Denominator.of(denominator.abs()),
+  }
+
+  if denominator < 0 { reduced.negated() } else { reduced }
+}
+
+// Reads an unsigned decimal, such as 0.25 or 1.4, exactly.
+pub fn from_decimal(text: Str) -> Fraction? {
+  (units, places) = text.cut('.')
+  decimals = places else ""
+  top = try Int.of(try "{units}{decimals}".to_u64())
+  ratio(top, try Int(10).checked_pow(decimals.size))
+}
+
+pub fn Fraction.is_zero(self) -> Bool { @numerator == 0 }
+
+pub fn Fraction.to_float(self) -> F64 { F64(@numerator) / F64(@denominator) }
+
+pub fn Fraction.negated(self) -> Fraction {
+  claim result.is_exactly(-@numerator, @denominator)
+
+  Fraction { numerator: -@numerator, denominator: @denominator }
+}
+
+pub fn Fraction.plus(self, other: Fraction) -> Fraction? {
+  claim if result is some(sum) {
+    sum.is_exactly(
+      @numerator * other.denominator + other.numerator * @denominator,
+      @denominator * other.denominator,
+    )
+  }
+
+  ratio(
+    @numerator * other.denominator + other.numerator * @denominator,
+    @denominator * other.denominator,
+  )
+}
+
+pub fn Fraction.times(self, other: Fraction) -> Fraction? {
+  claim if result is some(product) {
+    product.is_exactly(@numerator * other.numerator, @denominator * other.denominator)
+  }
+
+  ratio(@numerator * other.numerator, @denominator * other.denominator)
+}
+
+pub fn Fraction.over(self, other: Fraction) -> Fraction? {
+  claim if result is some(quotient) {
+    quotient.is_exactly(@numerator * other.denominator, @denominator * other.numerator)
+  }
+
+  ratio(@numerator * other.denominator, @denominator * other.numerator)
+}
