@@ -11,6 +11,7 @@ import server/saved_state
 import ./access
 import ./accounts
 import ./facilities
+import ./refusal
 import ./state { admin_role, database }
 
 // Every read goes through the one function that asks for a role.
@@ -42,7 +43,7 @@ fn main() {
         port,
         http_config,
         sign_in,
-        http.coded_errors,
+        refusal.respond,
         add_routes,
         store: database.upkeep(),
       )

@@ -1,0 +1,34 @@
+// Refusals that quote what the caller wrote, such as the part of a formula that's at fault.
+import error
+import json
+import server/http
+
+pub type Code = | bad_syntax
+
+// A piece of an expression, which begins `start` characters into it.
+pub data Part { text: Text, start: Size }
+
+// Returns a 422. The message and the part are sent to the caller, and only the code is logged.
+pub fn new(code: Code, message: Str, part: Part? = none) -> error.Error {
+  var values: List<(Text, Text)> = [("message", message)]
+  if part is some(quoted) {
+    values += [("part", quoted.text), ("start", "{quoted.start}")]
+  }
+
+  error.with_sentence(error.new(422, code: "{code}"), `{message}`, values)
+}
+
+// Returns a refusal's "message", "part" or "start", if it has one.
+pub fn detail(failure: error.Error, name: Str) -> Text? {
+  (_, values) = try failure.sentence()
+  (try values.first_where(((key, _)) => key == name)).1
+}
+
+data RefusalJson is json.Json { error: Text, message: Text, part: Text?, start: Int? }
+
+// Makes the response for any failure. The library's own keep their usual form.
+pub fn respond(request: http.Request, failure: error.Error) -> http.Response {
+  message = detail(failure, "message") else return http.coded_errors(request, failure)
+  (part, start) = (detail(failure, "part"), detail(failure, "start")?.to_int())
+  http.json(failure.status, json.encode(RefusalJson { error: failure.code, message, part, start }))
+}
