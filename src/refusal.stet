@@ -3,7 +3,15 @@ import error
 import json
 import server/http
 
-pub type Code = | bad_syntax
+pub type Code =
+  | bad_syntax
+  | unknown_unit
+  | wrong_dimension
+  | temperature_mixup
+  | below_absolute_zero
+  | inexact_exponent
+  | exponent_too_large
+  | out_of_range
 
 // A piece of an expression, which begins `start` characters into it.
 pub data Part { text: Text, start: Size }

@@ -1,0 +1,157 @@
+// Units, and conversion between them. Values are floats, and are compared in SI units.
+import error
+import printf
+import ./dimension { Dimension }
+import ./fraction { Fraction }
+import ./measure { Measure }
+import ./refusal
+import ./syntax { Node }
+
+// A value x in this unit is `(x + offset) * size` in SI units. So a temperature scale's `offset` is
+// how many of its degrees lie between absolute zero and its own zero.
+pub data Unit { measure: Measure, size: F64, offset: F64 = 0.0 }
+  where offset == 0.0 or measure.kind is :temperature
+
+pub const one = Unit { measure: measure.unitless, size: 1.0 }
+
+// A value in SI units, which remembers what it measures.
+pub data Amount { measure: Measure, si: F64 }
+
+// Floats are off in their last digits, so that 68 degF isn't quite 20 degC. Rounding takes that
+// noise out. What's kept has more digits than what's shown, so that its rounding doesn't show.
+const kept_digits = 15
+const shown_digits = 12
+
+fn round_to(value: F64, digits: Int) -> F64? {
+  require digits >= 1
+
+  printf.format_double(value, 'e', digits - 1).to_float()
+}
+
+// Whether a value that shouldn't be 0 has neither overflowed nor lost digits by being too small.
+pub fn is_normal(value: F64) -> Bool { value.is_finite() and value.abs() >= F64.smallest_normal() }
+
+// Returns a value as it's shown, or none if it isn't finite. Adding 0 turns -0 into 0.
+pub fn shown(value: F64) -> F64? { round_to(value + 0.0, shown_digits) }
+
+// Returns what a value in this unit amounts to.
+pub fn Unit.amount(self, value: F64) -> Amount {
+  claim if succeeds { result.measure == @measure }
+
+  from_zero = value + @offset
+  si = round_to(from_zero * @size, kept_digits) else fail out_of_range()
+  if from_zero != 0.0 and not is_normal(si) { fail out_of_range() }
+  if @measure.kind is :temperature and si < 0.0 {
+    fail refusal.new(:below_absolute_zero, "A temperature can't be below absolute zero.")
+  }
+
+  Amount { measure: @measure, si }
+}
+
+// Returns the value in a unit that's called `name`.
+pub fn Amount.in_unit(self, unit: Unit, name: Str) -> F64 {
+  claim if succeeds { unit.measure == @measure }
+
+  measure.check_same(unit.measure, @measure, name)
+  from_zero = shown(@si / unit.size) else fail out_of_range()
+  if @si != 0.0 and not is_normal(from_zero) { fail out_of_range() }
+  if unit.offset == 0.0 { return from_zero }
+
+  // Taking off the offset cancels leading digits, which would bring the noise back into view.
+  magnitude =
+    max(from_zero.abs(), unit.offset.abs()).log10().floor().to_int() else panic("it's finite")
+  places = max(shown_digits - 1 - magnitude, 0)
+  shifted =
+    printf.format_double(from_zero - unit.offset, 'f', places).to_float() else fail out_of_range()
+  shifted + 0.0
+}
+
+fn out_of_range() -> error.Error {
+  refusal.new(:out_of_range, "That value is too large or too small.")
+}
+
+// Returns a new unit, in which x is `factor * x + offset` of this one.
+pub fn Unit.scaled(self, factor: F64, offset: F64 = 0.0) -> Unit {
+  claim if succeeds { result.measure == @measure }
+
+  if offset != 0.0 and @measure.kind is not :temperature {
+    fail refusal.new(:temperature_mixup, "Only a temperature scale can have an offset.")
+  }
+
+  unit = Unit { measure: @measure, size: @size * factor, offset: (offset + @offset) / factor }
+  if not (unit.size > 0.0 and is_normal(unit.size) and unit.offset.is_finite()) {
+    fail out_of_range()
+  }
+
+  unit
+}
+
+// Each temperature scale has a unit for differences, whose name is the scale's with this in front.
+pub const difference_prefix = "delta_"
+
+// Looks up a unit's name. `find` knows every unit but those for differences.
+pub fn named(name: Str, find: fn(Str) -> Unit?) -> Unit? {
+  scale_name = name.strip_prefix(difference_prefix) else return find(name)
+  scale = try find(scale_name)
+  if scale.measure.kind is not :temperature { return none }
+  Unit { measure: measure.difference, size: scale.size }
+}
+
+// Works out a unit such as `J/(kg*K)`. Only a scale's name on its own is a temperature.
+pub fn evaluate(node: Node, find: fn(Str) -> Unit?) -> Unit {
+  match node.shape {
+    :name(name) => named(name, find)
+      else fail refusal.new(:unknown_unit, "There's no unit called `{name}`.", node.part)
+    :number(value) if value == 1.0 => one
+    :binary(:multiply, left, right) => {
+      (a, b) = (factor(left, find), factor(right, find))
+      compound(a.measure.dimension.times(b.measure.dimension), a.size * b.size, node)
+    }
+    :binary(:divide, left, right) => {
+      (a, b) = (factor(left, find), factor(right, find))
+      compound(a.measure.dimension.over(b.measure.dimension), a.size / b.size, node)
+    }
+    :binary(:power, left, right) => {
+      (base, power) = (factor(left, find), exact_exponent(right))
+      compound(base.measure.dimension.to_the(power), base.size.pow(power.to_float()), node)
+    }
+    else => {
+      message = "`{node.part.text}` isn't a unit. Join the names of units with *, / and ^."
+      fail refusal.new(:bad_syntax, message, node.part)
+    }
+  }
+}
+
+// Works out one part of a compound unit. An offset would have no meaning there.
+fn factor(node: Node, find: fn(Str) -> Unit?) -> Unit {
+  unit = evaluate(node, find)
+  if unit.offset == 0.0 { return unit }
+
+  name = node.part.text
+  message =
+    "`{name}` doesn't start at absolute zero. In a compound unit, use {difference_prefix}{name}."
+  fail refusal.new(:temperature_mixup, message, node.part)
+}
+
+fn compound(combined: Dimension?, size: F64, node: Node) -> Unit {
+  exact = fitted(combined, node)
+  if not is_normal(size) { fail out_of_range() }
+  if exact == dimension.temperature { return Unit { measure: measure.difference, size } }
+  Unit { measure: Measure { dimension: exact, kind: :ordinary }, size }
+}
+
+// Returns the dimension that was worked out for `node`, or fails if it didn't fit.
+pub fn fitted(combined: Dimension?, node: Node) -> Dimension {
+  combined else {
+    message = "`{node.part.text}` has an exponent that's too large to keep exactly."
+    fail refusal.new(:exponent_too_large, message, node.part)
+  }
+}
+
+pub fn exact_exponent(node: Node) -> Fraction {
+  node.exact_value() else {
+    message =
+      "The exponent `{node.part.text}` has to be an exact fraction, such as 2, 0.5 or (1/3)."
+    fail refusal.new(:inexact_exponent, message, node.part)
+  }
+}
