@@ -1,5 +1,6 @@
 // A dimension: the powers of length, mass, time and temperature that a quantity has.
 import json { Json }
+import server/store
 import ./fraction { Fraction }
 
 pub type Base = length | mass | time | temperature
@@ -77,6 +78,8 @@ fn power_text(name: Str, power: Fraction) -> Text {
   if power == fraction.one { return name }
   if power.denominator == 1 { "{name}^{power}" } else { "{name}^({power})" }
 }
+
+pub Dimension is store.Row
 
 pub Dimension is Shown {
   fn text(self) -> Text {

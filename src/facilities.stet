@@ -21,7 +21,7 @@ data Facilities is Json { facilities: List<FacilityJson> }
 
 fn create(caller: Staff<Text>, request: Request, new: NewFacility) -> Response {
   database.write(request, caller, (state, _) => {
-    if state.facilities.has(new.name) { fail error.conflict("That name is taken.", code: "taken") }
+    if state.facilities.has(new.name) { fail names.taken() }
     state.facilities.insert(new.name, Facility { description: new.description })
     Created(new).respond()
   })

@@ -13,6 +13,7 @@ import ./accounts
 import ./facilities
 import ./refusal
 import ./state { admin_role, database }
+import ./units
 
 // Every read goes through the one function that asks for a role.
 claim never uses saved_state.Database.read except [access.read]
@@ -20,6 +21,7 @@ claim never uses saved_state.Database.read except [access.read]
 fn add_routes(edit router: http.Router<Text>) {
   accounts.add_routes(edit router)
   facilities.add_routes(edit router)
+  units.add_routes(edit router)
   router.health("/healthz", () => true)
 }
 

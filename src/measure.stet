@@ -1,6 +1,7 @@
 // What a quantity measures. That's its dimension, except that a temperature and a temperature
 // difference share a dimension and mustn't be mixed up.
 import json { Json }
+import server/store
 import ./dimension { Dimension }
 import ./refusal
 
@@ -16,6 +17,8 @@ pub data Measure { dimension: Dimension, kind: Kind }
 pub const unitless = Measure { dimension: dimension.unitless, kind: :ordinary }
 pub const temperature = Measure { dimension: degrees, kind: :temperature }
 pub const difference = Measure { dimension: degrees, kind: :temperature_difference }
+
+pub Measure is store.Row
 
 pub Measure is Shown {
   fn text(self) -> Text {

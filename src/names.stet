@@ -1,4 +1,5 @@
 // The names and free text that people give to things.
+import error
 
 pub const word_bytes = ascii_set_where(c => c is 'a'..='z' | 'A'..='Z' | '0'..='9' | '_')
 
@@ -10,6 +11,8 @@ fn is_name(text: Str) -> Bool {
 pub type Name = Text where is_name(it), "must be a letter and up to 63 more letters, digits or _"
 
 pub type Description = Text where it.char_count() <= 1_000, "can have at most 1,000 characters"
+
+pub fn taken() -> error.Error { error.conflict("That name is taken.", code: "taken") }
 
 expect is_name("mach_2") and is_name("T")
 expect not is_name("") and not is_name("2x") and not is_name("a b") and not is_name("é")

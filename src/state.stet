@@ -2,10 +2,14 @@
 import server/saved_state { Tx }
 import server/store
 import ./access { Role }
+import ./catalog { Catalog }
 import ./names { Description }
 
 // The role of the center's administrators in server/members.
 pub const admin_role = 1
+
+// Each facility may define this many units, and this many fields and formulas.
+const max_definitions = 500
 
 pub data Facility { description: Description }
 
@@ -20,6 +24,8 @@ pub type State {
 
   // By member and facility.
   pub roles: store.Table<(Text, Text), Role, store.InMemory, RoleIndexes> = store.Table(),
+
+  pub catalog: Catalog = Catalog {},
 }
 
 pub State is store.Tables
@@ -30,7 +36,8 @@ pub State is saved_state.Stored {
   keeps_members = true
 
   fn rules(before: State, after: State, edit tx: Tx) {
-    State { facilities, roles } = after  // A new table won't compile until it's listed here.
+    // A new table won't compile until it's listed here.
+    State { facilities, roles, catalog: Catalog { units } } = after
 
     is_admin = tx.role >= admin_role
     only_added = facilities.all_changes(before.facilities, (_, was, _) => is_admin and was is none)
@@ -41,5 +48,36 @@ pub State is saved_state.Stored {
     })
 
     tx.guard_rule("only an administrator or the facility's lead changes a role", by_manager)
+
+    units_by_lead = units.all_changes(before.catalog.units, (_, was, now) => {
+      is_added_or_removed(was?.facility, now?.facility, it => access.may(before, tx, it, :define))
+    })
+
+    tx.guard_rule(
+      "only its facility's lead adds or removes a unit, and nobody edits one",
+      units_by_lead,
+    )
+
+    few_units = units.all_new_values(
+      before.catalog.units,
+      row => row.facility,
+      facility => {
+        units.count_by(it => it.facility, facility) <= max_definitions
+      },
+    )
+    tx.guard_rule(
+      "a facility's units are limited",
+      few_units,
+      message: "This facility has too many units.",
+    )
+  }
+}
+
+// Takes the facility that a row had before a change and the one it has after, or none where there's
+// no row. Returns whether the row was added or removed, not edited, at a facility that's allowed.
+fn is_added_or_removed(was: Text?, now: Text?, is_allowed: fn(Str) -> Bool) -> Bool {
+  match (was, now) {
+    (some(facility), none) | (none, some(facility)) => is_allowed(facility)
+    else => false
   }
 }

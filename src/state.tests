@@ -1,12 +1,25 @@
 // These tests break each rule in `State.rules` on purpose. The routes never do, so nothing else
 // would notice if a rule were weakened.
+import ./unit
 
 // Two facilities, where each member is named after their role at the north one.
 fn center() -> State {
   var state = State {}
   for name in ["north", "south"] { state.facilities.insert(name, Facility { description: "" }) }
   for role in Role.all { state.roles.insert((role.name, "north"), role) }
+  state.catalog.units.insert("dozen", unit_of("north"))
   state
+}
+
+fn unit_of(facility: Str) -> catalog.DefinedUnit {
+  catalog.DefinedUnit {
+    facility,
+    description: "",
+    factor: 1.0,
+    offset: 0.0,
+    base: "1",
+    unit: unit.one,
+  }
 }
 
 fn is_allowed(member: Str, change: fn(edit State)) -> Bool {
@@ -27,4 +40,21 @@ test "only a facility's lead changes its roles" {
   expect not is_allowed("lead", state => state.roles.put(("ann", "south"), :lead))
   expect not is_allowed("technician", state => state.roles.put(("technician", "north"), :lead))
   expect not is_allowed("researcher", state => state.roles.remove(("lead", "north")))
+}
+
+test "only a facility's lead adds or removes its units, and nobody edits one" {
+  expect is_allowed("lead", state => state.catalog.units.put("x", unit_of("north")))
+  expect not is_allowed("lead", state => state.catalog.units.put("x", unit_of("south")))
+  expect not is_allowed("technician", state => state.catalog.units.remove("dozen"))
+  expect not is_allowed(
+    "lead",
+    state => _ = state.catalog.units.update("dozen", it => it.unit.size = 13.0),
+  )
+}
+
+test "a facility has at most 500 units" {
+  count = each(500, 501)
+  expect (count == 500) == is_allowed("lead", state => {
+    for i in 1..count { state.catalog.units.put("x{i}", unit_of("north")) }
+  })
 }

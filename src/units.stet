@@ -1,0 +1,80 @@
+// The routes for defining units and converting between them.
+import json { Json }
+import server/http { Created, Request, Response, SignedIn }
+import server/verbs { Verbs }
+import ./access
+import ./catalog { DefinedUnit }
+import ./dimension { DimensionJson }
+import ./measure { Kind }
+import ./names { Description, Name }
+import ./paging { Wanted }
+import ./standard_units
+import ./state { database }
+import ./syntax { Source }
+
+pub fn add_routes(edit router: http.Router<Text>) {
+  router.write("POST /facilities/:facility/units", define)
+  router.read("GET /units", list)
+  router.read("POST /convert", convert)
+}
+
+data UnitJson is Json {
+  name: Text,
+  facility: Text,
+  description: Text,
+  factor: F64,
+  offset: F64,
+  base: Text,
+  dimension: DimensionJson,
+  kind: Kind,
+}
+
+fn to_json(name: Str, defined: DefinedUnit) -> UnitJson {
+  DefinedUnit { facility, description, factor, offset, base, unit } = defined
+  (dimension, kind) = (unit.measure.dimension.to_json(), unit.measure.kind)
+  UnitJson { name, facility, description, factor, offset, base, dimension, kind }
+}
+
+type Factor = F64 where it > 0.0, "must be more than 0"
+
+data NewUnit is Json {
+  name: Name,
+  description: Description = "",
+  factor: Factor = 1.0,
+  offset: F64 = 0.0,
+  base: Source,
+}
+
+fn define(caller: SignedIn<Text>, request: Request, facility: Str, new: NewUnit) -> Response {
+  database.write(request, caller, (state, tx) => {
+    access.permit(state, tx, facility, :define)
+    NewUnit { name, description, factor, offset, base } = new
+    unit = state.catalog.parse_unit(base).scaled(factor, offset)
+    defined = DefinedUnit { facility, description, factor, offset, base, unit }
+    state.catalog.add_unit(name, defined)
+    Created(to_json(name, defined)).respond()
+  })
+}
+
+data Units is Json { standard: List<Text>, units: List<UnitJson>, next: Text? }
+
+fn list(caller: SignedIn<Text>, request: Request, wanted: Wanted) -> Units {
+  access.read(caller, request, state => {
+    page =
+      state.catalog.units.all().page(wanted.from, wanted.limit, (name, row) => to_json(name, row))
+    Units { standard: standard_units.all.keys(), units: page.items, next: page.next }
+  })
+}
+
+data Conversion is Json { value: F64, from: Source, to: Source }
+data Converted is Json { value: F64, unit: Text }
+
+fn convert(caller: SignedIn<Text>, request: Request, asked: Conversion) -> Converted {
+  access.read(caller, request, state => {
+    amount = state.catalog.parse_unit(asked.from).amount(asked.value)
+    Converted {
+      value: amount.in_unit(state.catalog.parse_unit(asked.to), asked.to),
+      unit: asked.to,
+    }
+  })
+}
