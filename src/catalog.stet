@@ -17,14 +17,25 @@ pub data DefinedUnit {
   unit: Unit,
 }
 
-pub data ByFacility { facility: store.Index<Text> }
+// A field that runs measure. Its values are shown in `unit`, which also says what it measures.
+pub data Quantity { facility: Text, description: Description, unit_text: Text, unit: Unit }
 
-pub ByFacility is store.Indexes<Text, DefinedUnit> {
+pub data UnitIndexes { facility: store.Index<Text> }
+
+pub UnitIndexes is store.Indexes<Text, DefinedUnit> {
   fn add_keys(edit self, _name: Text, defined: DefinedUnit) { @facility.add(defined.facility) }
 }
 
+pub data QuantityIndexes { facility: store.Index<Text> }
+
+pub QuantityIndexes is store.Indexes<Text, Quantity> {
+  fn add_keys(edit self, _name: Text, quantity: Quantity) { @facility.add(quantity.facility) }
+}
+
+// Both tables go by name. A unit and a quantity may share one, since units are written in brackets.
 pub type Catalog {
-  pub units: store.Table<Text, DefinedUnit, store.InMemory, ByFacility> = store.Table(),  // by name
+  pub units: store.Table<Text, DefinedUnit, store.InMemory, UnitIndexes> = store.Table(),
+  pub quantities: store.Table<Text, Quantity, store.InMemory, QuantityIndexes> = store.Table(),
 }
 
 pub Catalog is store.Tables
@@ -46,4 +57,9 @@ pub fn Catalog.add_unit(edit self, name: Str, take defined: DefinedUnit) {
 
   if @find_unit(name) is not none { fail names.taken() }
   @units.insert(name, defined)
+}
+
+pub fn Catalog.add_quantity(edit self, name: Str, take quantity: Quantity) {
+  if @quantities.has(name) { fail names.taken() }
+  @quantities.insert(name, quantity)
 }

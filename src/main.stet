@@ -11,6 +11,7 @@ import server/saved_state
 import ./access
 import ./accounts
 import ./facilities
+import ./quantities
 import ./refusal
 import ./state { admin_role, database }
 import ./units
@@ -22,6 +23,7 @@ fn add_routes(edit router: http.Router<Text>) {
   accounts.add_routes(edit router)
   facilities.add_routes(edit router)
   units.add_routes(edit router)
+  quantities.add_routes(edit router)
   router.health("/healthz", () => true)
 }
 

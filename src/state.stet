@@ -37,7 +37,7 @@ pub State is saved_state.Stored {
 
   fn rules(before: State, after: State, edit tx: Tx) {
     // A new table won't compile until it's listed here.
-    State { facilities, roles, catalog: Catalog { units } } = after
+    State { facilities, roles, catalog: Catalog { units, quantities } } = after
 
     is_admin = tx.role >= admin_role
     only_added = facilities.all_changes(before.facilities, (_, was, _) => is_admin and was is none)
@@ -69,6 +69,28 @@ pub State is saved_state.Stored {
       "a facility's units are limited",
       few_units,
       message: "This facility has too many units.",
+    )
+
+    quantities_by_lead = quantities.all_changes(before.catalog.quantities, (_, was, now) => {
+      is_added_or_removed(was?.facility, now?.facility, it => access.may(before, tx, it, :define))
+    })
+
+    tx.guard_rule(
+      "only its facility's lead adds or removes a quantity, and nobody edits one",
+      quantities_by_lead,
+    )
+
+    few_quantities = quantities.all_new_values(
+      before.catalog.quantities,
+      row => row.facility,
+      facility => {
+        quantities.count_by(it => it.facility, facility) <= max_definitions
+      },
+    )
+    tx.guard_rule(
+      "a facility's quantities are limited",
+      few_quantities,
+      message: "This facility has too many fields and formulas.",
     )
   }
 }

@@ -8,6 +8,7 @@ fn center() -> State {
   for name in ["north", "south"] { state.facilities.insert(name, Facility { description: "" }) }
   for role in Role.all { state.roles.insert((role.name, "north"), role) }
   state.catalog.units.insert("dozen", unit_of("north"))
+  state.catalog.quantities.insert("mach", field_of("north"))
   state
 }
 
@@ -20,6 +21,10 @@ fn unit_of(facility: Str) -> catalog.DefinedUnit {
     base: "1",
     unit: unit.one,
   }
+}
+
+fn field_of(facility: Str) -> catalog.Quantity {
+  catalog.Quantity { facility, description: "", unit_text: "1", unit: unit.one }
 }
 
 fn is_allowed(member: Str, change: fn(edit State)) -> Bool {
@@ -52,9 +57,23 @@ test "only a facility's lead adds or removes its units, and nobody edits one" {
   )
 }
 
-test "a facility has at most 500 units" {
+test "a facility has at most 500 units, and 500 quantities" {
   count = each(500, 501)
   expect (count == 500) == is_allowed("lead", state => {
     for i in 1..count { state.catalog.units.put("x{i}", unit_of("north")) }
   })
+
+  expect (count == 500) == is_allowed("lead", state => {
+    for i in 1..count { state.catalog.quantities.put("x{i}", field_of("north")) }
+  })
+}
+
+test "only a facility's lead adds or removes its quantities, and nobody edits one" {
+  expect is_allowed("lead", state => state.catalog.quantities.put("x", field_of("north")))
+  expect not is_allowed("lead", state => state.catalog.quantities.put("x", field_of("south")))
+  expect not is_allowed("technician", state => state.catalog.quantities.remove("mach"))
+  expect not is_allowed(
+    "lead",
+    state => _ = state.catalog.quantities.update("mach", it => it.unit.size = 2.0),
+  )
 }
