@@ -27,8 +27,8 @@ pub fn permit(state: State, tx: Tx, facility: Str, action: Action) {
   if not state.facilities.has(facility) { fail error.not_found() }
 }
 
-pub fn may_read(state: State, member: Str, account_role: Int) -> Bool {
-  account_role >= admin_role or state.roles.count_under(member) > 0
+pub fn permit_reading(state: State, member: Str, account_role: Int) {
+  if account_role < admin_role and state.roles.count_under(member) == 0 { fail not_allowed() }
 }
 
 // The only way for a route to read the State outside a change.
@@ -38,7 +38,7 @@ pub fn read<T: Copy + Owned>(
   answer: pure fn(State) -> T fails error.Error,
 ) -> T {
   database.read(request, state => {
-    if not may_read(state, caller.id, caller.role) { fail not_allowed() }
+    permit_reading(state, caller.id, caller.role)
     answer(state)
   })
 }

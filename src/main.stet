@@ -13,6 +13,7 @@ import ./accounts
 import ./facilities
 import ./quantities
 import ./refusal
+import ./runs
 import ./state { admin_role, database }
 import ./units
 
@@ -24,6 +25,7 @@ fn add_routes(edit router: http.Router<Text>) {
   facilities.add_routes(edit router)
   units.add_routes(edit router)
   quantities.add_routes(edit router)
+  runs.add_routes(edit router)
   router.health("/healthz", () => true)
 }
 

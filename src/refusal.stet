@@ -6,6 +6,7 @@ import server/http
 pub type Code =
   | bad_syntax
   | unknown_unit
+  | unknown_name
   | wrong_dimension
   | temperature_mixup
   | below_absolute_zero
@@ -26,17 +27,30 @@ pub fn new(code: Code, message: Str, part: Part? = none) -> error.Error {
   error.with_sentence(error.new(422, code: "{code}"), `{message}`, values)
 }
 
-// Returns a refusal's "message", "part" or "start", if it has one.
+// Says which field of the request's body a refusal is about.
+pub fn in_field(take failure: error.Error, field: Str) -> error.Error {
+  (_, values) = failure.sentence() else return failure
+  error.with_sentence(failure, `{message}`, values + [("field", Text(field))])
+}
+
+// Returns a refusal's "message", "field", "part" or "start", if it has one.
 pub fn detail(failure: error.Error, name: Str) -> Text? {
   (_, values) = try failure.sentence()
   (try values.first_where(((key, _)) => key == name)).1
 }
 
-data RefusalJson is json.Json { error: Text, message: Text, part: Text?, start: Int? }
+data RefusalJson is json.Json { error: Text, message: Text, field: Text?, part: Text?, start: Int? }
 
 // Makes the response for any failure. The library's own keep their usual form.
 pub fn respond(request: http.Request, failure: error.Error) -> http.Response {
   message = detail(failure, "message") else return http.coded_errors(request, failure)
-  (part, start) = (detail(failure, "part"), detail(failure, "start")?.to_int())
-  http.json(failure.status, json.encode(RefusalJson { error: failure.code, message, part, start }))
+  body = RefusalJson {
+    error: failure.code,
+    message,
+    field: detail(failure, "field"),
+    part: detail(failure, "part"),
+    start: detail(failure, "start")?.to_int(),
+  }
+
+  http.json(failure.status, json.encode(body))
 }

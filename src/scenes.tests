@@ -1,6 +1,6 @@
 // Helpers for the tests that run the real server on a simulated network, disk and clock.
 import json
-import server/scenarios { TestClient, anonymous, as_user }
+import server/scenarios { Reply, TestClient, anonymous, as_user }
 import ./main
 
 pub fn with_server(scene: fn()) {
@@ -28,4 +28,30 @@ pub fn open_facility(name: Str) -> TestClient {
   admin = log_in("admin")
   expect admin.post("/facilities", json.object().put("name", name).finish()).status() == 201
   hire(admin, name, "lead")
+}
+
+// Takes each field's name and unit.
+pub fn define_fields(lead: TestClient, facility: Str, fields: [(Str, Str)]) {
+  for (name, unit) in fields {
+    body = json.object().put("name", name).put("unit", unit).finish()
+    expect lead.post("/facilities/{facility}/fields", body).status() == 201
+  }
+}
+
+data Reading is json.Json { value: F64, unit: Text }
+
+// `readings` is written as in "speed=100 ft/s, air=50 degF".
+pub fn run_body(label: Str, readings: Str) -> Text {
+  var entered = Map<Text, Reading>()
+  for reading in readings.split(',') {
+    [name, value, unit] =
+      reading.replace("=", " ").words().map(word => Text(word)) else panic("it has three parts")
+    entered[name] = Reading { value: value.to_float() else panic("it's a number"), unit }
+  }
+
+  json.object().put("label", label).put("readings", entered).finish()
+}
+
+pub fn enter_run(client: TestClient, facility: Str, label: Str, readings: Str) -> Reply {
+  client.post("/facilities/{facility}/runs", run_body(label, readings))
 }

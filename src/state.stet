@@ -4,12 +4,15 @@ import server/store
 import ./access { Role }
 import ./catalog { Catalog }
 import ./names { Description }
+import ./run { Run }
 
 // The role of the center's administrators in server/members.
 pub const admin_role = 1
 
 // Each facility may define this many units, and this many fields and formulas.
 const max_definitions = 500
+
+const max_runs_per_facility = 100_000
 
 pub data Facility { description: Description }
 
@@ -19,6 +22,12 @@ pub RoleIndexes is store.Indexes<(Text, Text), Role> {
   fn add_keys(edit self, key: (Text, Text), _role: Role) { @facility.add(key.1) }
 }
 
+pub data RunIndexes { facility: store.Index<Text> }
+
+pub RunIndexes is store.Indexes<Text, Run> {
+  fn add_keys(edit self, _id: Text, run: Run) { @facility.add(run.facility) }
+}
+
 pub type State {
   pub facilities: store.Table<Text, Facility> = store.Table(),  // by name
 
@@ -26,6 +35,7 @@ pub type State {
   pub roles: store.Table<(Text, Text), Role, store.InMemory, RoleIndexes> = store.Table(),
 
   pub catalog: Catalog = Catalog {},
+  pub runs: store.Table<Text, Run, store.InMemory, RunIndexes> = store.Table(),  // by id
 }
 
 pub State is store.Tables
@@ -37,7 +47,7 @@ pub State is saved_state.Stored {
 
   fn rules(before: State, after: State, edit tx: Tx) {
     // A new table won't compile until it's listed here.
-    State { facilities, roles, catalog: Catalog { units, quantities } } = after
+    State { facilities, roles, catalog: Catalog { units, quantities }, runs } = after
 
     is_admin = tx.role >= admin_role
     only_added = facilities.all_changes(before.facilities, (_, was, _) => is_admin and was is none)
@@ -91,6 +101,32 @@ pub State is saved_state.Stored {
       "a facility's quantities are limited",
       few_quantities,
       message: "This facility has too many fields and formulas.",
+    )
+
+    runs_by_own_people = runs.all_changes(before.runs, (_, was, now) => {
+      is_added_or_removed(
+        was?.facility,
+        now?.facility,
+        it => access.may(before, tx, it, :keep_runs),
+      )
+    })
+
+    tx.guard_rule(
+      "only its facility's people add or remove a run, and nobody edits one",
+      runs_by_own_people,
+    )
+
+    few_runs = runs.all_new_values(
+      before.runs,
+      row => row.facility,
+      facility => {
+        runs.count_by(it => it.facility, facility) <= max_runs_per_facility
+      },
+    )
+    tx.guard_rule(
+      "a facility's runs are limited",
+      few_runs,
+      message: "This facility has too many runs.",
     )
   }
 }

@@ -9,6 +9,7 @@ fn center() -> State {
   for role in Role.all { state.roles.insert((role.name, "north"), role) }
   state.catalog.units.insert("dozen", unit_of("north"))
   state.catalog.quantities.insert("mach", field_of("north"))
+  state.runs.insert("first", run_of("north"))
   state
 }
 
@@ -25,6 +26,10 @@ fn unit_of(facility: Str) -> catalog.DefinedUnit {
 
 fn field_of(facility: Str) -> catalog.Quantity {
   catalog.Quantity { facility, description: "", unit_text: "1", unit: unit.one }
+}
+
+fn run_of(facility: Str) -> Run {
+  Run { facility, label: "a", entered_by: "ann", entered_at: Moment.epoch(), readings: Map() }
 }
 
 fn is_allowed(member: Str, change: fn(edit State)) -> Bool {
@@ -76,4 +81,18 @@ test "only a facility's lead adds or removes its quantities, and nobody edits on
     "lead",
     state => _ = state.catalog.quantities.update("mach", it => it.unit.size = 2.0),
   )
+}
+
+test "only a facility's technicians and leads add or remove its runs, and nobody edits one" {
+  expect is_allowed("technician", state => state.runs.put("x", run_of("north")))
+  expect not is_allowed("technician", state => state.runs.put("x", run_of("south")))
+  expect not is_allowed("researcher", state => state.runs.remove("first"))
+  expect not is_allowed("lead", state => _ = state.runs.update("first", it => it.label = "b"))
+}
+
+test "a facility has at most 100,000 runs" {
+  count = each(100_000, 100_001)
+  expect (count == 100_000) == is_allowed("lead", state => {
+    for i in 1..count { state.runs.put("{i}", run_of("north")) }
+  })
 }

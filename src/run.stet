@@ -1,0 +1,37 @@
+// A run: one set of readings from a tunnel.
+import ./catalog { Catalog }
+import ./measure
+import ./refusal
+import ./syntax { Source }
+import ./unit { Amount }
+
+pub type Label = Text where 1 <= it.char_count() <= 200, "must have 1 to 200 characters"
+
+// `value` and `unit` are as they were entered.
+pub data Reading { value: F64, unit: Text, amount: Amount }
+
+pub data Run {
+  facility: Text,
+  label: Label,
+  entered_by: Text,
+  entered_at: Moment,
+  readings: Map<Text, Reading>,  // by field
+}
+
+// Checks and converts what a technician entered for a field.
+pub fn reading(catalog: Catalog, name: Str, value: F64, unit: Source) -> Reading {
+  claim if succeeds {
+    catalog.quantities.row(name) is some(field) and result.amount.measure == field.unit.measure
+  }
+
+  field = catalog.quantities.get(name)
+    else fail refusal.new(:unknown_name, "There's no field called `{name}`.")
+
+  entered_in = catalog.parse_unit(unit)
+  measure.check_same(entered_in.measure, field.unit.measure, unit)
+  amount = entered_in.amount(value)
+
+  // A value that can't be shown in the field's own unit would make the run unreadable.
+  _ = amount.in_unit(field.unit, field.unit_text)
+  Reading { value, unit, amount }
+}

@@ -1,0 +1,100 @@
+// The routes for entering and reading runs.
+import error
+import json { Json }
+import server/http { Created, Request, Response, SignedIn }
+import server/verbs { Verbs }
+import ./access
+import ./catalog { Catalog }
+import ./paging { Wanted }
+import ./refusal
+import ./run { Label, Reading, Run }
+import ./state { database }
+import ./syntax { Source }
+
+pub fn add_routes(edit router: http.Router<Text>) {
+  router.write("POST /facilities/:facility/runs", enter)
+  router.read("GET /facilities/:facility/runs", list)
+  router.read("GET /runs/:id", show)
+  router.write("DELETE /runs/:id", delete)
+}
+
+data ValueJson is Json { value: F64, unit: Source }
+
+// `readings` are as they were entered, and `values` are in each field's own unit.
+data RunJson is Json {
+  id: Text,
+  facility: Text,
+  label: Text,
+  entered_by: Text,
+  entered_at: Moment,
+  readings: Map<Text, ValueJson>,
+  values: Map<Text, ValueJson>,
+}
+
+fn to_json(catalog: Catalog, id: Str, run: Run) -> RunJson {
+  var readings = Map<Text, ValueJson>(), values = Map<Text, ValueJson>()
+  for name, reading in run.readings {
+    field = catalog.quantities.get(name) else panic("a run's fields are defined")
+    readings[name] = ValueJson { value: reading.value, unit: reading.unit }
+    values[name] = ValueJson {
+      value: reading.amount.in_unit(field.unit, field.unit_text),
+      unit: field.unit_text,
+    }
+  }
+
+  Run { facility, label, entered_by, entered_at, .. } = run
+  RunJson { id, facility, label, entered_by, entered_at, readings, values }
+}
+
+type Entered = Map<Text, ValueJson> where 1 <= it.size <= 500, "must have 1 to 500 fields"
+
+data NewRun is Json { label: Label, readings: Entered }
+
+fn enter(caller: SignedIn<Text>, request: Request, facility: Str, new: NewRun) -> Response {
+  database.write(request, caller, (state, tx) => {
+    access.permit(state, tx, facility, :keep_runs)
+    var readings = Map<Text, Reading>()
+    for name, entered in new.readings {
+      readings[name] = run.reading(state.catalog, name, entered.value, entered.unit) catch failure {
+        fail refusal.in_field(failure, "readings.{name}")
+      }
+    }
+
+    member = tx.members.get(tx.user_id) else panic("accounts are never removed")
+    saved = Run {
+      facility,
+      label: new.label,
+      entered_by: member.name,
+      entered_at: tx.now,
+      readings,
+    }
+
+    id = tx.new_id()
+    state.runs.insert(id, saved)
+    Created(to_json(state.catalog, id, saved)).respond()
+  })
+}
+
+data Runs is Json { runs: List<RunJson>, next: Text? }
+
+fn list(caller: SignedIn<Text>, request: Request, facility: Str, wanted: Wanted) -> Runs {
+  access.read(caller, request, state => {
+    if not state.facilities.has(facility) { fail error.not_found() }
+    rows = state.runs.all_with_key(it => it.facility, facility).reversed()
+    page = rows.page(wanted.from, wanted.limit, (id, row) => to_json(state.catalog, id, row))
+    Runs { runs: page.items, next: page.next }
+  })
+}
+
+fn show(caller: SignedIn<Text>, request: Request, id: Str) -> RunJson {
+  access.read(caller, request, state => to_json(state.catalog, id, error.found(state.runs.get(id))))
+}
+
+fn delete(caller: SignedIn<Text>, request: Request, id: Str) -> Response {
+  database.write(request, caller, (state, tx) => {
+    access.permit_reading(state, tx.user_id, tx.role)  // A stranger mustn't learn which runs exist.
+    access.permit(state, tx, error.found(state.runs.get(id)).facility, :keep_runs)
+    state.runs.remove(id)
+    http.empty(204)
+  })
+}
