@@ -3,6 +3,7 @@
 import error
 import server/store
 import ./names { Description }
+import ./refusal
 import ./standard_units
 import ./syntax { Node, Source }
 import ./unit { Unit }
@@ -57,6 +58,11 @@ pub fn Catalog.add_unit(edit self, name: Str, take defined: DefinedUnit) {
 
   if @find_unit(name) is not none { fail names.taken() }
   @units.insert(name, defined)
+}
+
+// `part` is where the name was written, if that's in an expression.
+pub fn Catalog.quantity(self, name: Str, part: refusal.Part? = none) -> Quantity {
+  @quantities.get(name) else fail refusal.new(:unknown_name, "Nothing is called `{name}`.", part)
 }
 
 pub fn Catalog.add_quantity(edit self, name: Str, take quantity: Quantity) {

@@ -21,6 +21,7 @@ pub Fraction is Shown {
 
 pub const zero = whole(0)
 pub const one = whole(1)
+pub const half = Fraction { numerator: 1, denominator: 2 }
 
 pub fn whole(n: Numerator) -> Fraction { Fraction { numerator: n, denominator: 1 } }
 

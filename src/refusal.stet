@@ -7,6 +7,7 @@ pub type Code =
   | bad_syntax
   | unknown_unit
   | unknown_name
+  | unlike_dimensions
   | wrong_dimension
   | temperature_mixup
   | below_absolute_zero

@@ -1,7 +1,6 @@
 // A run: one set of readings from a tunnel.
 import ./catalog { Catalog }
 import ./measure
-import ./refusal
 import ./syntax { Source }
 import ./unit { Amount }
 
@@ -24,9 +23,7 @@ pub fn reading(catalog: Catalog, name: Str, value: F64, unit: Source) -> Reading
     catalog.quantities.row(name) is some(field) and result.amount.measure == field.unit.measure
   }
 
-  field = catalog.quantities.get(name)
-    else fail refusal.new(:unknown_name, "There's no field called `{name}`.")
-
+  field = catalog.quantity(name)
   entered_in = catalog.parse_unit(unit)
   measure.check_same(entered_in.measure, field.unit.measure, unit)
   amount = entered_in.amount(value)
