@@ -3,6 +3,7 @@
 import error
 import server/store
 import ./names { Description }
+import ./program { Program }
 import ./refusal
 import ./standard_units
 import ./syntax { Node, Source }
@@ -18,8 +19,17 @@ pub data DefinedUnit {
   unit: Unit,
 }
 
-// A field that runs measure. Its values are shown in `unit`, which also says what it measures.
-pub data Quantity { facility: Text, description: Description, unit_text: Text, unit: Unit }
+pub data Formula { expression: Source, program: Program }
+
+// A field that runs measure, or else a formula. Its values are shown in `unit`, which also says
+// what it measures.
+pub data Quantity {
+  facility: Text,
+  description: Description,
+  unit_text: Source,
+  unit: Unit,
+  formula: Formula? = none,
+}
 
 pub data UnitIndexes { facility: store.Index<Text> }
 
@@ -27,10 +37,13 @@ pub UnitIndexes is store.Indexes<Text, DefinedUnit> {
   fn add_keys(edit self, _name: Text, defined: DefinedUnit) { @facility.add(defined.facility) }
 }
 
-pub data QuantityIndexes { facility: store.Index<Text> }
+pub data QuantityIndexes { facility: store.Index<Text>, is_formula: store.Index<Bool> }
 
 pub QuantityIndexes is store.Indexes<Text, Quantity> {
-  fn add_keys(edit self, _name: Text, quantity: Quantity) { @facility.add(quantity.facility) }
+  fn add_keys(edit self, _name: Text, quantity: Quantity) {
+    @facility.add(quantity.facility)
+    @is_formula.add(quantity.formula is not none)
+  }
 }
 
 // Both tables go by name. A unit and a quantity may share one, since units are written in brackets.

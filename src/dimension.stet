@@ -3,7 +3,12 @@ import json { Json }
 import server/store
 import ./fraction { Fraction }
 
-pub type Base = length | mass | time | temperature
+pub table Base | si_unit: Str {
+  length       | "m"
+  mass         | "kg"
+  time         | "s"
+  temperature  | "K"
+}
 
 pub data Dimension {
   length: Fraction = fraction.zero,

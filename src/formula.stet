@@ -1,11 +1,13 @@
 // Works out what a formula measures, and refuses one that makes no physical sense.
 import error
-import ./catalog { Catalog }
+import ./catalog { Catalog, Formula, Quantity }
 import ./dimension { Dimension }
 import ./fraction
 import ./measure { Kind, Measure }
+import ./names { Description }
+import ./program
 import ./refusal
-import ./syntax { Node, Operator }
+import ./syntax { Node, Operator, Source }
 import ./unit
 
 pub type Function = sqrt | abs | ln | exp | sin | cos | tan
@@ -116,4 +118,47 @@ pub fn check_pure(inferred: Inferred, node: Node) {
   if inferred.dimension == dimension.unitless { return }
   message = "`{node.part.text}` is {inferred.dimension}, where a pure number is needed."
   fail refusal.new(:wrong_dimension, message, node.part)
+}
+
+// Checks a new formula. Its values are shown in the unit that's `declared`, or else in SI units.
+pub fn define(
+  catalog: Catalog,
+  facility: Str,
+  description: Description,
+  expression: Source,
+  declared: Source?,
+) -> Quantity {
+  root = syntax.parse(expression)
+  inferred = infer(catalog, root)
+  unit_text = declared else default_unit(inferred, root)
+  shown_in = catalog.parse_unit(unit_text)
+
+  // The declared unit settles a kind that couldn't be told, and has to agree with any other.
+  kind = inferred.kind
+    else if shown_in.measure.kind is :temperature {
+      Kind.temperature
+    } else {
+      Kind.temperature_difference
+    }
+
+  measure.check_same(shown_in.measure, Measure { dimension: inferred.dimension, kind }, unit_text)
+
+  var compiled = program.compile(catalog, root)
+  if kind is :temperature { compiled.steps.push(:check_temperature) }
+  Quantity {
+    facility,
+    description,
+    unit_text,
+    unit: shown_in,
+    formula: Formula { expression, program: compiled },
+  }
+}
+
+fn default_unit(inferred: Inferred, root: Node) -> Source {
+  kind = inferred.kind else {
+    message = "`{root.part.text}` could be a temperature or a difference. Give a unit, such as K or delta_K, to say which."
+    fail refusal.new(:ambiguous_temperature, message, root.part)
+  }
+
+  Measure { dimension: inferred.dimension, kind }.si_unit_text()
 }

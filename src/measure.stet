@@ -2,7 +2,7 @@
 // difference share a dimension and mustn't be mixed up.
 import json { Json }
 import server/store
-import ./dimension { Dimension }
+import ./dimension { Base, Dimension }
 import ./refusal
 
 const degrees = dimension.temperature
@@ -28,6 +28,12 @@ pub Measure is Shown {
       :temperature_difference => "a temperature difference"
     }
   }
+}
+
+// The SI unit for this, as it would be written.
+pub fn Measure.si_unit_text(self) -> Text {
+  if @kind is :temperature_difference { return "delta_K" }
+  dimension.product_text(Base.all.map(base => (Text(base.si_unit), @dimension.exponent(base))))
 }
 
 // Fails unless `found` is `needed`. `subject` names what has that measure, such as a unit.

@@ -1,25 +1,30 @@
-// The routes for defining the fields that runs measure.
+// The routes for defining the fields that runs measure, and formulas over them.
 import json { Json }
 import server/http { Created, Request, Response, SignedIn }
+import server/store
 import server/verbs { Verbs }
 import ./access
 import ./catalog { Quantity }
 import ./dimension { DimensionJson }
+import ./formula
 import ./measure { Kind }
 import ./names { Description, Name }
 import ./paging { Wanted }
-import ./state { database }
+import ./state { database, State }
 import ./syntax { Source }
 
 pub fn add_routes(edit router: http.Router<Text>) {
   router.write("POST /facilities/:facility/fields", define_field)
   router.read("GET /fields", list_fields)
+  router.write("POST /facilities/:facility/formulas", define_formula)
+  router.read("GET /formulas", list_formulas)
 }
 
 data QuantityJson is Json {
   name: Text,
   facility: Text,
   description: Text,
+  expression: Text?,
   unit: Text,
   dimension: DimensionJson,
   kind: Kind,
@@ -30,6 +35,7 @@ fn to_json(name: Str, quantity: Quantity) -> QuantityJson {
     name,
     facility: quantity.facility,
     description: quantity.description,
+    expression: quantity.formula?.expression,
     unit: quantity.unit_text,
     dimension: quantity.unit.measure.dimension.to_json(),
     kind: quantity.unit.measure.kind,
@@ -53,12 +59,42 @@ fn define_field(
   })
 }
 
+data NewFormula is Json {
+  name: Name,
+  description: Description = "",
+  expression: Source,
+  unit: Source?,
+}
+
+fn define_formula(
+  caller: SignedIn<Text>,
+  request: Request,
+  facility: Str,
+  new: NewFormula,
+) -> Response {
+  database.write(request, caller, (state, tx) => {
+    access.permit(state, tx, facility, :define)
+    defined = formula.define(state.catalog, facility, new.description, new.expression, new.unit)
+    state.catalog.add_quantity(new.name, defined)
+    Created(to_json(new.name, defined)).respond()
+  })
+}
+
+fn page_of(state: State, wanted: Wanted, of_formulas: Bool) -> store.Page<QuantityJson> {
+  rows = state.catalog.quantities.all_with_key(it => it.is_formula, of_formulas)
+  rows.page(wanted.from, wanted.limit, (name, row) => to_json(name, row))
+}
+
 data Fields is Json { fields: List<QuantityJson>, next: Text? }
 
 fn list_fields(caller: SignedIn<Text>, request: Request, wanted: Wanted) -> Fields {
-  access.read(caller, request, state => {
-    rows = state.catalog.quantities.all()
-    page = rows.page(wanted.from, wanted.limit, (name, row) => to_json(name, row))
-    Fields { fields: page.items, next: page.next }
-  })
+  page = access.read(caller, request, state => page_of(state, wanted, of_formulas: false))
+  Fields { fields: page.items, next: page.next }
+}
+
+data Formulas is Json { formulas: List<QuantityJson>, next: Text? }
+
+fn list_formulas(caller: SignedIn<Text>, request: Request, wanted: Wanted) -> Formulas {
+  page = access.read(caller, request, state => page_of(state, wanted, of_formulas: true))
+  Formulas { formulas: page.items, next: page.next }
 }

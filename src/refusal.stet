@@ -14,6 +14,8 @@ pub type Code =
   | inexact_exponent
   | exponent_too_large
   | out_of_range
+  | ambiguous_temperature
+  | too_complex
 
 // A piece of an expression, which begins `start` characters into it.
 pub data Part { text: Text, start: Size }

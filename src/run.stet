@@ -1,6 +1,7 @@
 // A run: one set of readings from a tunnel.
 import ./catalog { Catalog }
 import ./measure
+import ./refusal
 import ./syntax { Source }
 import ./unit { Amount }
 
@@ -24,6 +25,10 @@ pub fn reading(catalog: Catalog, name: Str, value: F64, unit: Source) -> Reading
   }
 
   field = catalog.quantity(name)
+  if field.formula is not none {
+    fail refusal.new(:unknown_name, "`{name}` is a formula, so it's worked out and not entered.")
+  }
+
   entered_in = catalog.parse_unit(unit)
   measure.check_same(entered_in.measure, field.unit.measure, unit)
   amount = entered_in.amount(value)

@@ -20,7 +20,9 @@ pub fn add_routes(edit router: http.Router<Text>) {
 
 data ValueJson is Json { value: F64, unit: Source }
 
-// `readings` are as they were entered, and `values` are in each field's own unit.
+// `readings` are as they were entered, and `values` are in each quantity's own unit. One run by
+// itself also has the value of each formula that it has the fields for, or else lists it as
+// `undefined`.
 data RunJson is Json {
   id: Text,
   facility: Text,
@@ -29,6 +31,7 @@ data RunJson is Json {
   entered_at: Moment,
   readings: Map<Text, ValueJson>,
   values: Map<Text, ValueJson>,
+  undefined: List<Text>? = none,
 }
 
 fn to_json(catalog: Catalog, id: Str, run: Run) -> RunJson {
@@ -44,6 +47,22 @@ fn to_json(catalog: Catalog, id: Str, run: Run) -> RunJson {
 
   Run { facility, label, entered_by, entered_at, .. } = run
   RunJson { id, facility, label, entered_by, entered_at, readings, values }
+}
+
+fn to_json_with_formulas(catalog: Catalog, id: Str, run: Run) -> RunJson {
+  var shown = to_json(catalog, id, run), undefined = List<Text>()
+  for row in catalog.quantities.all_with_key(it => it.is_formula, true) {
+    (name, quantity) = (row.key(), row.value())
+    program = quantity.formula?.program else panic("the index has only formulas")
+    if not program.has_fields_in(run.readings) { continue }
+    if program.value(run.readings) is some(si) and quantity.unit.from_si(si) is some(value) {
+      shown.values[name] = ValueJson { value, unit: quantity.unit_text }
+    } else {
+      undefined.push(name)
+    }
+  }
+
+  RunJson { ..shown, undefined }
 }
 
 type Entered = Map<Text, ValueJson> where 1 <= it.size <= 500, "must have 1 to 500 fields"
@@ -87,7 +106,11 @@ fn list(caller: SignedIn<Text>, request: Request, facility: Str, wanted: Wanted)
 }
 
 fn show(caller: SignedIn<Text>, request: Request, id: Str) -> RunJson {
-  access.read(caller, request, state => to_json(state.catalog, id, error.found(state.runs.get(id))))
+  access.read(
+    caller,
+    request,
+    state => to_json_with_formulas(state.catalog, id, error.found(state.runs.get(id))),
+  )
 }
 
 fn delete(caller: SignedIn<Text>, request: Request, id: Str) -> Response {

@@ -55,3 +55,9 @@ pub fn run_body(label: Str, readings: Str) -> Text {
 pub fn enter_run(client: TestClient, facility: Str, label: Str, readings: Str) -> Reply {
   client.post("/facilities/{facility}/runs", run_body(label, readings))
 }
+
+pub fn post_formula(lead: TestClient, name: Str, expression: Str, unit: Str? = none) -> Reply {
+  var body = json.object().put("name", name).put("expression", expression)
+  if unit is some(declared) { body = body.put("unit", declared) }
+  lead.post("/facilities/north/formulas", body.finish())
+}

@@ -53,16 +53,19 @@ pub fn Amount.in_unit(self, unit: Unit, name: Str) -> F64 {
   claim if succeeds { unit.measure == @measure }
 
   measure.check_same(unit.measure, @measure, name)
-  from_zero = shown(@si / unit.size) else fail out_of_range()
-  if @si != 0.0 and not is_normal(from_zero) { fail out_of_range() }
-  if unit.offset == 0.0 { return from_zero }
+  unit.from_si(@si) else fail out_of_range()
+}
+
+// Returns an SI value of what this unit measures as it's shown, or none if a float can't hold it.
+pub fn Unit.from_si(self, si: F64) -> F64? {
+  from_zero = try shown(si / @size)
+  if si != 0.0 and not is_normal(from_zero) { return none }
+  if @offset == 0.0 { return from_zero }
 
   // Taking off the offset cancels leading digits, which would bring the noise back into view.
-  magnitude =
-    max(from_zero.abs(), unit.offset.abs()).log10().floor().to_int() else panic("it's finite")
+  magnitude = max(from_zero.abs(), @offset.abs()).log10().floor().to_int() else panic("it's finite")
   places = max(shown_digits - 1 - magnitude, 0)
-  shifted =
-    printf.format_double(from_zero - unit.offset, 'f', places).to_float() else fail out_of_range()
+  shifted = try printf.format_double(from_zero - @offset, 'f', places).to_float()
   shifted + 0.0
 }
 

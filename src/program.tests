@@ -1,0 +1,38 @@
+import ./refusals { outcome }
+import ./samples
+import ./syntax { Source }
+
+fn readings() -> Map<Text, Reading> {
+  sample = samples.aerodynamics()
+  Map.of_pairs([
+    ("chord", run.reading(sample, "chord", 200.0, "cm")),
+    ("angle", run.reading(sample, "angle", 30.0, "deg")),
+    ("air", run.reading(sample, "air", 68.0, "degF")),
+  ])
+}
+
+fn compiled(source: Source) -> Program { compile(samples.aerodynamics(), syntax.parse(source)) }
+fn value_of(source: Source) -> F64? { unit.shown(try compiled(source).value(readings())) }
+
+test "a formula is worked out in SI units" {
+  expect value_of("(10 [m] - chord^3 / 4 [m^2]) / -chord") == -4.0
+  expect value_of("air - 20 [degC]") == 0.0 and value_of("air - -40 [degF]") == 60.0
+  expect value_of("sin(angle)") == 0.5 and value_of("cos(2 * angle)") == 0.5
+  expect value_of("tan(45 [deg])") == 1.0 and value_of("ln(exp(3))") == 3.0
+  expect value_of("sqrt(abs(-9))") == 3.0 and value_of("0 * chord / chord") == 0.0
+}
+
+test "a value that's undefined at any step is none" {
+  expect value_of(each("1/0", "0/0", "1/(1/0)", "sqrt(-1)", "ln(0)", "(-8)^(1/3)", "0^-1")) is none
+  expect value_of(each("1e200 * 1e200", "1e-200 * 1e-200", "0.1^400", "exp(-800)")) is none
+}
+
+test "a missing field is told apart from an undefined value" {
+  expect value_of("chord * speed") is none
+  expect not compiled("chord * speed").has_fields_in(readings())
+  expect compiled("chord / 0").has_fields_in(readings())
+}
+
+test "a constant below absolute zero is refused" {
+  expect outcome(() => _ = compiled("air - -300 [degC]")) == "below_absolute_zero"
+}
