@@ -10,6 +10,7 @@ import server/members
 import server/saved_state
 import ./access
 import ./accounts
+import ./comparisons
 import ./facilities
 import ./quantities
 import ./refusal
@@ -26,6 +27,7 @@ fn add_routes(edit router: http.Router<Text>) {
   units.add_routes(edit router)
   quantities.add_routes(edit router)
   runs.add_routes(edit router)
+  comparisons.add_routes(edit router)
   router.health("/healthz", () => true)
 }
 
