@@ -1,5 +1,5 @@
-import server/scenarios { TestClient }
-import ./scenes { define_fields, hire, open_facility, post_formula, with_server }
+import server/scenarios { Reply, TestClient }
+import ./scenes { define_fields, enter_run, hire, open_facility, post_formula, with_server }
 
 fn open_north() -> TestClient {
   lead = open_facility("north")
@@ -40,5 +40,74 @@ test "a bad choice of fields is refused" with scenarios {
     define_fields(lead, "north", [("huge", "m^1000000"), ("tiny", "m^0.000001")])
     expect lead.post("/groups", `{"fields":["huge","tiny"]}`).text_at("error")
       == "exponent_too_large"
+  })
+}
+
+fn search_body(id: Str, expressions: Expressions) -> Search {
+  Search { run: id, groups: expressions }
+}
+
+fn send(client: TestClient, asked: Search) -> Reply { client.post("/search", json.encode(asked)) }
+
+fn labels(results: Reply) -> List<Text> {
+  List.filled_by(results.int_at("matches.size"), i => results.text_at("matches.{i}.label"))
+}
+
+test "a search finds other facilities' runs, whatever their units and model sizes" with scenarios {
+  with_server(() => {
+    (north, south) = (open_north(), open_facility("south"))
+    air = "density=1.2 kg/m^3, viscosity=1.8e-5 Pa*s"
+    metric = "speed=30.48 m/s, chord=0.3048 m, {air}"
+    id = enter_run(north, "north", "reference", metric).text_at("id")
+    expect enter_run(north, "north", "own", metric).status() == 201
+    for (label, readings) in [
+      ("at the limit", "speed=105 ft/s, chord=1 ft"),
+      ("past the limit", "speed=105.001 ft/s, chord=1 ft"),
+      ("half scale", "speed=200 ft/s, chord=6 in"),
+      ("slower", "speed=98 ft/s, chord=12 in"),
+      ("backward", "speed=-100 ft/s, chord=1 ft"),
+      ("no chord", "speed=100 ft/s"),
+    ] {
+      expect enter_run(south, "south", label, "{readings}, {air}").status() == 201
+    }
+
+    researcher = hire(north, "north", "researcher")
+    reynolds = search_body(id, ["density*speed*chord/viscosity"])
+    results = send(researcher, reynolds)
+    expect labels(results) == ["half scale", "slower", "at the limit"]
+    expect results.json_at("reference") == "[619353.6]" and results.int_at("not_comparable") == 1
+    expect results.json_at("matches.1.values") == "[606966.528]"
+    expect results.json_at("matches.1.deviation") == "0.02"
+    expect labels(send(researcher, Search { ..reynolds, tolerance: 0.0 })) == ["half scale"]
+
+    // Every group has to match.
+    with_mach = search_body(id, [reynolds.groups[0], "speed / 340 [m/s]"])
+    expect labels(send(researcher, with_mach)) == ["slower", "at the limit"]
+
+    second = send(researcher, Search { ..reynolds, skip: 1, limit: 1 })
+    expect labels(second) == ["slower"] and second.int_at("total") == 3
+    expect labels(send(researcher, Search { ..reynolds, skip: 9 })) == []
+  })
+}
+
+test "a search that can't be made says why" with scenarios {
+  with_server(() => {
+    lead = open_north()
+    id = enter_run(lead, "north", "still", "speed=0 m/s").text_at("id")
+    for (group, code) in [
+      ("speed", "wrong_dimension"),
+      ("1 + speed", "unlike_dimensions"),
+      ("air/air", "no_value"),
+      ("speed/speed", "no_value"),
+    ] {
+      refused = send(lead, search_body(id, ["1", group]))
+      expect refused.text_at("error") == code and refused.text_at("field") == "groups[1]"
+    }
+
+    long = "1+".repeat(300) + "1"
+    expect send(lead, search_body(id, [long, long])).text_at("error") == "too_complex"
+    expect send(lead, search_body(id, ["1.7976931348623157e308"])).status() == 200
+    expect send(lead, search_body("nothing", ["1"])).status() == 404
+    expect lead.post("/search", `{"run":"a","groups":["1"],"tolerance":-1}`).status() == 400
   })
 }

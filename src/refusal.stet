@@ -16,6 +16,7 @@ pub type Code =
   | out_of_range
   | ambiguous_temperature
   | too_complex
+  | no_value
 
 // A piece of an expression, which begins `start` characters into it.
 pub data Part { text: Text, start: Size }

@@ -1,0 +1,75 @@
+// Finds the other facilities' runs whose unitless groups are close to those of a reference run.
+import ./catalog { Catalog }
+import ./formula
+import ./program { Program }
+import ./refusal
+import ./run { Run }
+import ./state { State }
+import ./syntax { Source }
+
+// A share of the reference run's value, so 0.05 is 5% either way.
+pub type Tolerance = F64 where it >= 0.0, "can't be negative"
+
+// A group, and its value in the reference run.
+pub data Target { program: Program, value: F64 }
+
+// `deviation` is that of the group that's furthest from its target.
+pub data Match { id: Text, deviation: F64 }
+
+// `not_comparable` counts the runs that have no value for some group.
+pub data Found { matches: List<Match>, not_comparable: Int }
+
+pub fn target(catalog: Catalog, group: Source, reference: Run) -> Target {
+  root = syntax.parse(group)
+  formula.check_pure(formula.infer(catalog, root), root)
+  compiled = program.compile(catalog, root)
+  if compiled.value(reference.readings) is some(value) {
+    return Target { program: compiled, value }
+  }
+
+  problem = if compiled.has_fields_in(reference.readings) {
+    "has no value in this run"
+  } else {
+    "needs a field that this run lacks"
+  }
+
+  fail refusal.new(:no_value, "`{root.part.text}` {problem}.", root.part)
+}
+
+// Returns the matches with the closest first, and the oldest first among equals.
+pub fn similar(state: State, reference: Run, targets: [Target], tolerance: Tolerance) -> Found {
+  var matches = List<Match>(), not_comparable = 0
+  for row in state.runs.all() {
+    candidate = row.value()
+    if candidate.facility == reference.facility { continue }
+    match largest_deviation(candidate, targets) {
+      some(deviation) => if deviation <= tolerance {
+        matches.push(Match { id: row.key(), deviation })
+      }
+      none => not_comparable += 1
+    }
+  }
+
+  matches.sort_by(it => it.deviation)
+  Found { matches, not_comparable }
+}
+
+fn largest_deviation(candidate: Run, targets: [Target]) -> F64? {
+  var largest = 0.0
+  for it in targets {
+    largest = max(largest, deviation(try it.program.value(candidate.readings), it.value))
+  }
+
+  largest
+}
+
+// It's rounded to nine places, so that a float's noise can't decide whether a run matches. Any
+// value but 0 is infinitely far from a target of 0.
+fn deviation(value: F64, wanted: F64) -> F64 {
+  if value == wanted { return 0.0 }
+  ((value / wanted - 1.0).abs() * 1e9).round() / 1e9
+}
+
+expect deviation(1.05, 1.0) == 0.05 and deviation(-0.95, -1.0) == 0.05
+expect deviation(-1.0, 1.0) == 2.0 and deviation(1e308, -1e308) == 2.0
+expect deviation(0.0, 0.0) == 0.0 and deviation(1e-300, 0.0) == F64.infinity()
