@@ -8,6 +8,7 @@ import ./refusal
 import ./standard_units
 import ./syntax { Node, Source }
 import ./unit { Unit }
+import ./uses { Uses }
 
 // `facility` is the one whose lead defined it. A value x in it is `factor * x + offset` of `base`.
 pub data DefinedUnit {
@@ -17,6 +18,7 @@ pub data DefinedUnit {
   offset: F64,
   base: Source,
   unit: Unit,
+  uses: Uses,
 }
 
 pub data Formula { expression: Source, program: Program }
@@ -29,20 +31,31 @@ pub data Quantity {
   unit_text: Source,
   unit: Unit,
   formula: Formula? = none,
+  uses: Uses,
 }
 
-pub data UnitIndexes { facility: store.Index<Text> }
+pub data UnitIndexes { facility: store.Index<Text>, used_unit: store.Index<Text> }
 
 pub UnitIndexes is store.Indexes<Text, DefinedUnit> {
-  fn add_keys(edit self, _name: Text, defined: DefinedUnit) { @facility.add(defined.facility) }
+  fn add_keys(edit self, _name: Text, defined: DefinedUnit) {
+    @facility.add(defined.facility)
+    for name in defined.uses.units { @used_unit.add(name) }
+  }
 }
 
-pub data QuantityIndexes { facility: store.Index<Text>, is_formula: store.Index<Bool> }
+pub data QuantityIndexes {
+  facility: store.Index<Text>,
+  is_formula: store.Index<Bool>,
+  used_unit: store.Index<Text>,
+  used_quantity: store.Index<Text>,
+}
 
 pub QuantityIndexes is store.Indexes<Text, Quantity> {
   fn add_keys(edit self, _name: Text, quantity: Quantity) {
     @facility.add(quantity.facility)
     @is_formula.add(quantity.formula is not none)
+    for name in quantity.uses.units { @used_unit.add(name) }
+    for name in quantity.uses.quantities { @used_quantity.add(name) }
   }
 }
 

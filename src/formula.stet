@@ -9,6 +9,7 @@ import ./program
 import ./refusal
 import ./syntax { Node, Operator, Source }
 import ./unit
+import ./uses
 
 pub type Function = sqrt | abs | ln | exp | sin | cos | tan
 
@@ -145,12 +146,15 @@ pub fn define(
 
   var compiled = program.compile(catalog, root)
   if kind is :temperature { compiled.steps.push(:check_temperature) }
+  var used = uses.of_unit(syntax.parse(unit_text))
+  used.add_formula(root)
   Quantity {
     facility,
     description,
     unit_text,
     unit: shown_in,
     formula: Formula { expression, program: compiled },
+    uses: used,
   }
 }
 

@@ -1,4 +1,5 @@
 // The routes for defining the fields that runs measure, and formulas over them.
+import error
 import json { Json }
 import server/http { Created, Request, Response, SignedIn }
 import server/store
@@ -12,12 +13,15 @@ import ./names { Description, Name }
 import ./paging { Wanted }
 import ./state { database, State }
 import ./syntax { Source }
+import ./uses
 
 pub fn add_routes(edit router: http.Router<Text>) {
   router.write("POST /facilities/:facility/fields", define_field)
   router.read("GET /fields", list_fields)
+  router.write("DELETE /fields/:name", delete_field)
   router.write("POST /facilities/:facility/formulas", define_formula)
   router.read("GET /formulas", list_formulas)
+  router.write("DELETE /formulas/:name", delete_formula)
 }
 
 data QuantityJson is Json {
@@ -53,7 +57,14 @@ fn define_field(
   database.write(request, caller, (state, tx) => {
     access.permit(state, tx, facility, :define)
     unit = state.catalog.parse_unit(new.unit)
-    field = Quantity { facility, description: new.description, unit_text: new.unit, unit }
+    field = Quantity {
+      facility,
+      description: new.description,
+      unit_text: new.unit,
+      unit,
+      uses: uses.of_unit(syntax.parse(new.unit)),
+    }
+
     state.catalog.add_quantity(new.name, field)
     Created(to_json(new.name, field)).respond()
   })
@@ -97,4 +108,24 @@ data Formulas is Json { formulas: List<QuantityJson>, next: Text? }
 fn list_formulas(caller: SignedIn<Text>, request: Request, wanted: Wanted) -> Formulas {
   page = access.read(caller, request, state => page_of(state, wanted, of_formulas: true))
   Formulas { formulas: page.items, next: page.next }
+}
+
+fn delete_field(caller: SignedIn<Text>, request: Request, name: Str) -> Response {
+  delete(caller, request, name, is_formula: false)
+}
+
+fn delete_formula(caller: SignedIn<Text>, request: Request, name: Str) -> Response {
+  delete(caller, request, name, is_formula: true)
+}
+
+fn delete(caller: SignedIn<Text>, request: Request, name: Str, is_formula: Bool) -> Response {
+  database.write(request, caller, (state, tx) => {
+    access.permit_reading(state, tx.user_id, tx.role)
+    quantity = error.found(state.catalog.quantities.get(name))
+    if (quantity.formula is not none) != is_formula { fail error.not_found() }
+    access.permit(state, tx, quantity.facility, :define)
+    if state.uses_quantity(name) { fail uses.in_use() }
+    state.catalog.quantities.remove(name)
+    http.empty(204)
+  })
 }

@@ -16,6 +16,7 @@ pub data Run {
   entered_by: Text,
   entered_at: Moment,
   readings: Map<Text, Reading>,  // by field
+  units: List<Text> = [],        // those in the readings that leads defined
 }
 
 // Checks and converts what a technician entered for a field.

@@ -10,6 +10,7 @@ import ./refusal
 import ./run { Label, Reading, Run }
 import ./state { database }
 import ./syntax { Source }
+import ./uses { Uses }
 
 pub fn add_routes(edit router: http.Router<Text>) {
   router.write("POST /facilities/:facility/runs", enter)
@@ -72,11 +73,13 @@ data NewRun is Json { label: Label, readings: Entered }
 fn enter(caller: SignedIn<Text>, request: Request, facility: Str, new: NewRun) -> Response {
   database.write(request, caller, (state, tx) => {
     access.permit(state, tx, facility, :keep_runs)
-    var readings = Map<Text, Reading>()
+    var readings = Map<Text, Reading>(), used = Uses {}
     for name, entered in new.readings {
       readings[name] = run.reading(state.catalog, name, entered.value, entered.unit) catch failure {
         fail refusal.in_field(failure, "readings.{name}")
       }
+
+      used.add_unit(syntax.parse(entered.unit))
     }
 
     member = tx.members.get(tx.user_id) else panic("accounts are never removed")
@@ -86,6 +89,7 @@ fn enter(caller: SignedIn<Text>, request: Request, facility: Str, new: NewRun) -
       entered_by: member.name,
       entered_at: tx.now,
       readings,
+      units: used.units,
     }
 
     id = tx.new_id()

@@ -1,12 +1,19 @@
 // A catalog for the tests of formulas and combinations.
 import ./catalog { Catalog, Quantity }
 import ./syntax { Source }
+import ./uses
 
 pub fn catalog_of(fields: [(Text, Source)]) -> Catalog {
   var sample = Catalog {}
   for (name, unit_text) in fields {
     unit = sample.parse_unit(unit_text)
-    sample.add_quantity(name, Quantity { facility: "north", description: "", unit_text, unit })
+    sample.add_quantity(name, Quantity {
+      facility: "north",
+      description: "",
+      unit_text,
+      unit,
+      uses: uses.Uses {},
+    })
   }
 
   sample

@@ -22,10 +22,18 @@ pub RoleIndexes is store.Indexes<(Text, Text), Role> {
   fn add_keys(edit self, key: (Text, Text), _role: Role) { @facility.add(key.1) }
 }
 
-pub data RunIndexes { facility: store.Index<Text> }
+pub data RunIndexes {
+  facility: store.Index<Text>,
+  used_unit: store.Index<Text>,
+  field: store.Index<Text>,
+}
 
 pub RunIndexes is store.Indexes<Text, Run> {
-  fn add_keys(edit self, _id: Text, run: Run) { @facility.add(run.facility) }
+  fn add_keys(edit self, _id: Text, run: Run) {
+    @facility.add(run.facility)
+    for name in run.units { @used_unit.add(name) }
+    for name, _ in run.readings { @field.add(name) }
+  }
 }
 
 pub type State {
@@ -41,6 +49,17 @@ pub type State {
 pub State is store.Tables
 
 pub const database = saved_state.Database<State>.new()
+
+pub fn State.uses_unit(self, name: Str) -> Bool {
+  @catalog.units.count_by(it => it.used_unit, name) > 0
+    or @catalog.quantities.count_by(it => it.used_unit, name) > 0
+    or @runs.count_by(it => it.used_unit, name) > 0
+}
+
+pub fn State.uses_quantity(self, name: Str) -> Bool {
+  @catalog.quantities.count_by(it => it.used_quantity, name) > 0
+    or @runs.count_by(it => it.field, name) > 0
+}
 
 pub State is saved_state.Stored {
   keeps_members = true
@@ -128,6 +147,16 @@ pub State is saved_state.Stored {
       few_runs,
       message: "This facility has too many runs.",
     )
+
+    used_ones_stay = units.all_changes(
+      before.catalog.units,
+      (name, _, now) => now is not none or not after.uses_unit(name),
+    )
+      and quantities.all_changes(
+        before.catalog.quantities,
+        (name, _, now) => now is not none or not after.uses_quantity(name),
+      )
+    tx.guard_rule("a definition that's in use isn't removed", used_ones_stay)
   }
 }
 

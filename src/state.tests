@@ -1,6 +1,7 @@
 // These tests break each rule in `State.rules` on purpose. The routes never do, so nothing else
 // would notice if a rule were weakened.
 import ./unit
+import ./uses { Uses }
 
 // Two facilities, where each member is named after their role at the north one.
 fn center() -> State {
@@ -21,11 +22,12 @@ fn unit_of(facility: Str) -> catalog.DefinedUnit {
     offset: 0.0,
     base: "1",
     unit: unit.one,
+    uses: Uses {},
   }
 }
 
 fn field_of(facility: Str) -> catalog.Quantity {
-  catalog.Quantity { facility, description: "", unit_text: "1", unit: unit.one }
+  catalog.Quantity { facility, description: "", unit_text: "1", unit: unit.one, uses: Uses {} }
 }
 
 fn run_of(facility: Str) -> Run {
@@ -94,5 +96,18 @@ test "a facility has at most 100,000 runs" {
   count = each(100_000, 100_001)
   expect (count == 100_000) == is_allowed("lead", state => {
     for i in 1..count { state.runs.put("{i}", run_of("north")) }
+  })
+}
+
+test "a definition that's in use isn't removed" {
+  (is_unit, is_used) = (each(true, false), each(true, false))
+  expect is_used != is_allowed("lead", state => {
+    named = if is_used { Uses { units: ["dozen"], quantities: ["mach"] } } else { Uses {} }
+    state.catalog.quantities.put("x", catalog.Quantity { ..field_of("north"), uses: named })
+    if is_unit {
+      state.catalog.units.remove("dozen")
+    } else {
+      state.catalog.quantities.remove("mach")
+    }
   })
 }

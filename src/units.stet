@@ -1,4 +1,5 @@
 // The routes for defining units and converting between them.
+import error
 import json { Json }
 import server/http { Created, Request, Response, SignedIn }
 import server/verbs { Verbs }
@@ -11,10 +12,12 @@ import ./paging { Wanted }
 import ./standard_units
 import ./state { database }
 import ./syntax { Source }
+import ./uses
 
 pub fn add_routes(edit router: http.Router<Text>) {
   router.write("POST /facilities/:facility/units", define)
   router.read("GET /units", list)
+  router.write("DELETE /units/:name", delete)
   router.read("POST /convert", convert)
 }
 
@@ -30,7 +33,7 @@ data UnitJson is Json {
 }
 
 fn to_json(name: Str, defined: DefinedUnit) -> UnitJson {
-  DefinedUnit { facility, description, factor, offset, base, unit } = defined
+  DefinedUnit { facility, description, factor, offset, base, unit, .. } = defined
   (dimension, kind) = (unit.measure.dimension.to_json(), unit.measure.kind)
   UnitJson { name, facility, description, factor, offset, base, dimension, kind }
 }
@@ -50,7 +53,16 @@ fn define(caller: SignedIn<Text>, request: Request, facility: Str, new: NewUnit)
     access.permit(state, tx, facility, :define)
     NewUnit { name, description, factor, offset, base } = new
     unit = state.catalog.parse_unit(base).scaled(factor, offset)
-    defined = DefinedUnit { facility, description, factor, offset, base, unit }
+    defined = DefinedUnit {
+      facility,
+      description,
+      factor,
+      offset,
+      base,
+      unit,
+      uses: uses.of_unit(syntax.parse(base)),
+    }
+
     state.catalog.add_unit(name, defined)
     Created(to_json(name, defined)).respond()
   })
@@ -63,6 +75,16 @@ fn list(caller: SignedIn<Text>, request: Request, wanted: Wanted) -> Units {
     page =
       state.catalog.units.all().page(wanted.from, wanted.limit, (name, row) => to_json(name, row))
     Units { standard: standard_units.all.keys(), units: page.items, next: page.next }
+  })
+}
+
+fn delete(caller: SignedIn<Text>, request: Request, name: Str) -> Response {
+  database.write(request, caller, (state, tx) => {
+    access.permit_reading(state, tx.user_id, tx.role)
+    access.permit(state, tx, error.found(state.catalog.units.get(name)).facility, :define)
+    if state.uses_unit(name) { fail uses.in_use() }
+    state.catalog.units.remove(name)
+    http.empty(204)
   })
 }
 
