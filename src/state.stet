@@ -1,7 +1,7 @@
 // The stored data, and the rules that every change to it has to pass.
 import server/saved_state { Tx }
 import server/store
-import ./access { Role }
+import ./access { Action, Role }
 import ./catalog { Catalog }
 import ./names { Description }
 import ./run { Run }
@@ -65,106 +65,94 @@ pub State is saved_state.Stored {
   keeps_members = true
 
   fn rules(before: State, after: State, edit tx: Tx) {
-    // A new table won't compile until it's listed here.
-    State { facilities, roles, catalog: Catalog { units, quantities }, runs } = after
+    // A new table won't compile until it's listed here. Give it rules below.
+    State { facilities: _, roles: _, catalog: Catalog { units: _, quantities: _ }, runs: _ } = after
 
-    is_admin = tx.role >= admin_role
-    only_added = facilities.all_changes(before.facilities, (_, was, _) => is_admin and was is none)
-    tx.guard_rule("only an administrator adds a facility, and it then stays", only_added)
-
-    by_manager = roles.all_changes(before.roles, ((_, facility), _, _) => {
-      access.may(before, tx, facility, :manage_people)
-    })
-
-    tx.guard_rule("only an administrator or the facility's lead changes a role", by_manager)
-
-    units_by_lead = units.all_changes(before.catalog.units, (_, was, now) => {
-      is_added_or_removed(was?.facility, now?.facility, it => access.may(before, tx, it, :define))
-    })
-
-    tx.guard_rule(
-      "only its facility's lead adds or removes a unit, and nobody edits one",
-      units_by_lead,
-    )
-
-    few_units = units.all_new_values(
-      before.catalog.units,
-      row => row.facility,
-      facility => {
-        units.count_by(it => it.facility, facility) <= max_definitions
-      },
-    )
-    tx.guard_rule(
-      "a facility's units are limited",
-      few_units,
-      message: "This facility has too many units.",
-    )
-
-    quantities_by_lead = quantities.all_changes(before.catalog.quantities, (_, was, now) => {
-      is_added_or_removed(was?.facility, now?.facility, it => access.may(before, tx, it, :define))
-    })
-
-    tx.guard_rule(
-      "only its facility's lead adds or removes a quantity, and nobody edits one",
-      quantities_by_lead,
-    )
-
-    few_quantities = quantities.all_new_values(
-      before.catalog.quantities,
-      row => row.facility,
-      facility => {
-        quantities.count_by(it => it.facility, facility) <= max_definitions
-      },
-    )
-    tx.guard_rule(
-      "a facility's quantities are limited",
-      few_quantities,
-      message: "This facility has too many fields and formulas.",
-    )
-
-    runs_by_own_people = runs.all_changes(before.runs, (_, was, now) => {
-      is_added_or_removed(
-        was?.facility,
-        now?.facility,
-        it => access.may(before, tx, it, :keep_runs),
-      )
-    })
-
-    tx.guard_rule(
-      "only its facility's people add or remove a run, and nobody edits one",
-      runs_by_own_people,
-    )
-
-    few_runs = runs.all_new_values(
-      before.runs,
-      row => row.facility,
-      facility => {
-        runs.count_by(it => it.facility, facility) <= max_runs_per_facility
-      },
-    )
-    tx.guard_rule(
-      "a facility's runs are limited",
-      few_runs,
-      message: "This facility has too many runs.",
-    )
-
-    used_ones_stay = units.all_changes(
-      before.catalog.units,
-      (name, _, now) => now is not none or not after.uses_unit(name),
-    )
-      and quantities.all_changes(
-        before.catalog.quantities,
-        (name, _, now) => now is not none or not after.uses_quantity(name),
-      )
-    tx.guard_rule("a definition that's in use isn't removed", used_ones_stay)
+    guard_people(before, after, edit tx)
+    guard_units(before, after, edit tx)
+    guard_quantities(before, after, edit tx)
+    guard_runs(before, after, edit tx)
   }
 }
 
-// Takes the facility that a row had before a change and the one it has after, or none where there's
-// no row. Returns whether the row was added or removed, not edited, at a facility that's allowed.
-fn is_added_or_removed(was: Text?, now: Text?, is_allowed: fn(Str) -> Bool) -> Bool {
+fn guard_people(before: State, after: State, edit tx: Tx) {
+  is_admin = tx.role >= admin_role
+  only_added =
+    after.facilities.all_changes(before.facilities, (_, was, _) => is_admin and was is none)
+  tx.guard_rule("only an administrator adds a facility, and it then stays", only_added)
+
+  by_manager = after.roles.all_changes(before.roles, ((_, facility), _, _) => {
+    access.may(before, tx, facility, :manage_people)
+  })
+
+  tx.guard_rule("only an administrator or the facility's lead changes a role", by_manager)
+}
+
+fn guard_units(before: State, after: State, edit tx: Tx) {
+  (earlier, units) = (before.catalog.units, after.catalog.units)
+  by_lead = units.all_changes(earlier, (_, was, now) => {
+    may_add_or_remove(before, tx, :define, was?.facility, now?.facility)
+  })
+
+  tx.guard_rule("a unit is only added or removed, by its facility's lead", by_lead)
+
+  kept = units.all_changes(earlier, (name, _, now) => now is not none or not after.uses_unit(name))
+  tx.guard_rule("a unit that's in use stays", kept)
+
+  are_few = units.all_changes(earlier, (_, _, now) => {
+    added = now else return true
+    units.count_by(it => it.facility, added.facility) <= max_definitions
+  })
+
+  tx.guard_rule("units are limited", are_few, message: "This facility has too many units.")
+}
+
+fn guard_quantities(before: State, after: State, edit tx: Tx) {
+  (earlier, quantities) = (before.catalog.quantities, after.catalog.quantities)
+  by_lead = quantities.all_changes(earlier, (_, was, now) => {
+    may_add_or_remove(before, tx, :define, was?.facility, now?.facility)
+  })
+
+  tx.guard_rule("a quantity is only added or removed, by its facility's lead", by_lead)
+
+  kept = quantities.all_changes(earlier, (name, _, now) => {
+    now is not none or not after.uses_quantity(name)
+  })
+
+  tx.guard_rule("a quantity that's in use stays", kept)
+
+  are_few = quantities.all_changes(earlier, (_, _, now) => {
+    added = now else return true
+    quantities.count_by(it => it.facility, added.facility) <= max_definitions
+  })
+
+  tx.guard_rule(
+    "quantities are limited",
+    are_few,
+    message: "This facility has too many fields and formulas.",
+  )
+}
+
+fn guard_runs(before: State, after: State, edit tx: Tx) {
+  by_own_people = after.runs.all_changes(before.runs, (_, was, now) => {
+    may_add_or_remove(before, tx, :keep_runs, was?.facility, now?.facility)
+  })
+
+  tx.guard_rule("a run is only added or removed, by its facility's people", by_own_people)
+
+  are_few = after.runs.all_changes(before.runs, (_, _, now) => {
+    added = now else return true
+    after.runs.count_by(it => it.facility, added.facility) <= max_runs_per_facility
+  })
+
+  tx.guard_rule("runs are limited", are_few, message: "This facility has too many runs.")
+}
+
+// `was` and `now` are a row's facility before and after a change, or none where there's no row. If
+// there are both, the row was edited, and nobody may do that.
+fn may_add_or_remove(before: State, tx: Tx, action: Action, was: Text?, now: Text?) -> Bool {
   match (was, now) {
-    (some(facility), none) | (none, some(facility)) => is_allowed(facility)
+    (some(facility), none) | (none, some(facility)) => access.may(before, tx, facility, action)
     else => false
   }
 }
