@@ -1,4 +1,5 @@
 import ./refusals { outcome }
+import ./run
 import ./samples
 import ./syntax { Source }
 
@@ -60,4 +61,56 @@ test "where the kind can't be told, it isn't guessed" {
 test "a sum of temperatures that has no meaning is refused" {
   expect refusal_of("(air + wall) / 2") == "temperature_mixup: air + wall"
   expect refusal_of("rise - air") == "temperature_mixup: rise - air"
+}
+
+type Piece = leaf(Leaf) | join(Operator) | root | cube
+type Leaf = density | speed | chord | pressure
+
+// Builds a formula from pieces in postfix order.
+fn written(pieces: [Piece]) -> Text {
+  var stack: List<Text> = ["pressure"]
+  for piece in pieces.first_items(12) {
+    last = stack.pop() else panic("one is always left")
+    match piece {
+      :leaf(leaf) => stack += [last, Text(leaf.name)]
+      :join(operator) => stack.push("({stack.pop() else "pressure"} {operator.symbol} {last})")
+      :root => stack.push("sqrt(abs({last}))")
+      :cube => stack.push("({last})^3")
+    }
+  }
+
+  stack.last() else panic("one is always left")
+}
+
+fn reading_of(field: Quantity, si: F64) -> run.Reading {
+  run.Reading {
+    value: si,
+    unit: field.unit_text,
+    amount: unit.Amount { measure: field.unit.measure, si },
+  }
+}
+
+// This doesn't rely on the rules of `infer`. If every length becomes 256 times as large, a
+// meaningful formula grows by 256 to the power of its exponent of length, and a sum of unlike
+// dimensions grows by no one power. Floats scale exactly by 256 and its square roots.
+test "an accepted formula scales as its dimension says" (pieces: [Piece]) {
+  (sample, root) = (samples.aerodynamics(), syntax.parse(written(pieces)))
+  found = infer(sample, root) catch _ { return }
+  (base, compiled) = (each(dimension.Base.all), program.compile(sample, root))
+
+  var before = Map<Text, run.Reading>(), after = Map<Text, run.Reading>()
+  for i, leaf in Leaf.all {
+    (field, value) = (sample.quantity(leaf.name), F64(i) + 1.3)
+    growth = F64(256).pow(field.unit.measure.dimension.exponent(base).to_float())
+    before[leaf.name] = reading_of(field, value)
+    after[leaf.name] = reading_of(field, value * growth)
+  }
+
+  (small, large) = (compiled.value(before) else return, compiled.value(after) else return)
+  expect (small == 0.0) == (large == 0.0) and (small < 0.0) == (large < 0.0)
+  if small == 0.0 { return }
+
+  // The predicted growth can be beyond a float's range, so this compares logarithms.
+  predicted = F64(256).ln() * found.dimension.exponent(base).to_float()
+  expect (large.abs().ln() - small.abs().ln() - predicted).abs() <= 1e-9
 }

@@ -8,6 +8,7 @@ test "a lead defines a field, whose unit says what it measures" with scenarios {
     (north, south) = (open_facility("north"), open_facility("south"))
     viscosity = `{"name":"viscosity","unit":"Pa*s"}`
     expect hire(north, "north", "researcher").post(fields, viscosity).status() == 403
+    expect south.post(fields, viscosity).status() == 403
     expect north.post(fields, viscosity).json_at("dimension")
       == `{"length":"-1","mass":"1","time":"-1","temperature":"0"}`
     expect south.post("/facilities/south/fields", viscosity).status() == 409

@@ -1,7 +1,7 @@
 import json
 import tasks
 import server/scenarios
-import ./scenes { define_fields, enter_run, open_facility, post_formula, with_server }
+import ./scenes { define_fields, enter_run, hire, open_facility, post_formula, with_server }
 
 const units = "/facilities/north/units"
 
@@ -16,8 +16,9 @@ test "a definition can be deleted only by its facility's lead, and then defined 
       expect north.delete(path).status() == 404
     }
 
+    technician = hire(north, "north", "technician")
     for path in ["/units/yd", "/fields/span", "/formulas/two"] {
-      expect south.delete(path).status() == 403
+      expect south.delete(path).status() == 403 and technician.delete(path).status() == 403
       expect north.delete(path).status() == 204 and north.delete(path).status() == 404
     }
 
