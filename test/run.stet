@@ -1,0 +1,86 @@
+// Sends the built server its largest requests, and checks that a run is really on the disk.
+// PROGRAM is the server's path, and PORT and URL say where it listens.
+import exec
+import json { Json }
+import settings
+import web
+
+data Value is Json { value: F64, unit: Text }
+
+fn start() -> exec.Child {
+  program = settings.program("PROGRAM") else panic("PROGRAM isn't set")
+  admin: List<exec.EnvVar> = [
+    exec.EnvVar { name: "ADMIN_NAME", value: "admin" },
+    exec.EnvVar { name: "ADMIN_PASSWORD", value: "a long password" },
+  ]
+  options = exec.Start {
+    output: :pipe,
+    error: :inherit,
+    overrides: exec.any_environment(),
+    settings: admin,
+  }
+
+  :started(server) = exec.start(program, options) else panic("the server didn't start")
+  if Exec.stream(server, :output)?.next() is none { panic("the server didn't start") }
+  server
+}
+
+fn post(api: web.Client, path: Url, body: Str) -> json.Tree { api.post_json<json.Tree>(path, body) }
+
+fn field_name(i: Int) -> Text { "f{i.zero_pad(63)}" }
+
+fn main() {
+  url = settings.url("URL") else panic("URL isn't set")
+  var api = web.Client { site: web.site(url) }, server = start()
+  token = post(api, "/login", `{"name":"admin","password":"a long password"}`).at("token").text()
+  api.auth = web.bearer_from_secret(copy token, url)
+  for facility in ["north", "south"] {
+    _ = post(api, "/facilities", json.object().put("name", facility).finish())
+    _ = api.request("/facilities/{facility}/people/admin", web.Request {
+      method: "PUT",
+      body: :json(`{"role":"lead"}`),
+    })
+  }
+
+  // A run with the most fields, each with the longest name.
+  var readings = Map<Text, Value>()
+  for i in 0..500 {
+    _ = post(
+      api,
+      "/facilities/north/fields",
+      json.object().put("name", field_name(i)).put("unit", "m").finish(),
+    )
+    readings[field_name(i)] = Value { value: 1.0, unit: "ft" }
+  }
+
+  run = json.object().put("label", "x".repeat(200)).put("readings", readings).finish()
+  id = post(api, "/facilities/north/runs", run).at("id").text()
+  _ = post(api, "/facilities/south/runs", run)
+
+  // The longest and the deepest formulas.
+  for (name, expression) in [
+    ("long", "1+".repeat(499) + "1"),
+    ("deep", "(".repeat(63) + "1" + ")".repeat(63)),
+  ] {
+    _ = post(
+      api,
+      "/facilities/south/formulas",
+      json.object().put("name", name).put("expression", expression).finish(),
+    )
+  }
+
+  _ = exec.stop(server, :kill, 0s)
+  server = start()
+  values = api.get_json<json.Tree>("/runs/{id}").at("values")
+  if values.at(field_name(499)).at("value").float() != 0.3048 { panic("a reading is wrong") }
+  if values.at("long").at("value").float() != 500.0 { panic("a formula is wrong") }
+
+  // The most fields to combine, and a search by all of their groups.
+  offered =
+    post(api, "/groups", json.object().put("fields", List.filled_by(32, field_name)).finish())
+  groups = offered.at("groups").items().map(group => group.at("expression").text())
+  found = post(api, "/search", json.object().put("run", id).put("groups", groups).finish())
+  if groups.size != 31 or found.at("total").int() != 1 { panic("the other run wasn't found") }
+
+  if exec.stop(server, :term, 10s) is not :exited(0) { panic("the server didn't stop cleanly") }
+}
