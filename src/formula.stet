@@ -25,7 +25,42 @@ fn from_dimension(of: Dimension) -> Inferred {
   Inferred { dimension: of, kind: if of == dimension.temperature { none } else { :ordinary } }
 }
 
+// A formula's dimension by the textbook's rules. It has none if any sum in it, however deep, joins
+// unlike dimensions.
+spec fn dimension_of(catalog: Catalog, node: Node) -> Dimension? {
+  match node.shape {
+    :number(_) => dimension.unitless
+    :measured(_, written) => unit_dimension(catalog, written)
+    :name(name) => catalog.quantities.row(name)?.unit.measure.dimension
+    :negate(operand) => dimension_of(catalog, operand)
+    :call(name, argument) => {
+      inner = try dimension_of(catalog, argument)
+      match try Function.from_name(name) {
+        :abs => inner
+        :sqrt => inner.to_the(fraction.half)
+        :ln | :exp | :sin | :cos | :tan => if inner == dimension.unitless { inner } else { none }
+      }
+    }
+    :binary(operator, left, right) => {
+      (a, b) = (try dimension_of(catalog, left), try dimension_of(catalog, right))
+      match operator {
+        :add | :subtract => if a == b { a } else { none }
+        :multiply => a.times(b)
+        :divide => a.over(b)
+        :power if b != dimension.unitless => none
+        :power => if a == dimension.unitless { a } else { a.to_the(try right.exact_value()) }
+      }
+    }
+  }
+}
+
+fn unit_dimension(catalog: Catalog, written: Node) -> Dimension? {
+  (catalog.evaluate_unit(written) catch _ { return none }).measure.dimension
+}
+
 pub fn infer(catalog: Catalog, node: Node) -> Inferred {
+  claim if succeeds { dimension_of(catalog, node) == result.dimension }
+
   match node.shape {
     :number(_) => pure_number
     :measured(_, written) => known(catalog.evaluate_unit(written).measure)
@@ -79,9 +114,8 @@ fn kind_of_sum(sum: Node, operator: Operator, left: Kind?, right: Kind?) -> Kind
 }
 
 fn product(node: Node, operator: Operator, a: Inferred, b: Inferred) -> Inferred {
-  // A multiple of a difference is a difference, while a multiple of a temperature may be either.
-  if a.kind == :temperature_difference and b == pure_number { return a }
-  if b.kind == :temperature_difference and a == pure_number and operator is :multiply { return b }
+  claim if succeeds and operator is :multiply { a.dimension.times(b.dimension) == result.dimension }
+  claim if succeeds and operator is :divide { a.dimension.over(b.dimension) == result.dimension }
 
   combined = if operator is :multiply {
     a.dimension.times(b.dimension)
@@ -89,7 +123,11 @@ fn product(node: Node, operator: Operator, a: Inferred, b: Inferred) -> Inferred
     a.dimension.over(b.dimension)
   }
 
-  from_dimension(unit.fitted(combined, node))
+  // A multiple of a difference is a difference, while a multiple of a temperature may be either.
+  is_difference = (a.kind == :temperature_difference and b == pure_number)
+    or (b.kind == :temperature_difference and a == pure_number and operator is :multiply)
+  inferred = from_dimension(unit.fitted(combined, node))
+  if is_difference { Inferred { ..inferred, kind: :temperature_difference } } else { inferred }
 }
 
 // A pure number can have any pure number as its exponent, as in `ratio^((gamma - 1)/gamma)`.
@@ -129,6 +167,10 @@ pub fn define(
   expression: Source,
   declared: Source?,
 ) -> Quantity {
+  claim if succeeds {
+    dimension_of(catalog, syntax.parse(expression)) == result.unit.measure.dimension
+  }
+
   root = syntax.parse(expression)
   inferred = infer(catalog, root)
   unit_text = declared else default_unit(inferred, root)
