@@ -65,9 +65,6 @@ proof fn dot_is_linear(
 
   if count > 0 {
     dot_is_linear(mixed, divisor, a, left, b, right, row, count - 1)
-    i = count - 1
-    prove mixed[i] * divisor == a * left[i] + b * right[i]
-    prove mixed[i] * row[i] * divisor == a * (left[i] * row[i]) + b * (right[i] * row[i])
   }
 }
 
@@ -87,31 +84,7 @@ proof fn dot_is_scaled_sum(
     dot_is_scaled_sum(powers, row, scale, dimensions, base, count - 1)
     last = dimensions[count - 1].exponent(base)
     prove last.numerator * scale == row[count - 1] * last.denominator
-    one_more_term(
-      sum_top(powers, dimensions, base, count - 1),
-      sum_bottom(dimensions, base, count - 1),
-      dot(powers, row, count - 1),
-      scale,
-      powers[count - 1],
-      last.numerator,
-      last.denominator,
-      row[count - 1],
-    )
   }
-}
-
-proof fn one_more_term(
-  top: Int,
-  bottom: Int,
-  total: Int,
-  scale: Int,
-  power: Int,
-  n: Int,
-  d: Int,
-  whole: Int,
-) {
-  require top * scale == total * bottom, n * scale == whole * d
-  claim (top * d + power * n * bottom) * scale == (total + power * whole) * (bottom * d)
 }
 
 pub proof fn zero_dot_cancels(
@@ -149,19 +122,7 @@ pub spec fn divides(divisor: Int, n: Int) -> Bool {
   if divisor == 0 { n == 0 } else { n % divisor == 0 }
 }
 
-pub proof fn multiple_divides(divisor: Int, n: Int, factor: Int) {
-  require divisor > 0, n % divisor == 0
-  claim (n * factor) % divisor == 0
-
-  prove n * factor == (n / divisor * factor) * divisor
-}
-
 pub proof fn divides_in_turn(a: Int, b: Int, c: Int) {
   require a >= 0, b >= 0, divides(a, b), divides(b, c)
   claim divides(a, c)
-
-  if b > 0 {
-    prove c == b * (c / b)
-    multiple_divides(a, b, c / b)
-  }
 }

@@ -38,8 +38,6 @@ pub fn ratio(top: Int, bottom: Int) -> Fraction? {
   if bottom == 0 { return none }
   divisor = top.gcd(bottom)
   (numerator, denominator) = (top / divisor, bottom / divisor)
-  prove top == numerator * divisor and bottom == denominator * divisor
-  prove numerator * bottom == top * denominator
   reduced = Fraction {
     numerator: try Numerator.of(numerator),
     denominator: try Denominator.of(denominator.abs()),

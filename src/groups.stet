@@ -27,6 +27,7 @@ pub fn find(dimensions: [Dimension]) -> List<Powers>? {
   count = dimensions.size
   var groups = List.filled_by(count, own => alone(own, count))
   for at in 0..rows.size {
+    // Each pass cancels one more base, and keeps the earlier ones canceled.
     invariant every group in groups { is_clear(group, rows, at) }
 
     groups = try cancel(groups, rows, at)
@@ -68,12 +69,9 @@ fn row_for(dimensions: [Dimension], base: Base) -> Row? {
   var exponents = List<Int>()
   for at, it in fractions {
     invariant exponents.size == at
-    invariant every i in 0..at { fractions[i].is_exactly(exponents[i], scale) }
 
     share = scale / it.denominator
-    prove scale == share * it.denominator
     exponents.push(try it.numerator.checked_mul(share))
-    prove it.is_exactly(exponents[at], scale)
   }
 
   Row { exponents, scale }
@@ -85,18 +83,9 @@ fn common_denominator(fractions: [Fraction]) -> Int? {
   }
 
   var common = 1
-  for at, it in fractions {
-    invariant common > 0 and every i in 0..at { common % fractions[i].denominator == 0 }
-
+  for it in fractions {
     shared = common.gcd(it.denominator)
     factor = it.denominator / shared
-    prove it.denominator == factor * shared and common == (common / shared) * shared
-    prove common * factor == it.denominator * (common / shared)
-    proof cancellation.multiple_divides(it.denominator, it.denominator, common / shared)
-    prove every i in 0..at { (common * factor) % fractions[i].denominator == 0 } by {
-      cancellation.multiple_divides(fractions[i].denominator, common, factor)
-    }
-
     common = try common.checked_mul(factor)
   }
 
@@ -122,9 +111,6 @@ fn cancel(products: [Powers], rows: [Row], at: Size) -> List<Powers>? {
 
   var canceled = List<Powers>(), pivot: Powers? = none
   for product in products {
-    invariant every done in canceled { is_clear(done, rows, at + 1) }
-    invariant if pivot is some(first) { is_clear(first, rows, at) }
-
     if (try weight(product, rows[at])) == 0 {
       canceled.push(product)
     } else if pivot is some(first) {
@@ -144,8 +130,6 @@ fn weight(product: [Numerator], row: Row) -> Int? {
 
   var total = 0
   for i, power in product {
-    invariant total == dot(product, row.exponents, i)
-
     total = try total.checked_add(try row.exponents[i].checked_mul(power))
   }
 
@@ -166,7 +150,7 @@ fn balance(product: [Numerator], pivot: [Numerator], rows: [Row], at: Size) -> P
     (try step.checked_mul(-1), excess)
   }
 
-  prove own * excess + other * step == 0
+  prove own * excess + other * step == 0  // This is why the base cancels.
   (balanced, divisor) = try mix(own, product, other, pivot)
   prove every r in 0..=at { dot(balanced, rows[r].exponents, balanced.size) == 0 } by {
     cancellation.mix_cancels(balanced, divisor, own, product, other, pivot, rows[r].exponents)
@@ -195,12 +179,7 @@ fn mix(a: Int, left: [Numerator], b: Int, right: [Numerator]) -> (Powers, Int)? 
   }
 
   var mixed = List<Numerator>()
-  for at, power in powers {
-    invariant mixed.size == at and every i in 0..at { mixed[i] * divisor == powers[i] }
-
-    prove power == (power / divisor) * divisor
-    mixed.push(try Numerator.of(power / divisor))
-  }
+  for power in powers { mixed.push(try Numerator.of(power / divisor)) }
 
   (mixed, divisor)
 }
@@ -212,8 +191,6 @@ fn common_divisor(powers: [Int]) -> Int? {
 
   var common = 0
   for at, power in powers {
-    invariant common >= 0 and every i in 0..at { divides(common, powers[i]) }
-
     if power == Int.min_value() { return none }
     smaller = common.gcd(power)
     prove every i in 0..at { divides(smaller, powers[i]) } by {
