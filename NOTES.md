@@ -25,3 +25,53 @@
    whatever units they were entered in.
 7. Only leads define things, only a facility's own people change its runs, and someone with no role
    sees nothing.
+
+## Other rules
+
+People
+- An administrator may read everything and appoint people anywhere, but needs a role to define
+  things or enter runs. A lead may appoint or dismiss any of their facility's people, even a lead.
+- A person has one role at a facility, and may have roles at several.
+- Accounts and facilities are never removed. A run is corrected by deleting it and entering it again.
+
+Names
+- A name is a letter and up to 63 more ASCII letters, digits or underscores, and case matters.
+- Fields and formulas share one set of names, and units have their own. A new unit's name can't
+  begin with `delta_`.
+
+Temperatures
+- Only a scale's name on its own is a temperature. A compound unit that comes out in degrees is a
+  difference. `K` and `degR` may be part of a compound unit, and `degC` and `degF` may not.
+- Only a temperature scale can have an offset, so there's no unit for gauge pressure. Each new scale
+  gets a `delta_` unit.
+- A temperature below absolute zero is refused. In a product or a power, a temperature counts from
+  absolute zero.
+- A difference times or over a pure number is a difference. Any other product, power or negated
+  temperature that comes out in degrees could be either, and so could a sum that has one.
+
+Values
+- Values are 64-bit floats, kept in SI units to 15 digits and shown to 12. A run also keeps each
+  reading as it was entered, and every reading needs a unit.
+- An angle is a pure number, in radians.
+- A formula with no `unit` is shown in SI units. `GET /runs/:id` shows every formula that the run has
+  the fields for, even one that was defined later.
+- A formula is listed as `undefined` for a run if any step divides by zero, takes a root of a
+  negative number or leaves a float's range, or if it gives a temperature below absolute zero.
+
+Combinations and searches
+- Combinations have whole exponents in lowest terms. There's one for each field whose dimension can
+  be made from those listed before it, and that field is above the line, and in no other.
+- A search takes any unitless expressions. A run's `deviation` is the largest of
+  |value / reference - 1| over them, rounded to nine places, and matches if it's at most the
+  tolerance. Only 0 matches a reference of 0.
+- Matches come closest first, and then oldest first. Other facilities' runs that have no value for
+  an expression are counted as `not_comparable`.
+
+Limits
+- A facility has up to 500 units, 500 fields and formulas together, and 100,000 runs. A run has up
+  to 500 readings, and a request's body is up to 64 KiB.
+- An expression has up to 1,000 characters and 64 levels. With the formulas that it names written
+  out, it has up to 1,000 steps, as do all of a search's expressions together.
+- A request names up to 32 fields to combine, or 32 expressions to search by.
+- An exponent's numerator and denominator are each up to 1,000,000,000. Past that, or if finding
+  the combinations needs numbers that are too large, the request is refused.

@@ -1,4 +1,117 @@
 # Wind tunnel quantity tables
 
-An HTTP service that checks the dimensions of measurements and formulas, and finds comparable runs
-across wind tunnels. SPEC.md describes it.
+An HTTP service for an aeronautics center. Facility leads define units, measured fields and
+formulas, and the service works out and checks their dimensions. Technicians enter runs in any
+compatible unit. Researchers ask which combinations of some fields are unitless, and search the
+other facilities for runs with similar values.
+
+## Running it
+
+    stet build
+    ADMIN_NAME=admin ADMIN_PASSWORD='a long password' tmp/main
+
+It listens on `HOST`:`PORT` (127.0.0.1:8080), and keeps its data in the folder `DATA` (data).
+
+## A tour
+
+```sh
+URL=http://127.0.0.1:8080
+TOKEN=$(curl -s $URL/login --json '{"name":"admin","password":"a long password"}' |
+  sed 's/.*"token":"\([^"]*\)".*/\1/')
+api() { curl -s -w '\n' -X "$1" "$URL$2" -H "Authorization: Bearer $TOKEN" ${3:+--json "$3"}; }
+
+# Two tunnels. For this tour, the administrator leads both.
+for tunnel in north south; do
+  api POST /facilities "{\"name\":\"$tunnel\"}"
+  api PUT /facilities/$tunnel/people/admin '{"role":"lead"}'
+done
+
+api POST /facilities/north/units '{"name":"kt","factor":1852,"base":"m/h"}'
+api POST /facilities/north/fields '{"name":"speed","unit":"m/s"}'
+api POST /facilities/north/fields '{"name":"chord","unit":"m"}'
+api POST /facilities/north/fields '{"name":"nu","unit":"m^2/s"}'
+api POST /facilities/north/formulas '{"name":"transit","expression":"chord/speed","unit":"ms"}'
+
+# This is refused, with "part":"speed + chord".
+api POST /facilities/north/formulas '{"name":"bad","expression":"2 * (speed + chord)"}'
+
+RUN=$(api POST /facilities/north/runs '{"label":"full size","readings":{
+  "speed":{"value":50,"unit":"m/s"}, "chord":{"value":0.6,"unit":"m"},
+  "nu":{"value":1.5e-5,"unit":"m^2/s"}}}' | cut -d'"' -f4)
+api POST /facilities/south/runs '{"label":"half size","readings":{
+  "speed":{"value":190,"unit":"kt"}, "chord":{"value":12,"unit":"in"},
+  "nu":{"value":15,"unit":"mm^2/s"}}}'
+api GET /runs/$RUN
+
+# This suggests speed*chord/nu, and the search finds "half size", which is 0.7% away.
+api POST /groups '{"fields":["nu","speed","chord"]}'
+api POST /search "{\"run\":\"$RUN\",\"groups\":[\"speed*chord/nu\"],\"tolerance\":0.02}"
+```
+
+## Routes
+
+Anyone can join, but sees nothing until they have a role at a facility: `lead`, `technician` or
+`researcher`. Any role reads all of the center's data, and allows changes only at its own facility.
+
+| Route | Body (`?` is optional) | Who |
+|-|-|-|
+| `POST /join`, `POST /login` | `name`, `password` | anyone |
+| `POST /logout` | | any account |
+| `GET /healthz` | | anyone |
+| `POST /facilities` | `name`, `description?` | administrator |
+| `PUT`, `DELETE /facilities/:facility/people/:name` | `role`, for PUT | administrator, lead |
+| `POST /facilities/:facility/units` | `name`, `base`, `factor?`, `offset?`, `description?` | lead |
+| `POST /facilities/:facility/fields` | `name`, `unit`, `description?` | lead |
+| `POST /facilities/:facility/formulas` | `name`, `expression`, `unit?`, `description?` | lead |
+| `DELETE /units/:name`, `/fields/:name`, `/formulas/:name` | | lead, while nothing uses it |
+| `POST /facilities/:facility/runs` | `label`, `readings` | lead, technician |
+| `DELETE /runs/:id` | | lead, technician |
+| `GET /facilities`, `/facilities/:facility/people`, `/runs/:id` | | any role |
+| `GET /units`, `/fields`, `/formulas`, `/facilities/:facility/runs` | | any role |
+| `POST /convert` | `value`, `from`, `to` | any role |
+| `POST /groups` | `fields`, which may name formulas too | any role |
+| `POST /search` | `run`, `groups`, `tolerance?` (0.05), `skip?`, `limit?` | any role |
+
+The lists of units, fields, formulas and runs come in pages: pass `?limit=` (50, and at most 200),
+and a page's `next` as `?from=`. A write that's repeated with the same `Idempotency-Key` header is
+saved once. A unit or a formula that makes no sense gets 422, with an `error` code, a `message`, and
+where there is one, the `part` at fault and its `start`, counted from 0.
+
+## Units and formulas
+
+A **unit** is names joined by `*`, `/` and `^`, as in `J/(kg*K)` or `m^(1/2)`, and `1` is a pure
+number. `GET /units` lists the standard names. In a new unit, x is `factor * x + offset` of `base`.
+
+A **formula** has fields, earlier formulas, numbers, constants such as `287.05 [J/(kg*K)]`,
+`+ - * / ^`, and `sqrt`, `abs`, `ln`, `exp`, `sin`, `cos` and `tan`. A quantity that has a dimension
+needs an exact exponent, such as `2`, `0.5` or `(1/3)`. Exponents are sent as text, such as `"-3/2"`.
+
+**Temperatures** are in `K`, `degC`, `degF` or `degR`, and their **differences** are in `delta_K`,
+`delta_degC` and so on. Neither is accepted for the other, even between `K` and `delta_K`. One
+temperature minus another is a difference, and adding two is refused. If a formula's result could be
+either, as with `p/(density*R)`, its `unit` has to say which.
+
+## What's proved, and what's tested
+
+Proved, for every call that returns:
+- An accepted formula has no sum or difference of unlike dimensions, however deep, and its unit has
+  the dimension that follows from its parts. This is about the formula as it was parsed.
+- Adding, multiplying or dividing exponents gives the exact fraction or no answer, and never a
+  rounded one.
+- In each combination that's found for a list of dimensions, length, mass, time and temperature all
+  have an exponent of exactly zero.
+- A conversion, or a reading for a field, is accepted only if the two units have the same dimension,
+  and one isn't a temperature while the other is a difference.
+
+Checked at every change to the data: who may add or remove what, that no run or definition is
+edited, that a definition in use stays, and the quotas.
+
+Only tested:
+- Reading formulas, units and written exponents, that sound ones are accepted, and which part a
+  refusal names.
+- Which units and formulas are temperatures and which are differences, and all arithmetic on values.
+- That the combinations are independent and none is left out, and writing them as text.
+- The search, who may read, and that saved runs survive crashes and disk failures.
+
+test/run.stet sends the built server its largest requests. `slow/full_facility.py tmp/main` fills a
+facility with 100,000 runs. A usual search of those took 0.04 s, and the longest allowed took 1.3 s.
