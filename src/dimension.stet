@@ -60,6 +60,13 @@ pub fn Dimension.to_the(self, power: Fraction) -> Dimension? {
 }
 
 pub fn Dimension.over(self, other: Dimension) -> Dimension? {
+  claim if result is some(quotient) {
+    every base: Base {
+      other.exponent(base).times(fraction.whole(-1)) is some(opposite)
+        and @exponent(base).plus(opposite) == quotient.exponent(base)
+    }
+  }
+
   @times(try other.to_the(fraction.whole(-1)))
 }
 
