@@ -29,6 +29,18 @@ pub fn Dimension.exponent(self, base: Base) -> Fraction {
   }
 }
 
+// Two dimensions are `==` just if each of their exponents has the same value.
+pub proof fn like_dimensions_are_equal(a: Dimension, b: Dimension) {
+  claim (a == b) == every base: Base {
+    a.exponent(base).is_exactly(b.exponent(base).numerator, b.exponent(base).denominator)
+  }
+
+  fraction.equal_values_are_equal(a.exponent(:length), b.exponent(:length))
+  fraction.equal_values_are_equal(a.exponent(:mass), b.exponent(:mass))
+  fraction.equal_values_are_equal(a.exponent(:time), b.exponent(:time))
+  fraction.equal_values_are_equal(a.exponent(:temperature), b.exponent(:temperature))
+}
+
 // Returns the dimension of a product, or none if an exponent doesn't fit.
 pub fn Dimension.times(self, other: Dimension) -> Dimension? {
   claim if result is some(product) {

@@ -2,14 +2,17 @@
 // rounds.
 import server/store
 
+part proofs/fraction
+
 // With parts of this size, the cross products in a sum still fit in an Int.
 pub const max_part = 1_000_000_000
 
 pub type Numerator = Int where -max_part <= it <= max_part
 pub type Denominator = Int where 1 <= it <= max_part
 
-// A Fraction is in lowest terms, so `==` compares values.
 pub type Fraction { pub readonly numerator: Numerator, pub readonly denominator: Denominator }
+  // It's in lowest terms, so `==` compares values, as `equal_values_are_equal` shows.
+  claim @numerator.gcd(@denominator) == 1
 
 pub Fraction is store.Row
 
@@ -30,20 +33,38 @@ pub spec fn Fraction.is_exactly(self, top: Int, bottom: Int) -> Bool {
   bottom != 0 and @numerator * bottom == top * @denominator
 }
 
+// Two fractions have the same value just if they're `==`. Dimensions are compared that way.
+pub proof fn equal_values_are_equal(a: Fraction, b: Fraction) {
+  claim (a == b) == a.is_exactly(b.numerator, b.denominator)
+
+  if a.is_exactly(b.numerator, b.denominator) {
+    lowest_terms_are_unique(a.numerator, a.denominator, b.numerator, b.denominator)
+  }
+}
+
 // Returns `top / bottom`, or none if `bottom` is 0 or its lowest terms are too large.
 pub fn ratio(top: Int, bottom: Int) -> Fraction? {
   require top > Int.min_value(), bottom > Int.min_value()
   claim if result is some(exact) { exact.is_exactly(top, bottom) }
+  claim if result is none {
+    every other: Fraction { not other.is_exactly(top, bottom) }
+  }
 
   if bottom == 0 { return none }
   divisor = top.gcd(bottom)
-  (numerator, denominator) = (top / divisor, bottom / divisor)
-  reduced = Fraction {
-    numerator: try Numerator.of(numerator),
-    denominator: try Denominator.of(denominator.abs()),
+  (numerator, denominator) = (top / divisor * bottom.sign(), bottom.abs() / divisor)
+  proof reduced_is_lowest(top, bottom, numerator, denominator)
+  prove every other: Fraction {
+    if other.is_exactly(top, bottom) {
+      other.numerator == numerator and other.denominator == denominator
+    }
+  } by {
+    if other.is_exactly(top, bottom) {
+      lowest_terms_are_unique(other.numerator, other.denominator, numerator, denominator)
+    }
   }
 
-  if denominator < 0 { reduced.negated() } else { reduced }
+  Fraction { numerator: try Numerator.of(numerator), denominator: try Denominator.of(denominator) }
 }
 
 // Reads an unsigned decimal, such as 0.25 or 1.4, exactly.
@@ -61,6 +82,7 @@ pub fn Fraction.to_float(self) -> F64 { F64(@numerator) / F64(@denominator) }
 pub fn Fraction.negated(self) -> Fraction {
   claim result.is_exactly(-@numerator, @denominator)
 
+  proof sign_keeps_lowest(@numerator, @denominator)
   Fraction { numerator: -@numerator, denominator: @denominator }
 }
 

@@ -35,3 +35,15 @@ test "equal values are ==, however they were reached" (
   expect x.plus(y)?.plus(y.negated()) == x
   if c != 0 { expect x.times(y)?.over(y) == x }
 }
+
+type Digits = Int where 0 <= it <= 999_999_999
+type Places = Int where 1 <= it <= 9
+
+test "a decimal is read exactly, with or without zeros at its end" (
+  digits: Digits,
+  places: Places,
+) {
+  scale = Int(10).pow(places)
+  text = "{digits / scale}.{(digits % scale).zero_pad(places)}"
+  expect from_decimal(text + each("", "000")) == of(digits, scale)
+}
