@@ -71,11 +71,52 @@ pub fn Catalog.find_unit(self, name: Str) -> Unit? {
   standard_units.all.get(name) else @units.get(name)?.unit
 }
 
+spec fn Catalog.is_scale(self, name: Str) -> Bool {
+  @find_unit(name) is some(found) and found.measure.kind is :temperature
+}
+
 pub fn Catalog.evaluate_unit(self, node: Node) -> Unit {
+  // Only a scale's name on its own is a temperature.
+  claim if succeeds {
+    (result.measure.kind is :temperature)
+      == (node.shape is :name(name) and not name.starts_with("delta_") and @is_scale(name))
+  }
+
+  // With delta_ in front, it's a difference, in degrees of the same size.
+  claim if succeeds and node.shape is :name(name) and name.strip_prefix("delta_") is some(scale) {
+    result.measure.kind is :temperature_difference
+      and @is_scale(scale)
+      and identical(@find_unit(scale)?.size, some(result.size))
+  }
+
   unit.evaluate(node, name => @find_unit(name))
 }
 
 pub fn Catalog.parse_unit(self, source: Source) -> Unit { @evaluate_unit(syntax.parse(source)) }
+
+// Checks a new unit, in which x is `factor * x + offset` of `base`.
+pub fn Catalog.define_unit(
+  self,
+  facility: Str,
+  description: Description,
+  base: Source,
+  factor: F64,
+  offset: F64,
+) -> DefinedUnit {
+  claim if succeeds { result.unit.measure == @parse_unit(base).measure }
+
+  written = syntax.parse(base)
+  defined = @evaluate_unit(written).scaled(factor, offset)
+  DefinedUnit {
+    facility,
+    description,
+    factor,
+    offset,
+    base,
+    unit: defined,
+    uses: uses.of_unit(written),
+  }
+}
 
 pub fn Catalog.add_unit(edit self, name: Str, take defined: DefinedUnit) {
   if name.starts_with(unit.difference_prefix) {
@@ -89,6 +130,25 @@ pub fn Catalog.add_unit(edit self, name: Str, take defined: DefinedUnit) {
 // `part` is where the name was written, if that's in an expression.
 pub fn Catalog.quantity(self, name: Str, part: refusal.Part? = none) -> Quantity {
   @quantities.get(name) else fail refusal.new(:unknown_name, "Nothing is called `{name}`.", part)
+}
+
+// Checks a new field, which measures whatever its unit does.
+pub fn Catalog.define_field(
+  self,
+  facility: Str,
+  description: Description,
+  unit_text: Source,
+) -> Quantity {
+  claim if succeeds { result.unit.measure == @parse_unit(unit_text).measure }
+
+  written = syntax.parse(unit_text)
+  Quantity {
+    facility,
+    description,
+    unit_text,
+    unit: @evaluate_unit(written),
+    uses: uses.of_unit(written),
+  }
 }
 
 pub fn Catalog.add_quantity(edit self, name: Str, take quantity: Quantity) {

@@ -56,15 +56,7 @@ fn define_field(
 ) -> Response {
   database.write(request, caller, (state, tx) => {
     access.permit(state, tx, facility, :define)
-    unit = state.catalog.parse_unit(new.unit)
-    field = Quantity {
-      facility,
-      description: new.description,
-      unit_text: new.unit,
-      unit,
-      uses: uses.of_unit(syntax.parse(new.unit)),
-    }
-
+    field = state.catalog.define_field(facility, new.description, new.unit)
     state.catalog.add_quantity(new.name, field)
     Created(to_json(new.name, field)).respond()
   })

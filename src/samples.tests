@@ -1,26 +1,18 @@
-// A catalog for the tests of formulas and combinations.
-import ./catalog { Catalog, Quantity }
+// A catalog for the tests of formulas, combinations and searches.
+import ./catalog { Catalog }
 import ./syntax { Source }
-import ./uses
 
-pub fn catalog_of(fields: [(Text, Source)]) -> Catalog {
-  var sample = Catalog {}
-  for (name, unit_text) in fields {
-    unit = sample.parse_unit(unit_text)
-    sample.add_quantity(name, Quantity {
-      facility: "north",
-      description: "",
-      unit_text,
-      unit,
-      uses: uses.Uses {},
-    })
-  }
+pub fn add_unit(edit sample: Catalog, name: Str, factor: F64, base: Source, offset: F64 = 0.0) {
+  sample.add_unit(name, sample.define_unit("north", "", base, factor, offset))
+}
 
-  sample
+pub fn add_field(edit sample: Catalog, name: Str, unit: Source) {
+  sample.add_quantity(name, sample.define_field("north", "", unit))
 }
 
 pub fn aerodynamics() -> Catalog {
-  catalog_of([
+  var sample = Catalog {}
+  for (name, unit) in [
     ("density", "kg/m^3"),
     ("speed", "m/s"),
     ("chord", "m"),
@@ -31,5 +23,9 @@ pub fn aerodynamics() -> Catalog {
     ("air", "degC"),
     ("wall", "K"),
     ("rise", "delta_degF"),
-  ])
+  ] {
+    add_field(edit sample, name, unit)
+  }
+
+  sample
 }

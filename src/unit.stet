@@ -38,7 +38,16 @@ pub fn shown(value: F64) -> F64? { round_to(value + 0.0, shown_digits) }
 pub fn Unit.amount(self, value: F64) -> Amount {
   claim if succeeds { result.measure == @measure }
 
-  from_zero = value + @offset
+  // A temperature is shifted and then scaled, and anything else is only scaled.
+  claim if succeeds and @measure.kind is :temperature {
+    round_to((value + @offset) * @size, kept_digits) == result.si and result.si >= 0.0
+  }
+
+  claim if succeeds and @measure.kind is not :temperature {
+    round_to(value * @size, kept_digits) == result.si
+  }
+
+  from_zero = if @measure.kind is :temperature { value + @offset } else { value }
   si = round_to(from_zero * @size, kept_digits) else fail out_of_range()
   if from_zero != 0.0 and not is_normal(si) { fail out_of_range() }
   if @measure.kind is :temperature and si < 0.0 {
@@ -51,6 +60,7 @@ pub fn Unit.amount(self, value: F64) -> Amount {
 // Returns the value in a unit that's called `name`.
 pub fn Amount.in_unit(self, unit: Unit, name: Str) -> F64 {
   claim if succeeds { unit.measure == @measure }
+  claim if succeeds and @measure.kind is not :temperature { shown(@si / unit.size) == result }
 
   measure.check_same(unit.measure, @measure, name)
   unit.from_si(@si) else fail out_of_range()
@@ -58,6 +68,10 @@ pub fn Amount.in_unit(self, unit: Unit, name: Str) -> F64 {
 
 // Returns an SI value of what this unit measures as it's shown, or none if a float can't hold it.
 pub fn Unit.from_si(self, si: F64) -> F64? {
+  claim if result is some(value) and @measure.kind is not :temperature {
+    shown(si / @size) == value
+  }
+
   from_zero = try shown(si / @size)
   if si != 0.0 and not is_normal(from_zero) { return none }
   if @offset == 0.0 { return from_zero }
@@ -102,6 +116,12 @@ pub fn named(name: Str, find: fn(Str) -> Unit?) -> Unit? {
 
 // Works out a unit such as `J/(kg*K)`. Only a scale's name on its own is a temperature.
 pub fn evaluate(node: Node, find: fn(Str) -> Unit?) -> Unit {
+  claim if succeeds and node.shape is :name(name) {
+    named(name, find) is some(found) and identical(found, result)
+  }
+
+  claim if succeeds and node.shape is not :name(_) { result.measure.kind is not :temperature }
+
   match node.shape {
     :name(name) => named(name, find)
       else fail refusal.new(:unknown_unit, "There's no unit called `{name}`.", node.part)

@@ -52,17 +52,7 @@ fn define(caller: SignedIn<Text>, request: Request, facility: Str, new: NewUnit)
   database.write(request, caller, (state, tx) => {
     access.permit(state, tx, facility, :define)
     NewUnit { name, description, factor, offset, base } = new
-    unit = state.catalog.parse_unit(base).scaled(factor, offset)
-    defined = DefinedUnit {
-      facility,
-      description,
-      factor,
-      offset,
-      base,
-      unit,
-      uses: uses.of_unit(syntax.parse(base)),
-    }
-
+    defined = state.catalog.define_unit(facility, description, base, factor, offset)
     state.catalog.add_unit(name, defined)
     Created(to_json(name, defined)).respond()
   })
