@@ -8,58 +8,32 @@ import ./names { Description }
 import ./program
 import ./refusal
 import ./syntax { Node, Operator, Source }
+import ./textbook { dimension_of, net_temperatures, temperatures_in }
 import ./unit
 import ./uses
+
+const degrees = dimension.temperature
 
 pub type Function = sqrt | abs | ln | exp | sin | cos | tan
 
 // `kind` is none for a result in degrees that could be either a temperature or a difference. Both
 // `p / (density * R)` and `speed^2 / (2 * cp)` are like that, and only a person can tell which.
 pub data Inferred { dimension: Dimension, kind: Kind? }
+  where (kind == :ordinary) == (dimension != degrees)
 
 const pure_number = Inferred { dimension: dimension.unitless, kind: :ordinary }
 
 fn known(of: Measure) -> Inferred { Inferred { dimension: of.dimension, kind: of.kind } }
 
 fn from_dimension(of: Dimension) -> Inferred {
-  Inferred { dimension: of, kind: if of == dimension.temperature { none } else { :ordinary } }
-}
-
-// A formula's dimension by the textbook's rules. It has none if any sum in it, however deep, joins
-// unlike dimensions.
-spec fn dimension_of(catalog: Catalog, node: Node) -> Dimension? {
-  match node.shape {
-    :number(_) => dimension.unitless
-    :measured(_, written) => unit_dimension(catalog, written)
-    :name(name) => catalog.quantities.row(name)?.unit.measure.dimension
-    :negate(operand) => dimension_of(catalog, operand)
-    :call(name, argument) => {
-      inner = try dimension_of(catalog, argument)
-      match try Function.from_name(name) {
-        :abs => inner
-        :sqrt => inner.to_the(fraction.half)
-        :ln | :exp | :sin | :cos | :tan => if inner == dimension.unitless { inner } else { none }
-      }
-    }
-    :binary(operator, left, right) => {
-      (a, b) = (try dimension_of(catalog, left), try dimension_of(catalog, right))
-      match operator {
-        :add | :subtract => if a == b { a } else { none }
-        :multiply => a.times(b)
-        :divide => a.over(b)
-        :power if b != dimension.unitless => none
-        :power => if a == dimension.unitless { a } else { a.to_the(try right.exact_value()) }
-      }
-    }
-  }
-}
-
-fn unit_dimension(catalog: Catalog, written: Node) -> Dimension? {
-  (catalog.evaluate_unit(written) catch _ { return none }).measure.dimension
+  Inferred { dimension: of, kind: if of == degrees { none } else { :ordinary } }
 }
 
 pub fn infer(catalog: Catalog, node: Node) -> Inferred {
   claim if succeeds { dimension_of(catalog, node) == result.dimension }
+  claim if succeeds {
+    net_temperatures(catalog, node) == temperatures_in(result.kind)
+  }
 
   match node.shape {
     :number(_) => pure_number
@@ -169,6 +143,19 @@ pub fn define(
 ) -> Quantity {
   claim if succeeds {
     dimension_of(catalog, syntax.parse(expression)) == result.unit.measure.dimension
+  }
+
+  // Its unit is a temperature or a difference as the formula is. If that can't be told, it's as
+  // the lead declared, and never a guess.
+  claim if succeeds {
+    match net_temperatures(catalog, syntax.parse(expression)) {
+      some(count) => temperatures_in(result.unit.measure.kind) == count
+      none => result.unit.measure.kind is :ordinary or declared is not none
+    }
+  }
+
+  claim if succeeds and declared is some(written) {
+    result.unit.measure == catalog.parse_unit(written).measure
   }
 
   root = syntax.parse(expression)
