@@ -30,6 +30,11 @@ fn from_dimension(of: Dimension) -> Inferred {
 }
 
 pub fn infer(catalog: Catalog, node: Node) -> Inferred {
+  claim succeeds == textbook.is_sound(catalog, node)
+  claim if textbook.unlike_sum(catalog, node) is some(sum) {
+    fails failure and refusal.quotes(failure, sum.part)
+  }
+
   claim if succeeds { dimension_of(catalog, node) == result.dimension }
   claim if succeeds {
     net_temperatures(catalog, node) == temperatures_in(result.kind)
@@ -143,6 +148,11 @@ pub fn define(
 ) -> Quantity {
   claim if succeeds {
     dimension_of(catalog, syntax.parse(expression)) == result.unit.measure.dimension
+  }
+
+  claim if syntax.parse(expression) returns root
+      and textbook.unlike_sum(catalog, root) is some(sum) {
+    fails failure and refusal.quotes(failure, sum.part)
   }
 
   // Its unit is a temperature or a difference as the formula is. If that can't be told, it's as

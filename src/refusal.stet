@@ -23,12 +23,21 @@ pub data Part { text: Text, start: Size }
 
 // Returns a 422. The message and the part are sent to the caller, and only the code is logged.
 pub fn new(code: Code, message: Str, part: Part? = none) -> error.Error {
+  claim if part is some(quoted) { quotes(result, quoted) }
+
   var values: List<(Text, Text)> = [("message", message)]
   if part is some(quoted) {
     values += [("part", quoted.text), ("start", "{quoted.start}")]
   }
 
   error.with_sentence(error.new(422, code: "{code}"), `{message}`, values)
+}
+
+// Whether a failure is a refusal that quotes this part, and says where it begins.
+pub spec fn quotes(failure: error.Error, part: Part) -> Bool {
+  failure.status == 422
+    and detail(failure, "part") == part.text
+    and detail(failure, "start") == "{part.start}"
 }
 
 // Says which field of the request's body a refusal is about.

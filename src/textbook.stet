@@ -39,9 +39,8 @@ fn unit_measure(catalog: Catalog, written: Node) -> Measure? {
   (catalog.evaluate_unit(written) catch _ { return none }).measure
 }
 
-// How many temperatures a formula adds, less those that it subtracts. That's how many degrees its
-// value would move if every scale's zero moved by one, so it's 1 for a temperature and 0 for a
-// difference. It's none if the formula isn't in degrees, or if that can't be told.
+// How many temperatures a formula adds, less those that it subtracts. That's 1 for a temperature,
+// and 0 for a difference. It's none if the formula isn't in degrees, or if that can't be told.
 pub spec fn net_temperatures(catalog: Catalog, node: Node) -> Int? {
   match node.shape {
     :number(_) | :binary(:power, _, _) => none
@@ -77,4 +76,33 @@ pub spec fn temperatures_in(kind: Kind?) -> Int? {
 
 pub spec fn is_pure(catalog: Catalog, node: Node) -> Bool {
   dimension_of(catalog, node) == dimension.unitless
+}
+
+// Whether a formula has a dimension, and no part of it comes to two temperatures or to minus one.
+pub spec fn is_sound(catalog: Catalog, node: Node) -> Bool {
+  dimension_of(catalog, node) is not none
+    and net_temperatures(catalog, node) is none | some(0 | 1)
+    and match node.shape {
+      :number(_) | :measured(_, _) | :name(_) => true
+      :negate(operand) | :call(_, operand) => is_sound(catalog, operand)
+      :binary(_, left, right) => is_sound(catalog, left) and is_sound(catalog, right)
+    }
+}
+
+// The sum or difference whose sides are sound but unlike, if that's the formula's first mistake.
+pub spec fn unlike_sum(catalog: Catalog, node: Node) -> Node? {
+  match node.shape {
+    :number(_) | :measured(_, _) | :name(_) => none
+    :call(name, _) if Function.from_name(name) is none => none
+    :negate(operand) | :call(_, operand) => unlike_sum(catalog, operand)
+    :binary(_, left, _) if not is_sound(catalog, left) => unlike_sum(catalog, left)
+    :binary(_, _, right) if not is_sound(catalog, right) => unlike_sum(catalog, right)
+    :binary(:add | :subtract, left, right) => if dimension_of(catalog, left)
+        != dimension_of(catalog, right) {
+      node
+    } else {
+      none
+    }
+    :binary(:multiply | :divide | :power, _, _) => none
+  }
 }
