@@ -49,8 +49,9 @@ test "between any two scales, a temperature is shifted and a difference is only 
       if kelvins < 0.0 {
         expect outcome(() => _ = sample.convert(value, from.name, to.name)) == "below_absolute_zero"
       } else {
-        // Twelve digits are shown, counted from absolute zero.
-        noise = 1e-11 * (kelvins + to.zero.abs()) / to.degree
+        // Twelve digits are shown, counted from absolute zero. Close to that, `kelvins` has lost
+        // digits of its own, since it's what's left of two much larger floats.
+        noise = (1e-11 * (kelvins + to.zero.abs()) + 1e-14 * from.zero.abs()) / to.degree
         expect (sample.convert(value, from.name, to.name) - (kelvins - to.zero) / to.degree).abs()
           <= noise
       }
