@@ -64,7 +64,7 @@ test "a sum of temperatures that has no meaning is refused" {
 }
 
 type Piece = leaf(Leaf) | join(Operator) | root | cube
-type Leaf = density | speed | chord | pressure
+type Leaf = density | speed | chord | pressure | air | rise | gust | coolant
 
 // Builds a formula from pieces in postfix order.
 fn written(pieces: [Piece]) -> Text {

@@ -1,5 +1,6 @@
 // A catalog for the tests of formulas, combinations and searches.
 import ./catalog { Catalog }
+import ./formula
 import ./syntax { Source }
 
 pub fn add_unit(edit sample: Catalog, name: Str, factor: F64, base: Source, offset: F64 = 0.0) {
@@ -10,8 +11,14 @@ pub fn add_field(edit sample: Catalog, name: Str, unit: Source) {
   sample.add_quantity(name, sample.define_field("north", "", unit))
 }
 
+pub fn add_formula(edit sample: Catalog, name: Str, expression: Source) {
+  sample.add_quantity(name, formula.define(sample, "north", "", expression, none))
+}
+
 pub fn aerodynamics() -> Catalog {
   var sample = Catalog {}
+  add_unit(edit sample, "kt", 1852.0, "m/h")
+  add_unit(edit sample, "degRe", 1.25, "degC")  // Réaumur's scale
   for (name, unit) in [
     ("density", "kg/m^3"),
     ("speed", "m/s"),
@@ -23,6 +30,8 @@ pub fn aerodynamics() -> Catalog {
     ("air", "degC"),
     ("wall", "K"),
     ("rise", "delta_degF"),
+    ("gust", "kt"),
+    ("coolant", "degRe"),
   ] {
     add_field(edit sample, name, unit)
   }

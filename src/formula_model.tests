@@ -1,0 +1,253 @@
+// Compares the handling of drawn formulas, from their text to the value that's shown, with a model
+// of the rules in NOTES.md. The model writes the text itself, so it knows where each part is.
+import ./catalog { Catalog, Quantity }
+import ./dimension { Base }
+import ./formula
+import ./refusal
+import ./refusals { outcome }
+import ./run
+import ./samples
+import ./syntax { Source }
+
+type Sort = ordinary | temperature | difference | either
+
+// `si` is the value in `readings`, as it would be worked out by hand.
+table Leaf | text: Str         | exponents: [Int; 4] | sort: Sort   | si: F64 {
+  air      | "air"             | [0, 0, 0, 1]        | :temperature | 293.15
+  rise     | "rise"            | [0, 0, 0, 1]        | :difference  | 5.0
+  coolant  | "coolant"         | [0, 0, 0, 1]        | :temperature | 283.15
+  frost    | "-4 [degRe]"      | [0, 0, 0, 1]        | :temperature | 268.15
+  step     | "2 [delta_degRe]" | [0, 0, 0, 1]        | :difference  | 2.5
+  chill    | "chill"           | [0, 0, 0, 1]        | :difference  | 10.0
+  two      | "2"               | [0, 0, 0, 0]        | :ordinary    | 2.0
+  chord    | "chord"           | [1, 0, 0, 0]        | :ordinary    | 0.6096
+  gust     | "gust"            | [1, 0, -1, 0]       | :ordinary    | 18.52
+  drag     | "drag"            | [1, 1, -2, 0]       | :ordinary    | 3000.0
+}
+
+fn sample_catalog() -> Catalog {
+  var sample = samples.aerodynamics()
+  samples.add_formula(edit sample, "chill", "air - coolant")
+  sample
+}
+
+fn readings(sample: Catalog) -> Map<Text, run.Reading> {
+  entered: List<(Text, F64, Source)> = [
+    ("air", 68.0, "degF"),
+    ("rise", 4.0, "delta_degRe"),
+    ("coolant", 8.0, "degRe"),
+    ("chord", 2.0, "ft"),
+    ("gust", 36.0, "kt"),
+    ("drag", 3.0, "kN"),
+  ]
+  Map.of(entered, ((name, value, unit)) => (name, run.reading(sample, name, value, unit)))
+}
+
+// How tightly a text holds together, from least to most.
+type Binding = sum | product | factor | atom
+
+// A formula's first mistake.
+data Fault { code: Text, part: Text, start: Int }
+
+// A formula so far. Floats hold these exponents exactly, since they're only ever halved. `si` is
+// NaN if it's undefined.
+data Term {
+  text: Text,
+  binding: Binding,
+  exponents: List<F64>,
+  sort: Sort,
+  si: F64,
+  fault: Fault? = none,
+}
+
+fn Leaf.term(self) -> Term {
+  binding: Binding = if @text.starts_with("-") { :factor } else { :atom }
+  Term { text: @text, binding, exponents: @exponents.map(it => F64(it)), sort: @sort, si: @si }
+}
+
+fn Term.is_pure(self) -> Bool { @exponents.all(it => it == 0.0) }
+
+fn Term.between(self, before: Str, after: Str, binding: Binding) -> Term {
+  fault = @fault.map(it => Fault { ..it, start: it.start + before.size })
+  Term { ..self, text: "{before}{@text}{after}", binding, fault }
+}
+
+// Adds parentheses only if they're needed.
+fn Term.at_least(self, binding: Binding) -> Term {
+  if Int(@binding) >= Int(binding) { self } else { @between("(", ")", :atom) }
+}
+
+fn sort_of(exponents: [F64]) -> Sort {
+  if exponents == [0.0, 0.0, 0.0, 1.0] { :either } else { :ordinary }
+}
+
+fn defined_if(is_zero: Bool, value: F64) -> F64 {
+  if value.is_finite() and (is_zero or value.abs() >= F64.smallest_normal()) {
+    value
+  } else {
+    F64.nan()
+  }
+}
+
+// Writes two terms with a symbol between them, and leaves their meaning to the caller.
+fn written(left: Term, symbol: Str, right: Term, binding: Binding) -> Term {
+  first = left.at_least(binding)
+  second = right.at_least(Binding.all[Int(binding) + 1]).between(first.text + symbol, "", binding)
+  Term { ..first, text: second.text, binding, fault: first.fault else second.fault }
+}
+
+fn sum(left: Term, is_addition: Bool, right: Term) -> Term {
+  var term = written(left, if is_addition { " + " } else { "-" }, right, :sum)
+  term.si = defined_if(true, if is_addition { left.si + right.si } else { left.si - right.si })
+  sort: Sort? = match (left.sort, right.sort) {
+    (:either, _) | (_, :either) => :either
+    (:temperature, :temperature) => if is_addition { none } else { :difference }
+    (:difference, :temperature) => if is_addition { :temperature } else { none }
+    else => left.sort
+  }
+
+  if left.exponents == right.exponents and sort is some(known) {
+    return Term { ..term, sort: known }
+  }
+
+  code = if left.exponents == right.exponents { "temperature_mixup" } else { "unlike_dimensions" }
+  Term { ..term, fault: term.fault else Fault { code, part: term.text, start: 0 } }
+}
+
+fn product(left: Term, is_division: Bool, right: Term) -> Term {
+  var term = written(left, if is_division { " /  " } else { "*" }, right, :product)
+  for i, it in right.exponents {
+    term.exponents[i] += if is_division { -it } else { it }
+  }
+
+  is_difference = (left.sort is :difference and right.is_pure())
+    or (left.is_pure() and right.sort is :difference and not is_division)
+  term.sort = if is_difference { :difference } else { sort_of(term.exponents) }
+  term.si = if is_division {
+    defined_if(left.si == 0.0, left.si / right.si)
+  } else {
+    defined_if(left.si == 0.0 or right.si == 0.0, left.si * right.si)
+  }
+
+  term
+}
+
+fn Term.raised(self, power: F64, si: F64) -> Term {
+  exponents = @exponents.map(it => it * power)
+  Term { ..self, exponents, sort: sort_of(exponents), si: defined_if(@si == 0.0, si) }
+}
+
+fn Term.negated(self) -> Term {
+  // Without parentheses, the sign would become part of a constant.
+  inner = if @text.ends_with("]") { @between("(", ")", :atom) } else { @at_least(:factor) }
+  sort = if @sort is :temperature { Sort.either } else { @sort }
+  Term { ..inner.between("-", "", :factor), sort, si: -@si }
+}
+
+// Multiplies a term by a constant that gives it another's dimension, so that sums are often sound.
+fn Term.like(self, other: Term) -> Term {
+  if @exponents == other.exponents { return self }
+  exponents = List.filled_by(4, i => other.exponents[i] - @exponents[i])
+  unit = Base.all.map(base => "{base.si_unit}^{exponents[Int(base)]}").join("*")
+  sort = if sort_of(exponents) is :either { Sort.difference } else { Sort.ordinary }
+  product(self, false, Term { text: "3 [{unit}]", binding: :atom, exponents, sort, si: 3.0 })
+}
+
+type Piece =
+  | leaf(Leaf)
+  | sum(is_addition: Bool, is_made_alike: Bool)
+  | product(is_division: Bool)
+  | negate
+  | abs
+  | root
+  | square
+  | brackets
+
+// Builds a formula from pieces in postfix order. Each step has a leaf, for an operator that would
+// otherwise lack one side.
+type Steps = List<(Piece, Leaf)> where it.size <= 8
+
+fn build(first: Leaf, steps: Steps) -> Term {
+  var stack = List<Term>(), last = first.term()
+  for (piece, spare) in steps {
+    last = match piece {
+      :leaf(leaf) => {
+        stack.push(last)
+        leaf.term()
+      }
+      :sum(is_addition, is_made_alike) => {
+        (left, right) = if stack.pop() is some(top) { (top, last) } else { (last, spare.term()) }
+        sum(left, is_addition, if is_made_alike { right.like(left) } else { right })
+      }
+      :product(is_division) => {
+        (left, right) = if stack.pop() is some(top) { (top, last) } else { (last, spare.term()) }
+        product(left, is_division, right)
+      }
+      :negate => last.negated()
+      :abs => Term { ..last.between("abs(", ")", :atom), si: last.si.abs() }
+      :root => last.between("sqrt (", ")", :atom).raised(0.5, last.si.sqrt())
+      :square => last.at_least(:atom).between("", "^2", :factor).raised(2.0, last.si.pow(2.0))
+      :brackets => last.between("( ", " ) ", :atom)
+    }
+  }
+
+  while stack.pop() is some(top) { last = sum(top, false, last.like(top)) }
+  last
+}
+
+fn define(sample: Catalog, term: Term, unit: Source?) -> Quantity {
+  formula.define(sample, "north", "", term.text, unit)
+}
+
+fn refusal_in(sample: Catalog, term: Term, unit: Source?) -> Text {
+  outcome(() => _ = define(sample, term, unit))
+}
+
+// Defines the formula in a unit in which x is `zero + x * size` in SI units, and reads its value.
+fn expect_shown(sample: Catalog, term: Term, unit: Source?, size: F64, zero: F64 = 0.0) {
+  defined = define(sample, term, unit)
+  expect Base.all.map(base => defined.unit.measure.dimension.exponent(base).to_float())
+    == term.exponents
+
+  program = defined.formula?.program else panic("it's a formula")
+  value = program.value(readings(sample))
+  is_too_cold = defined.unit.measure.kind is :temperature and term.si < 0.0
+  expect (value is none) == (term.si.is_nan() or is_too_cold)
+  shown = defined.unit.from_si(value else return) else panic("it's in range")
+  expect (zero + shown * size - term.si).abs() <= 1e-11 * (term.si.abs() + zero)
+}
+
+test "a drawn formula is refused at its first mistake, or else shows the model's value" (
+  first: Leaf,
+  steps: Steps,
+) {
+  (sample, term) = (sample_catalog(), build(first, steps))
+  if term.fault is some(fault) {
+    _ = define(sample, term, none) catch failure {
+      expect failure.code == fault.code and refusal.detail(failure, "part") == fault.part.trim_end()
+      expect refusal.detail(failure, "start") == "{fault.start}"
+      return
+    }
+
+    panic("it should be refused")
+  }
+
+  match term.sort {
+    :ordinary => expect_shown(sample, term, none, 1.0)
+    :temperature => {
+      expect_shown(sample, term, none, 1.0)
+      expect_shown(sample, term, "degRe", 1.25, zero: 273.15)
+      expect refusal_in(sample, term, "delta_degRe") == "temperature_mixup: delta_degRe"
+    }
+    :difference => {
+      expect_shown(sample, term, none, 1.0)
+      expect_shown(sample, term, "delta_degRe", 1.25)
+      expect refusal_in(sample, term, "degRe") == "temperature_mixup: degRe"
+    }
+    :either => {
+      expect refusal_in(sample, term, none).starts_with("ambiguous_temperature")
+      expect_shown(sample, term, "degRe", 1.25, zero: 273.15)
+      expect_shown(sample, term, "delta_degRe", 1.25)
+    }
+  }
+}
