@@ -52,7 +52,7 @@ fn suggest(caller: SignedIn<Text>, request: Request, wanted: GroupsWanted) -> Su
     "These fields need exponents that are too large to keep exactly.",
   )
 
-  suggested = found.map(group => to_json(wanted.fields, group))
+  suggested = found.filter_map(slot => to_json(wanted.fields, try slot))
   unused = wanted.fields.filter(name => not suggested.any(group => group.exponents.has(name)))
   Suggestions { groups: suggested, unused: unused.map(name => Text(name)) }
 }

@@ -1,19 +1,30 @@
 // Finds the combinations of some quantities in which all units cancel (Buckingham's pi groups).
-import ./cancellation { cancels, divides, dot, is_mix, is_scaled }
+import ./cancellation { Product, divides, dot, ends_at, is_mix, is_scaled, is_unitless }
 import ./dimension { Base, Dimension }
 import ./fraction { Fraction, Numerator }
+
+part proofs/groups
 
 // The power of each quantity in a product. Whole powers lose nothing, since any power of a unitless
 // product is unitless too, and they have a value even if a reading is negative.
 pub type Powers = List<Numerator>
 
-// Returns independent groups from which every other can be made, or none if an exponent doesn't
-// fit. There's one for each quantity whose dimension can be made from earlier ones. It has a
-// positive power of that quantity, which is in no other group.
-pub fn find(dimensions: [Dimension]) -> List<Powers>? {
+// Returns each quantity's own group, if its dimension can be made from those of the earlier ones.
+// The groups are independent, and every other can be made from them. Returns none if an exponent
+// doesn't fit.
+pub fn find(dimensions: [Dimension]) -> List<Powers?>? {
   claim if result is some(found) {
-    every group in found {
-      every base: Base { cancels(group, dimensions, base) }
+    found.size == dimensions.size and every own, slot in found {
+      if slot is some(group) { is_unitless(group, dimensions) and is_own(group, own, found) }
+    }
+  }
+
+  // None is left out. If a quantity and the earlier ones can cancel in any way, it has a group.
+  claim if result is some(found) {
+    every other: Product {
+      every own, slot in found {
+        if is_unitless(other.powers, dimensions) and ends_at(other.powers, own) { slot is not none }
+      }
     }
   }
 
@@ -25,35 +36,42 @@ pub fn find(dimensions: [Dimension]) -> List<Powers>? {
   ]
 
   count = dimensions.size
-  var groups = List.filled_by(count, own => alone(own, count))
+  var groups: List<Powers?> = List.filled_by(count, own => some(alone(own, count)))
   for at in 0..rows.size {
     // Each pass cancels one more base, and keeps the earlier ones canceled.
-    invariant every group in groups { is_clear(group, rows, at) }
+    invariant groups.size == count and are_groups(groups, rows, at) and are_all(groups, rows, at)
 
     groups = try cancel(groups, rows, at)
   }
 
-  prove every i in 0..groups.size {
-    every base: Base { cancels(groups[i], dimensions, base) }
+  prove every own in 0..count {
+    if groups[own] is some(group) { is_unitless(group, dimensions) }
   } by {
-    cancellation.zero_dot_cancels(groups[i], rows[0].exponents, rows[0].scale, dimensions, :length)
-    cancellation.zero_dot_cancels(groups[i], rows[1].exponents, rows[1].scale, dimensions, :mass)
-    cancellation.zero_dot_cancels(groups[i], rows[2].exponents, rows[2].scale, dimensions, :time)
-    cancellation.zero_dot_cancels(
-      groups[i],
-      rows[3].exponents,
-      rows[3].scale,
-      dimensions,
-      :temperature,
-    )
+    if groups[own] is some(group) { clear_is_unitless(group, rows, dimensions) }
+  }
+
+  prove every other: Product {
+    if is_unitless(other.powers, dimensions) { is_clear(other.powers, rows, 4) }
+  } by {
+    clear_is_unitless(other.powers, rows, dimensions)
   }
 
   groups
 }
 
+// Whether `group` has a positive power of quantity number `own`, and has no later quantity, nor any
+// that has a group of its own.
+pub spec fn is_own(group: [Int], own: Int, groups: [Powers?]) -> Bool {
+  ends_at(group, own) and group[own] > 0 and every i in 0..min(own, groups.size) {
+    if groups[i] is not none { group[i] == 0 }
+  }
+}
+
 // The product that has just one of `count` quantities.
 fn alone(own: Size, count: Size) -> Powers {
-  claim result.size == count
+  claim result.size == count and every i, power in result {
+    power == if i == own { 1 } else { 0 }
+  }
 
   List.filled_by(count, i => Numerator(if i == own { 1 } else { 0 }))
 }
@@ -92,31 +110,54 @@ fn common_denominator(fractions: [Fraction]) -> Int? {
   common
 }
 
-// Whether the bases of the first `done` rows cancel in a product.
-spec fn is_clear(product: [Numerator], rows: [Row], done: Int) -> Bool {
-  every r, row in rows {
-    row.exponents.size == product.size
-      and if r < done { dot(product, row.exponents, product.size) == 0 }
-  }
-}
-
 // Uses up the first product in which the base of `rows[at]` doesn't cancel, to cancel it in each of
 // the others.
-fn cancel(products: [Powers], rows: [Row], at: Size) -> List<Powers>? {
+fn cancel(products: [Powers?], rows: [Row], at: Size) -> List<Powers?>? {
   require at < rows.size
-  proved require every product in products { is_clear(product, rows, at) }
+  proved require are_groups(products, rows, at), are_all(products, rows, at)
   claim if result is some(canceled) {
-    every product in canceled { is_clear(product, rows, at + 1) }
+    canceled.size == products.size
+      and are_groups(canceled, rows, at + 1)
+      and are_all(canceled, rows, at + 1)
   }
 
-  var canceled = List<Powers>(), pivot: Powers? = none
-  for product in products {
+  var canceled = List<Powers?>(), pivot: (Size, Powers)? = none
+  for own, slot in products {
+    invariant canceled.size == own and are_groups(canceled, rows, at + 1)
+    invariant every i in 0..own {
+      (canceled[i] is none) == (products[i] is none or pivot?.0 == i)
+    }
+
+    invariant match pivot {
+      some((first, powers)) => first < own
+        and products[first] == powers
+        and not is_clear(powers, rows, at + 1)
+        and are_clear_before(products, first, rows, at + 1)
+      none => are_clear_before(products, own, rows, at + 1)
+    }
+
+    product = slot else {
+      canceled.push(none)
+      continue
+    }
+
     if (try weight(product, rows[at])) == 0 {
       canceled.push(product)
-    } else if pivot is some(first) {
-      canceled.push(try balance(product, first, rows, at))
+    } else if pivot is some((_, powers)) {
+      canceled.push(try balance(product, powers, rows, at))
     } else {
-      pivot = product
+      pivot = (own, product)
+      canceled.push(none)
+    }
+  }
+
+  prove every other: Product {
+    if pivot is some((first, _)) and is_clear(other.powers, rows, at + 1) {
+      not ends_at(other.powers, first)
+    }
+  } by {
+    if pivot is some((first, powers)) and is_clear(other.powers, rows, at + 1) {
+      pivot_never_cancels(other.powers, products, first, powers, rows, at)
     }
   }
 
@@ -140,8 +181,15 @@ fn weight(product: [Numerator], row: Row) -> Int? {
 // `rows[at]`. Whatever canceled in both of them still does.
 fn balance(product: [Numerator], pivot: [Numerator], rows: [Row], at: Size) -> Powers? {
   require at < rows.size
-  proved require is_clear(product, rows, at), is_clear(pivot, rows, at)
+  proved require is_clear(product, rows, at),
+    is_clear(pivot, rows, at),
+    not is_clear(pivot, rows, at + 1)
   claim if result is some(balanced) { is_clear(balanced, rows, at + 1) }
+  claim if result is some(balanced) {
+    balanced.size == product.size and every i in 0..product.size {
+      if pivot[i] == 0 { balanced[i].sign() == product[i].sign() }
+    }
+  }
 
   (excess, step) = (try weight(product, rows[at]), try weight(pivot, rows[at]))
   (own, other) = if step > 0 {

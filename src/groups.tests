@@ -1,8 +1,10 @@
 import ./samples
 
+fn found(dimensions: [Dimension]) -> List<Powers>? { (try find(dimensions)).filter_map(it => it) }
+
 fn groups_of(names: [Str]) -> List<Powers>? {
   sample = samples.aerodynamics()
-  find(names.map(name => sample.quantity(name).unit.measure.dimension))
+  found(names.map(name => sample.quantity(name).unit.measure.dimension))
 }
 
 test "the classic groups are found" {
@@ -16,10 +18,10 @@ test "the classic groups are found" {
 fn of(top: Int, bottom: Int) -> Fraction { fraction.ratio(top, bottom) else panic("it fits") }
 
 test "fractional dimensions cancel exactly, or not at all" {
-  expect find([Dimension { length: of(1, 3) }, Dimension { length: of(-1, 2) }]) == [[3, 2]]
-  expect find([Dimension { length: of(1, 3) }, Dimension { length: of(333, 1000) }])
+  expect found([Dimension { length: of(1, 3) }, Dimension { length: of(-1, 2) }]) == [[3, 2]]
+  expect found([Dimension { length: of(1, 3) }, Dimension { length: of(333, 1000) }])
     == [[-999, 1000]]
-  expect find([Dimension { length: of(1, 1_000_000) }, Dimension { length: of(1_000_000, 1) }])
+  expect found([Dimension { length: of(1, 1_000_000) }, Dimension { length: of(1_000_000, 1) }])
     is none
 }
 
@@ -65,7 +67,7 @@ test "groups cancel, are independent and leave none out" (drawn: Drawn) {
     temperature: of(it[3], 6),
   })
 
-  groups = find(dimensions) else panic("these exponents are small")
+  groups = found(dimensions) else panic("these exponents are small")
   expect groups.size == drawn.size - rank(drawn)
   for group in groups {
     for base in 0..4 {
