@@ -4,7 +4,8 @@ import json { Json }
 import server/http { Request, SignedIn }
 import server/verbs { Verbs }
 import ./access
-import ./dimension
+import ./catalog { Catalog }
+import ./dimension { Dimension }
 import ./fraction
 import ./groups { Powers }
 import ./names { Name }
@@ -22,7 +23,9 @@ pub fn add_routes(edit router: http.Router<Text>) {
 }
 
 type Chosen = List<Name>
-  where 1 <= it.size <= 32 and Set.of(it).size == it.size, "must have 1 to 32 different names"
+  where 1 <= it.size <= 32 and every i in 0..it.size {
+    every j in 0..i { it[i] != it[j] }
+  }, "must have 1 to 32 different names"
 
 data GroupsWanted is Json { fields: Chosen }
 data GroupJson is Json { expression: Text, exponents: Map<Text, Text> }
@@ -30,31 +33,88 @@ data GroupJson is Json { expression: Text, exponents: Map<Text, Text> }
 // `unused` has the fields whose units nothing else can cancel.
 data Suggestions is Json { groups: List<GroupJson>, unused: List<Text> }
 
-fn to_json(fields: Chosen, group: Powers) -> GroupJson {
-  var factors = List<(Text, fraction.Fraction)>()
-  for i, power in group {
-    if power != 0 { factors.push((fields[i], fraction.whole(power))) }
-  }
+// Whether `exponents` has each of a group's powers but the zeros, under the name of its field.
+spec fn are_written(
+  exponents: Map<Text, Text>,
+  fields: [Text],
+  group: [fraction.Numerator],
+) -> Bool {
+  opaque
 
-  GroupJson {
-    expression: dimension.product_text(factors),
-    exponents: Map.of(factors, ((name, power)) => (name, "{power}")),
-  }
+  fields.size == group.size
+    and exponents.size == group.count(power => power != 0)
+    and every i, name in fields {
+      if group[i] != 0 { exponents.get(name) == "{group[i]}" }
+    }
 }
 
-fn suggest(caller: SignedIn<Text>, request: Request, wanted: GroupsWanted) -> Suggestions {
-  dimensions = access.read(caller, request, state => {
-    wanted.fields.map(name => state.catalog.quantity(name).unit.measure.dimension)
-  })
+fn to_json(fields: Chosen, group: Powers) -> GroupJson {
+  require fields.size == group.size
+  claim are_written(result.exponents, fields, group)
+
+  var factors = List<(Text, fraction.Fraction)>(), exponents = Map<Text, Text>()
+  for at, power in group {
+    invariant exponents.size == group[..at].count(it => it != 0)
+    invariant every i in 0..at {
+      if group[i] != 0 { exponents.get(fields[i]) == "{group[i]}" }
+    }
+
+    invariant every i in at..fields.size { not exponents.has(fields[i]) }
+
+    if power == 0 { continue }
+    factors.push((fields[at], fraction.whole(power)))
+    exponents[fields[at]] = "{power}"
+  }
+
+  GroupJson { expression: dimension.product_text(factors), exponents }
+}
+
+fn dimensions_of(catalog: Catalog, fields: Chosen) -> List<Dimension> {
+  claim if succeeds {
+    result.size == fields.size and every i, name in fields {
+      catalog.quantities.row(name)?.unit.measure.dimension == result[i]
+    }
+  }
+
+  fields.map(name => catalog.quantity(name).unit.measure.dimension)
+}
+
+spec fn are_listed(shown: [GroupJson], fields: [Text], found: [Powers?]) -> Bool {
+  slot = found.last() else return shown.is_empty()
+  earlier = found[..found.size - 1]
+  group = slot else return are_listed(shown, fields, earlier)
+  shown.last() is some(last)
+    and are_written(last.exponents, fields, group)
+    and are_listed(shown[..shown.size - 1], fields, earlier)
+}
+
+fn suggestions(fields: Chosen, dimensions: [Dimension]) -> Suggestions {
+  require fields.size == dimensions.size
+
+  // The reply has the exponents of each group that was found, and no others.
+  claim if succeeds {
+    groups.find(dimensions) is some(found) and are_listed(result.groups, fields, found)
+  }
 
   found = groups.find(dimensions) else fail refusal.new(
     :exponent_too_large,
     "These fields need exponents that are too large to keep exactly.",
   )
 
-  suggested = found.filter_map(slot => to_json(wanted.fields, try slot))
-  unused = wanted.fields.filter(name => not suggested.any(group => group.exponents.has(name)))
+  var suggested = List<GroupJson>()
+  for at, slot in found {
+    invariant are_listed(suggested, fields, found[..at])
+
+    if slot is some(group) { suggested.push(to_json(fields, group)) }
+  }
+
+  unused = fields.filter(name => not suggested.any(group => group.exponents.has(name)))
   Suggestions { groups: suggested, unused: unused.map(name => Text(name)) }
+}
+
+fn suggest(caller: SignedIn<Text>, request: Request, wanted: GroupsWanted) -> Suggestions {
+  dimensions = access.read(caller, request, state => dimensions_of(state.catalog, wanted.fields))
+  suggestions(wanted.fields, dimensions)
 }
 
 type Expressions = List<Source> where 1 <= it.size <= 32, "must have 1 to 32 expressions"
