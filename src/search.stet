@@ -6,6 +6,7 @@ import ./refusal
 import ./run { Run }
 import ./state { State }
 import ./syntax { Source }
+import ./textbook
 
 // A share of the reference run's value, so 0.05 is 5% either way.
 pub type Tolerance = F64 where it >= 0.0, "can't be negative"
@@ -20,6 +21,8 @@ pub data Match { id: Text, deviation: F64 }
 pub data Found { matches: List<Match>, not_comparable: Int }
 
 pub fn target(catalog: Catalog, group: Source, reference: Run) -> Target {
+  claim if succeeds { textbook.is_pure(catalog, syntax.parse(group)) }
+
   root = syntax.parse(group)
   formula.check_pure(formula.infer(catalog, root), root)
   compiled = program.compile(catalog, root)
@@ -36,8 +39,27 @@ pub fn target(catalog: Catalog, group: Source, reference: Run) -> Target {
   fail refusal.new(:no_value, "`{root.part.text}` {problem}.", root.part)
 }
 
+// Whether a run has a value for every group, and none is further than `limit` from its target.
+spec fn is_within(run: Run, targets: [Target], limit: F64) -> Bool {
+  every it in targets {
+    it.program.value(run.readings) is some(value) and deviation(value, it.value) <= limit
+  }
+}
+
 // Returns the matches with the closest first, and the oldest first among equals.
 pub fn similar(state: State, reference: Run, targets: [Target], tolerance: Tolerance) -> Found {
+  // It finds each of the other facilities' runs that's within the tolerance, and no others.
+  claim every id: Text {
+    result.matches.any(it => it.id == id)
+      == (state.runs.row(id) is some(run)
+        and run.facility != reference.facility
+        and is_within(run, targets, tolerance))
+  }
+
+  claim every i in 1..result.matches.size {
+    result.matches[i - 1].deviation <= result.matches[i].deviation
+  }
+
   var matches = List<Match>(), not_comparable = 0
   for row in state.runs.all() {
     candidate = row.value()
@@ -55,6 +77,10 @@ pub fn similar(state: State, reference: Run, targets: [Target], tolerance: Toler
 }
 
 fn largest_deviation(candidate: Run, targets: [Target]) -> F64? {
+  claim every limit: Tolerance {
+    is_within(candidate, targets, limit) == (result is some(largest) and largest <= limit)
+  }
+
   var largest = 0.0
   for it in targets {
     largest = max(largest, deviation(try it.program.value(candidate.readings), it.value))
