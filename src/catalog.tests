@@ -80,3 +80,26 @@ test "a lead's scale is part of a compound unit only if it starts at absolute ze
   expect sample.convert(1.0, each("from_zero/m", "delta_from_ice/m"), "K/m") == 2.0
   expect outcome(() => _ = sample.parse_unit("from_ice/m")) == "temperature_mixup: from_ice"
 }
+
+test "absolute zero is accepted on a lead's scale, and nothing colder" {
+  sample = samples.aerodynamics()
+  expect sample.convert(-218.52, "degRe", "K") == 0.0
+  expect outcome(() => _ = sample.convert(-218.520000000001, "degRe", "K")) == "below_absolute_zero"
+}
+
+type Centikelvins = Int where 0 <= it <= 40_000
+
+test "a temperature is kept as the same number, whichever scale it's entered on" (
+  cents: Centikelvins,
+) {
+  (sample, celsius) = (samples.aerodynamics(), cents - 27_315)
+  entered: List<(F64, Source)> = [
+    (F64(celsius) / 100.0, "degC"),
+    (F64(celsius * 18 + 32_000) / 1000.0, "degF"),
+    (F64(celsius * 8) / 1000.0, "degRe"),
+  ]
+
+  for (value, scale) in entered {
+    expect sample.parse_unit(scale).amount(value).si == F64(cents) / 100.0
+  }
+}

@@ -28,6 +28,23 @@ fn round_to(value: F64, digits: Int) -> F64? {
   printf.format_double(value, 'e', digits - 1).to_float()
 }
 
+// Rounds a value at the last place of `larger`, when that's written with this many digits.
+fn round_beside(value: F64, larger: F64, digits: Int) -> F64? {
+  magnitude = try larger.abs().log10().floor().to_int()
+  printf.format_double(value, 'f', max(digits - 1 - magnitude, 0)).to_float()
+}
+
+// A cold temperature is what's left of two larger floats, so their noise reaches its 15 digits, and
+// -268.95 degC isn't quite 4.2 K. `zero` is its scale's zero, in kelvins.
+fn without_noise(kelvins: F64, zero: F64) -> F64 {
+  spec noise = 2.0 * F64.epsilon() * zero.abs()
+  claim identical(result, kelvins) or (result - kelvins).abs() <= noise
+
+  if kelvins.abs() >= zero.abs() { return kelvins }
+  rounded = round_beside(kelvins, zero, kept_digits) else return kelvins
+  if (rounded - kelvins).abs() <= 2.0 * F64.epsilon() * zero.abs() { rounded } else { kelvins }
+}
+
 // Whether a value that shouldn't be 0 has neither overflowed nor lost digits by being too small.
 pub fn is_normal(value: F64) -> Bool { value.is_finite() and value.abs() >= F64.smallest_normal() }
 
@@ -40,16 +57,23 @@ pub fn Unit.amount(self, value: F64) -> Amount {
 
   // A temperature is shifted and then scaled, and anything else is only scaled.
   claim if succeeds and @measure.kind is :temperature {
-    round_to((value + @offset) * @size, kept_digits) == result.si and result.si >= 0.0
+    round_to(without_noise((value + @offset) * @size, @offset * @size), kept_digits) == result.si
+      and result.si >= 0.0
   }
 
   claim if succeeds and @measure.kind is not :temperature {
     round_to(value * @size, kept_digits) == result.si
   }
 
-  from_zero = if @measure.kind is :temperature { value + @offset } else { value }
-  si = round_to(from_zero * @size, kept_digits) else fail out_of_range()
-  if from_zero != 0.0 and not is_normal(si) { fail out_of_range() }
+  unrounded = if @measure.kind is :temperature {
+    without_noise((value + @offset) * @size, @offset * @size)
+  } else {
+    value * @size
+  }
+
+  si = round_to(unrounded, kept_digits) else fail out_of_range()
+  is_zero = si == 0.0 and (value == 0.0 or @offset != 0.0)
+  if not (is_zero or is_normal(si)) { fail out_of_range() }
   if @measure.kind is :temperature and si < 0.0 {
     fail refusal.new(:below_absolute_zero, "A temperature can't be below absolute zero.")
   }
@@ -77,9 +101,7 @@ pub fn Unit.from_si(self, si: F64) -> F64? {
   if @offset == 0.0 { return from_zero }
 
   // Taking off the offset cancels leading digits, which would bring the noise back into view.
-  magnitude = max(from_zero.abs(), @offset.abs()).log10().floor().to_int() else panic("it's finite")
-  places = max(shown_digits - 1 - magnitude, 0)
-  shifted = try printf.format_double(from_zero - @offset, 'f', places).to_float()
+  shifted = try round_beside(from_zero - @offset, max(from_zero.abs(), @offset.abs()), shown_digits)
   shifted + 0.0
 }
 
