@@ -1,0 +1,210 @@
+// Compares the server's searches with exact arithmetic, on drawn runs in drawn units.
+import json { Json }
+import server/scenarios { TestClient }
+import ./scenes { define_fields, enter_run, open_facility, post_formula, with_server }
+
+// Few values make ties, zeros and deviations right at the tolerance likely.
+type Signed = Int where -3 <= it <= 4
+type Warmth = Int where 0 <= it <= 6
+
+// `chord` is in feet, `gust` in knots, and the rest in steps of 50 K. `units` picks the units
+// that they're entered in.
+data Drawn {
+  facility: Facility,
+  chord: Signed?,
+  gust: Signed,
+  air: Warmth,
+  wall: Warmth,
+  rise: Signed?,
+  units: u8,
+}
+
+type Facility = north | south | east
+
+// A value x in SI units is `(x - zero) / size` in this unit.
+data Scale { name: Text, size: F64, zero: F64 = 0.0 }
+
+const lengths = [Scale { name: "m", size: 1.0 }, Scale { name: "in", size: 0.0254 }]
+
+const speeds = [
+  Scale { name: "kt", size: 1852.0 / 3600.0 },
+  Scale { name: "km/h", size: 1.0 / 3.6 },
+]
+
+const scales = [
+  Scale { name: "K", size: 1.0 },
+  Scale { name: "degC", size: 1.0, zero: 273.15 },
+  Scale { name: "degF", size: 1.0 / 1.8, zero: 459.67 / 1.8 },
+  Scale { name: "degRe", size: 1.25, zero: 273.15 },
+]
+
+// Each of these values is a short decimal in each of its units, and is entered as one.
+fn Scale.written(self, si: F64) -> Text { "{((si - @zero) / @size).to_fixed(6)} {@name}" }
+
+fn Drawn.readings(self) -> Text {
+  pick = Int(@units)
+  var readings: List<Text> = [
+    "gust={speeds[pick % 2].written(F64(@gust) * 1852.0 / 3600.0)}",
+    "air={scales[pick % 4].written(F64(@air) * 50.0)}",
+    "wall={scales[pick / 4 % 4].written(F64(@wall) * 50.0)}",
+  ]
+
+  if @chord is some(chord) {
+    readings.push("chord={lengths[pick / 16 % 2].written(F64(chord) * 0.3048)}")
+  }
+
+  if @rise is some(rise) {
+    scale = scales[pick / 64]
+    difference = Scale { name: "delta_{scale.name}", size: scale.size }
+    readings.push("rise={difference.written(F64(rise) * 50.0)}")
+  }
+
+  readings.join(", ")
+}
+
+table Group  | expression: Str {
+  length     | "chord / 1 [ft]"
+  strouhal   | "gust * 1 [ft/kt] / chord"
+  ratio      | "wall / air"
+  heating    | "excess / 50 [delta_degC]"
+  efficiency | "(wall - air) / rise"
+  recovery   | "(outlet - -223.15 [degC]) / wall"
+}
+
+fn open_center() -> List<TestClient> {
+  leads = Facility.all.map(it => open_facility(it.name))
+  for unit in [
+    `{"name":"kt","factor":1852,"base":"m/h"}`,
+    `{"name":"degRe","factor":1.25,"base":"degC"}`,
+  ] {
+    expect leads[1].post("/facilities/south/units", unit).status() == 201
+  }
+
+  fields = [
+    ("chord", "m"),
+    ("gust", "kt"),
+    ("air", "degF"),
+    ("wall", "degRe"),
+    ("rise", "delta_degF"),
+  ]
+  define_fields(leads[0], "north", fields)
+  expect post_formula(leads[0], "excess", "wall - air", "delta_degRe").status() == 201
+  expect post_formula(leads[0], "outlet", "air + rise", "degC").status() == 201
+  leads
+}
+
+data Ratio { top: Int, bottom: Int }
+
+fn ratio(top: Int, bottom: Int) -> Ratio? {
+  if bottom == 0 { none } else { Ratio { top, bottom } }
+}
+
+fn Ratio.to_float(self) -> F64 { F64(@top) / F64(@bottom) }
+
+fn Drawn.value(self, group: Group) -> Ratio? {
+  match group {
+    :length => ratio(try @chord, 1)
+    :strouhal => ratio(@gust, try @chord)
+    :ratio => ratio(@wall, @air)
+    :heating => ratio(@wall - @air, 1)
+    :efficiency => ratio(@wall - @air, try @rise)
+    :recovery => {
+      outlet = @air + try @rise
+      if outlet < 0 { none } else { ratio(outlet - 1, @wall) }
+    }
+  }
+}
+
+// Returns |value / wanted - 1| in billionths, or the largest Int if only `wanted` is 0.
+fn billionths(value: Ratio, wanted: Ratio) -> Int {
+  (gap, whole) = (value.top * wanted.bottom - wanted.top * value.bottom, wanted.top * value.bottom)
+  if gap == 0 { return 0 }
+  if whole == 0 { return Int.max_value() }
+  (2 * gap.abs() * 1_000_000_000 + whole.abs()) / (2 * whole.abs())
+}
+
+data Match is Json { label: Text, facility: Text, values: List<F64>, deviation: F64 }
+data Results is Json { reference: List<F64>, total: Int, not_comparable: Int, matches: List<Match> }
+
+fn expect_values(shown: [F64], run: Drawn, groups: [Group]) {
+  expect shown.size == groups.size
+  for i, group in groups {
+    exact = run.value(group) else panic("it was compared")
+    expect (shown[i] - exact.to_float()).abs() <= 1e-11 * exact.to_float().abs()
+  }
+}
+
+type Runs = List<Drawn> where 2 <= it.size <= 10
+type Groups = List<Group> where 1 <= it.size <= 3
+type Quarters = Int where 0 <= it <= 12
+
+fn expect_search(
+  client: TestClient,
+  id: Str,
+  reference: Drawn,
+  runs: Runs,
+  groups: Groups,
+  tolerance: Quarters,
+) {
+  body = json.object()
+    .put("run", id)
+    .put("groups", groups.map(it => Text(it.expression)))
+    .put("tolerance", F64(tolerance) / 4.0)
+  reply = client.post("/search", body.finish())
+  wanted = groups.filter_map(group => reference.value(group))
+  if wanted.size < groups.size {
+    expect reply.text_at("error") == "no_value"
+    return
+  }
+
+  var expected = List<(Int, Int)>(), not_comparable = 0
+  for age, run in runs {
+    if run.facility == reference.facility { continue }
+    values = groups.filter_map(group => run.value(group))
+    if values.size < groups.size {
+      not_comparable += 1
+      continue
+    }
+
+    deviation = List.filled_by(groups.size, i => billionths(values[i], wanted[i])).max() else 0
+    if deviation <= tolerance * 250_000_000 { expected.push((deviation, age)) }
+  }
+
+  results = json.decode<Results>(reply.body)
+  expect_values(results.reference, reference, groups)
+  expect results.total == expected.size and results.not_comparable == not_comparable
+  expect results.matches.map(it => (it.deviation, it.label))
+    == expected.sorted().map(((deviation, age)) => (F64(deviation) / 1e9, "{age}"))
+  for i, (_, age) in expected.sorted() {
+    expect results.matches[i].facility == runs[age].facility.name
+    expect_values(results.matches[i].values, runs[age], groups)
+  }
+}
+
+fn expect_searches(runs: Runs, groups: Groups, tolerance: Quarters) {
+  with_server(() => {
+    leads = open_center()
+    var entered = List<Text>()
+    for age, run in runs {
+      entered.push(
+        enter_run(leads[Int(run.facility)], run.facility.name, "{age}", run.readings())
+          .text_at("id")
+      )
+    }
+
+    for i, reference in runs {
+      expect_search(leads[2], entered[i], reference, runs, groups, tolerance)
+      for group in Group.all {
+        expect_search(leads[2], entered[i], reference, runs, [group], tolerance)
+      }
+    }
+  })
+}
+
+test "a search by several groups, formulas and temperatures agrees with exact arithmetic" (
+  runs: Runs,
+  groups: Groups,
+  tolerance: Quarters,
+) with scenarios {
+  expect_searches(runs, groups, tolerance)
+}
