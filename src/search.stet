@@ -93,9 +93,12 @@ fn largest_deviation(candidate: Run, targets: [Target]) -> F64? {
 // value but 0 is infinitely far from a target of 0.
 fn deviation(value: F64, wanted: F64) -> F64 {
   if value == wanted { return 0.0 }
-  ((value / wanted - 1.0).abs() * 1e9).round() / 1e9
+  exact = (value / wanted - 1.0).abs()
+  billionths = exact * 1e9
+  if billionths.is_finite() { billionths.round() / 1e9 } else { exact }
 }
 
 expect deviation(1.05, 1.0) == 0.05 and deviation(-0.95, -1.0) == 0.05
 expect deviation(-1.0, 1.0) == 2.0 and deviation(1e308, -1e308) == 2.0
 expect deviation(0.0, 0.0) == 0.0 and deviation(1e-300, 0.0) == F64.infinity()
+expect deviation(1e300, 1.0) == 1e300
