@@ -68,84 +68,63 @@ pub State is saved_state.Stored {
     // A new table won't compile until it's listed here. Give it rules below.
     State { facilities: _, roles: _, catalog: Catalog { units: _, quantities: _ }, runs: _ } = after
 
-    guard_people(before, after, edit tx)
-    guard_units(before, after, edit tx)
-    guard_quantities(before, after, edit tx)
-    guard_runs(before, after, edit tx)
+    kept_facilities = tx.keeps_rule(
+      "only an administrator adds a facility, and it then stays",
+      facilities_are_added_by_admin(before, after, tx),
+    )
+    proved require kept_facilities
+
+    kept_roles = tx.keeps_rule(
+      "only an administrator or the facility's lead changes a role",
+      roles_are_changed_by_manager(before, after, tx),
+    )
+    proved require kept_roles
+
+    kept_definitions = tx.keeps_rule(
+      "a definition is only added or removed, by its facility's lead",
+      definitions_are_kept_by_lead(before, after, tx),
+    )
+    proved require kept_definitions
+
+    kept_runs = tx.keeps_rule(
+      "a run is only added or removed, by its facility's people",
+      runs_are_kept_by_own_people(before, after, tx),
+    )
+    proved require kept_runs
+
+    kept_used =
+      tx.keeps_rule("a definition that's in use stays", used_definitions_stay(before, after))
+    proved require kept_used
+
+    guard_quotas(before, after, edit tx)
   }
 }
 
-fn guard_people(before: State, after: State, edit tx: Tx) {
+fn facilities_are_added_by_admin(before: State, after: State, tx: Tx) -> Bool {
   is_admin = tx.role >= admin_role
-  only_added =
-    after.facilities.all_changes(before.facilities, (_, was, _) => is_admin and was is none)
-  tx.guard_rule("only an administrator adds a facility, and it then stays", only_added)
+  after.facilities.all_changes(before.facilities, (_, was, _) => is_admin and was is none)
+}
 
-  by_manager = after.roles.all_changes(before.roles, ((_, facility), _, _) => {
+fn roles_are_changed_by_manager(before: State, after: State, tx: Tx) -> Bool {
+  after.roles.all_changes(before.roles, ((_, facility), _, _) => {
     access.may(before, tx, facility, :manage_people)
   })
-
-  tx.guard_rule("only an administrator or the facility's lead changes a role", by_manager)
 }
 
-fn guard_units(before: State, after: State, edit tx: Tx) {
-  (earlier, units) = (before.catalog.units, after.catalog.units)
-  by_lead = units.all_changes(earlier, (_, was, now) => {
+fn definitions_are_kept_by_lead(before: State, after: State, tx: Tx) -> Bool {
+  units = after.catalog.units.all_changes(before.catalog.units, (_, was, now) => {
     may_add_or_remove(before, tx, :define, was?.facility, now?.facility)
   })
 
-  tx.guard_rule("a unit is only added or removed, by its facility's lead", by_lead)
-
-  kept = units.all_changes(earlier, (name, _, now) => now is not none or not after.uses_unit(name))
-  tx.guard_rule("a unit that's in use stays", kept)
-
-  are_few = units.all_changes(earlier, (_, _, now) => {
-    added = now else return true
-    units.count_by(it => it.facility, added.facility) <= max_definitions
-  })
-
-  tx.guard_rule("units are limited", are_few, message: "This facility has too many units.")
-}
-
-fn guard_quantities(before: State, after: State, edit tx: Tx) {
-  (earlier, quantities) = (before.catalog.quantities, after.catalog.quantities)
-  by_lead = quantities.all_changes(earlier, (_, was, now) => {
+  units and after.catalog.quantities.all_changes(before.catalog.quantities, (_, was, now) => {
     may_add_or_remove(before, tx, :define, was?.facility, now?.facility)
   })
-
-  tx.guard_rule("a quantity is only added or removed, by its facility's lead", by_lead)
-
-  kept = quantities.all_changes(earlier, (name, _, now) => {
-    now is not none or not after.uses_quantity(name)
-  })
-
-  tx.guard_rule("a quantity that's in use stays", kept)
-
-  are_few = quantities.all_changes(earlier, (_, _, now) => {
-    added = now else return true
-    quantities.count_by(it => it.facility, added.facility) <= max_definitions
-  })
-
-  tx.guard_rule(
-    "quantities are limited",
-    are_few,
-    message: "This facility has too many fields and formulas.",
-  )
 }
 
-fn guard_runs(before: State, after: State, edit tx: Tx) {
-  by_own_people = after.runs.all_changes(before.runs, (_, was, now) => {
+fn runs_are_kept_by_own_people(before: State, after: State, tx: Tx) -> Bool {
+  after.runs.all_changes(before.runs, (_, was, now) => {
     may_add_or_remove(before, tx, :keep_runs, was?.facility, now?.facility)
   })
-
-  tx.guard_rule("a run is only added or removed, by its facility's people", by_own_people)
-
-  are_few = after.runs.all_changes(before.runs, (_, _, now) => {
-    added = now else return true
-    after.runs.count_by(it => it.facility, added.facility) <= max_runs_per_facility
-  })
-
-  tx.guard_rule("runs are limited", are_few, message: "This facility has too many runs.")
 }
 
 // `was` and `now` are a row's facility before and after a change, or none where there's no row. If
@@ -155,4 +134,43 @@ fn may_add_or_remove(before: State, tx: Tx, action: Action, was: Text?, now: Tex
     (some(facility), none) | (none, some(facility)) => access.may(before, tx, facility, action)
     else => false
   }
+}
+
+fn used_definitions_stay(before: State, after: State) -> Bool {
+  units = after.catalog.units.all_changes(before.catalog.units, (name, _, now) => {
+    now is not none or not after.uses_unit(name)
+  })
+
+  units and after.catalog.quantities.all_changes(before.catalog.quantities, (name, _, now) => {
+    now is not none or not after.uses_quantity(name)
+  })
+}
+
+// The routes leave these to be refused here, so they're checked and not proved.
+fn guard_quotas(before: State, after: State, edit tx: Tx) {
+  Catalog { units, quantities } = after.catalog
+  few_units = units.all_changes(before.catalog.units, (_, _, now) => {
+    added = now else return true
+    units.count_by(it => it.facility, added.facility) <= max_definitions
+  })
+
+  tx.guard_rule("units are limited", few_units, message: "This facility has too many units.")
+
+  few_quantities = quantities.all_changes(before.catalog.quantities, (_, _, now) => {
+    added = now else return true
+    quantities.count_by(it => it.facility, added.facility) <= max_definitions
+  })
+
+  tx.guard_rule(
+    "quantities are limited",
+    few_quantities,
+    message: "This facility has too many fields and formulas.",
+  )
+
+  few_runs = after.runs.all_changes(before.runs, (_, _, now) => {
+    added = now else return true
+    after.runs.count_by(it => it.facility, added.facility) <= max_runs_per_facility
+  })
+
+  tx.guard_rule("runs are limited", few_runs, message: "This facility has too many runs.")
 }
