@@ -71,11 +71,28 @@ pub fn Catalog.find_unit(self, name: Str) -> Unit? {
   standard_units.all.get(name) else @units.get(name)?.unit
 }
 
+// Whether each unit in an expression is a standard one, or one that's defined here.
+pub spec fn Catalog.has_units_in(self, node: Node, is_unit: Bool) -> Bool {
+  every name: Text {
+    if uses.names_unit(node, is_unit, name) {
+      standard_units.all.has(name) or @units.row(name) is not none
+    }
+  }
+}
+
+pub spec fn Catalog.has_quantities_in(self, node: Node) -> Bool {
+  every name: Text {
+    if uses.names_quantity(node, name) { @quantities.row(name) is not none }
+  }
+}
+
 spec fn Catalog.is_scale(self, name: Str) -> Bool {
   @find_unit(name) is some(found) and found.measure.kind is :temperature
 }
 
 pub fn Catalog.evaluate_unit(self, node: Node) -> Unit {
+  claim if succeeds { @has_units_in(node, true) }
+
   // Only a scale's name on its own is a temperature.
   claim if succeeds {
     (result.measure.kind is :temperature)

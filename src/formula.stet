@@ -40,6 +40,10 @@ pub fn infer(catalog: Catalog, node: Node) -> Inferred {
     net_temperatures(catalog, node) == temperatures_in(result.kind)
   }
 
+  claim if succeeds {
+    catalog.has_units_in(node, false) and catalog.has_quantities_in(node)
+  }
+
   match node.shape {
     :number(_) => pure_number
     :measured(_, written) => known(catalog.evaluate_unit(written).measure)

@@ -4,6 +4,7 @@ import scan { Scanner }
 import ./fraction { Fraction }
 import ./names { word_bytes }
 import ./refusal { Part }
+import ./uses
 
 pub type Source = Text where it.size <= 1_000, "can have at most 1,000 characters"
 
@@ -150,6 +151,10 @@ fn expected(what: Str, input: Scanner) -> error.Error {
 // Returns the exact value of arithmetic on plain decimals, such as `-(1.4 - 1)/1.4`. Returns none
 // for anything else, or if a fraction doesn't fit.
 pub fn Node.exact_value(self) -> Fraction? {
+  claim if result is not none {
+    every name: Text { not uses.names_unit(self, true, name) }
+  }
+
   match @shape {
     :number(_) => fraction.from_decimal(@part.text)
     :negate(operand) => operand.exact_value()?.negated()

@@ -6,6 +6,7 @@ import ./fraction { Fraction }
 import ./measure { Measure }
 import ./refusal
 import ./syntax { Node }
+import ./uses
 
 // A value x in this unit is `(x + offset) * size` in SI units. So a temperature scale's `offset` is
 // how many of its degrees lie between absolute zero and its own zero.
@@ -143,6 +144,11 @@ pub fn evaluate(node: Node, find: fn(Str) -> Unit?) -> Unit {
   }
 
   claim if succeeds and node.shape is not :name(_) { result.measure.kind is not :temperature }
+  claim if succeeds {
+    every name: Text {
+      if uses.names_unit(node, true, name) { find(name) is not none }
+    }
+  }
 
   match node.shape {
     :name(name) => named(name, find)
@@ -169,6 +175,12 @@ pub fn evaluate(node: Node, find: fn(Str) -> Unit?) -> Unit {
 
 // Works out one part of a compound unit. An offset would have no meaning there.
 fn factor(node: Node, find: fn(Str) -> Unit?) -> Unit {
+  claim if succeeds {
+    every name: Text {
+      if uses.names_unit(node, true, name) { find(name) is not none }
+    }
+  }
+
   unit = evaluate(node, find)
   if unit.offset == 0.0 { return unit }
 

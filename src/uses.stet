@@ -7,6 +7,29 @@ import ./unit
 // `units` leaves out the standard ones, which are always there.
 pub data Uses { units: List<Text> = [], quantities: List<Text> = [] }
 
+// Whether an expression has this unit in it, or the unit for its differences. In a formula, units
+// are only in brackets.
+pub spec fn names_unit(node: Node, is_unit: Bool, wanted: Str) -> Bool {
+  match node.shape {
+    :number(_) => false
+    :name(name) => is_unit and name.trim_prefix("delta_") == wanted
+    :measured(_, written) => names_unit(written, true, wanted)
+    :call(_, operand) | :negate(operand) => names_unit(operand, is_unit, wanted)
+    :binary(_, left, right) =>
+      names_unit(left, is_unit, wanted) or names_unit(right, is_unit, wanted)
+  }
+}
+
+// Whether a formula has this field or formula in it.
+pub spec fn names_quantity(node: Node, wanted: Str) -> Bool {
+  match node.shape {
+    :number(_) | :measured(_, _) => false
+    :name(name) => name == wanted
+    :call(_, operand) | :negate(operand) => names_quantity(operand, wanted)
+    :binary(_, left, right) => names_quantity(left, wanted) or names_quantity(right, wanted)
+  }
+}
+
 pub fn of_unit(node: Node) -> Uses {
   var found = Uses {}
   found.add_unit(node)
@@ -18,6 +41,18 @@ pub fn Uses.add_unit(edit self, node: Node) { @add_names(node, are_units: true) 
 pub fn Uses.add_formula(edit self, node: Node) { @add_names(node, are_units: false) }
 
 fn Uses.add_names(edit self, node: Node, are_units: Bool) {
+  // It adds every name in the expression, and no others.
+  claim every name: Text {
+    @units.has(name)
+      == ((old @units).has(name)
+        or (names_unit(node, are_units, name) and not standard_units.all.has(name)))
+  }
+
+  claim every name: Text {
+    @quantities.has(name)
+      == ((old @quantities).has(name) or (not are_units and names_quantity(node, name)))
+  }
+
   match node.shape {
     :number(_) => {}
     :name(name) if are_units => {
