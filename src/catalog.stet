@@ -38,6 +38,10 @@ pub data UnitIndexes { facility: store.Index<Text>, used_unit: store.Index<Text>
 
 pub UnitIndexes is store.Indexes<Text, DefinedUnit> {
   fn add_keys(edit self, _name: Text, defined: DefinedUnit) {
+    claim every name: Text {
+      @used_unit.has(name) == (old @used_unit.has(name) or defined.uses.units.has(name))
+    }
+
     @facility.add(defined.facility)
     for name in defined.uses.units { @used_unit.add(name) }
   }
@@ -52,6 +56,15 @@ pub data QuantityIndexes {
 
 pub QuantityIndexes is store.Indexes<Text, Quantity> {
   fn add_keys(edit self, _name: Text, quantity: Quantity) {
+    claim every name: Text {
+      @used_unit.has(name) == (old @used_unit.has(name) or quantity.uses.units.has(name))
+    }
+
+    claim every name: Text {
+      @used_quantity.has(name)
+        == (old @used_quantity.has(name) or quantity.uses.quantities.has(name))
+    }
+
     @facility.add(quantity.facility)
     @is_formula.add(quantity.formula is not none)
     for name in quantity.uses.units { @used_unit.add(name) }
@@ -69,6 +82,14 @@ pub Catalog is store.Tables
 
 pub fn Catalog.find_unit(self, name: Str) -> Unit? {
   standard_units.all.get(name) else @units.get(name)?.unit
+}
+
+pub fn Catalog.has_all(self, used: Uses) -> Bool {
+  claim result
+    == ((every name in used.units { @units.row(name) is not none })
+      and every name in used.quantities { @quantities.row(name) is not none })
+
+  used.units.all(name => @units.has(name)) and used.quantities.all(name => @quantities.has(name))
 }
 
 // Whether each unit in an expression is a standard one, or one that's defined here.
@@ -121,6 +142,7 @@ pub fn Catalog.define_unit(
   offset: F64,
 ) -> DefinedUnit {
   claim if succeeds { result.unit.measure == @parse_unit(base).measure }
+  claim if succeeds { result.facility == facility and @has_all(result.uses) }
 
   written = syntax.parse(base)
   defined = @evaluate_unit(written).scaled(factor, offset)
@@ -157,6 +179,7 @@ pub fn Catalog.define_field(
   unit_text: Source,
 ) -> Quantity {
   claim if succeeds { result.unit.measure == @parse_unit(unit_text).measure }
+  claim if succeeds { result.facility == facility and @has_all(result.uses) }
 
   written = syntax.parse(unit_text)
   Quantity {

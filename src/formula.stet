@@ -159,6 +159,8 @@ pub fn define(
     fails failure and refusal.quotes(failure, sum.part)
   }
 
+  claim if succeeds { result.facility == facility and catalog.has_all(result.uses) }
+
   // Its unit is a temperature or a difference as the formula is. If that can't be told, it's as
   // the lead declared, and never a guess.
   claim if succeeds {

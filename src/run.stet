@@ -1,5 +1,5 @@
 // A run: one set of readings from a tunnel.
-import ./catalog { Catalog }
+import ./catalog { Catalog, Quantity }
 import ./measure
 import ./refusal
 import ./syntax { Source }
@@ -10,6 +10,11 @@ pub type Label = Text where 1 <= it.char_count() <= 200, "must have 1 to 200 cha
 // `value` and `unit` are as they were entered.
 pub data Reading { value: F64, unit: Text, amount: Amount }
 
+// Whether a reading measures what a field does. A formula has no readings.
+pub fn Reading.fits(self, field: Quantity) -> Bool {
+  field.formula is none and @amount.measure == field.unit.measure
+}
+
 pub data Run {
   facility: Text,
   label: Label,
@@ -19,11 +24,25 @@ pub data Run {
   units: List<Text> = [],        // those in the readings that leads defined
 }
 
+// Whether a run's units and fields exist, and its readings fit those fields.
+pub fn Run.fits(self, catalog: Catalog) -> Bool {
+  claim result
+    == ((every name in @units { catalog.units.row(name) is not none })
+      and every name, it in @readings {
+        catalog.quantities.row(name) is some(field) and it.fits(field)
+      })
+
+  @units.all(name => catalog.units.has(name))
+    and @readings.all((name, it) => catalog.quantities.get(name) is some(field) and it.fits(field))
+}
+
 // Checks and converts what a technician entered for a field.
 pub fn reading(catalog: Catalog, name: Str, value: F64, unit: Source) -> Reading {
   claim if succeeds {
-    catalog.quantities.row(name) is some(field) and result.amount.measure == field.unit.measure
+    catalog.quantities.row(name) is some(field) and result.fits(field)
   }
+
+  claim if succeeds { result.amount.measure == catalog.parse_unit(unit).measure }
 
   field = catalog.quantity(name)
   if field.formula is not none {

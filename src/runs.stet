@@ -70,28 +70,37 @@ type Entered = Map<Text, ValueJson> where 1 <= it.size <= 500, "must have 1 to 5
 
 data NewRun is Json { label: Label, readings: Entered }
 
+fn NewRun.to_run(
+  self,
+  catalog: Catalog,
+  facility: Str,
+  entered_by: Str,
+  entered_at: Moment,
+) -> Run {
+  claim if succeeds { result.facility == facility and result.fits(catalog) }
+
+  var readings = Map<Text, Reading>(), used = Uses {}
+  for name, entered in @readings {
+    invariant every unit in used.units { catalog.units.row(unit) is not none }
+    invariant every key, it in readings {
+      catalog.quantities.row(key) is some(field) and it.fits(field)
+    }
+
+    readings[name] = run.reading(catalog, name, entered.value, entered.unit) catch failure {
+      fail refusal.in_field(failure, "readings.{name}")
+    }
+
+    used.add_unit(syntax.parse(entered.unit))
+  }
+
+  Run { facility, label: @label, entered_by, entered_at, readings, units: used.units }
+}
+
 fn enter(caller: SignedIn<Text>, request: Request, facility: Str, new: NewRun) -> Response {
   database.write(request, caller, (state, tx) => {
     access.permit(state, tx, facility, :keep_runs)
-    var readings = Map<Text, Reading>(), used = Uses {}
-    for name, entered in new.readings {
-      readings[name] = run.reading(state.catalog, name, entered.value, entered.unit) catch failure {
-        fail refusal.in_field(failure, "readings.{name}")
-      }
-
-      used.add_unit(syntax.parse(entered.unit))
-    }
-
     member = tx.members.get(tx.user_id) else panic("accounts are never removed")
-    saved = Run {
-      facility,
-      label: new.label,
-      entered_by: member.name,
-      entered_at: tx.now,
-      readings,
-      units: used.units,
-    }
-
+    saved = new.to_run(state.catalog, facility, member.name, tx.now)
     id = tx.new_id()
     state.runs.insert(id, saved)
     Created(to_json(state.catalog, id, saved)).respond()

@@ -30,6 +30,14 @@ pub data RunIndexes {
 
 pub RunIndexes is store.Indexes<Text, Run> {
   fn add_keys(edit self, _id: Text, run: Run) {
+    claim every name: Text {
+      @used_unit.has(name) == (old @used_unit.has(name) or run.units.has(name))
+    }
+
+    claim every name: Text {
+      @field.has(name) == (old @field.has(name) or run.readings.has(name))
+    }
+
     @facility.add(run.facility)
     for name in run.units { @used_unit.add(name) }
     for name, _ in run.readings { @field.add(name) }
@@ -96,6 +104,12 @@ pub State is saved_state.Stored {
       tx.keeps_rule("a definition that's in use stays", used_definitions_stay(before, after))
     proved require kept_used
 
+    kept_names = tx.keeps_rule(
+      "a new row names only what exists, and its readings fit their fields",
+      new_rows_fit(before, after),
+    )
+    proved require kept_names
+
     guard_quotas(before, after, edit tx)
   }
 }
@@ -144,6 +158,30 @@ fn used_definitions_stay(before: State, after: State) -> Bool {
   units and after.catalog.quantities.all_changes(before.catalog.quantities, (name, _, now) => {
     now is not none or not after.uses_quantity(name)
   })
+}
+
+fn new_rows_fit(before: State, after: State) -> Bool {
+  State { facilities, catalog, .. } = after
+  roles = after.roles.all_changes(
+    before.roles,
+    ((_, facility), _, now) => now is none or facilities.has(facility),
+  )
+  units = catalog.units.all_changes(before.catalog.units, (_, _, now) => {
+    added = now else return true
+    facilities.has(added.facility) and catalog.has_all(added.uses)
+  })
+
+  quantities = catalog.quantities.all_changes(before.catalog.quantities, (_, _, now) => {
+    added = now else return true
+    facilities.has(added.facility) and catalog.has_all(added.uses)
+  })
+
+  runs = after.runs.all_changes(before.runs, (_, _, now) => {
+    added = now else return true
+    facilities.has(added.facility) and added.fits(catalog)
+  })
+
+  roles and units and quantities and runs
 }
 
 // The routes leave these to be refused here, so they're checked and not proved.
