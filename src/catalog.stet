@@ -2,6 +2,7 @@
 // one stays true.
 import error
 import server/store
+import ./consistency
 import ./names { Description }
 import ./program { Program }
 import ./refusal
@@ -85,9 +86,7 @@ pub fn Catalog.find_unit(self, name: Str) -> Unit? {
 }
 
 pub fn Catalog.has_all(self, used: Uses) -> Bool {
-  claim result
-    == ((every name in used.units { @units.row(name) is not none })
-      and every name in used.quantities { @quantities.row(name) is not none })
+  claim result == consistency.all_exist(used, self)
 
   used.units.all(name => @units.has(name)) and used.quantities.all(name => @quantities.has(name))
 }
@@ -143,6 +142,9 @@ pub fn Catalog.define_unit(
 ) -> DefinedUnit {
   claim if succeeds { result.unit.measure == @parse_unit(base).measure }
   claim if succeeds { result.facility == facility and @has_all(result.uses) }
+  claim if succeeds {
+    consistency.lists_names_of_unit(result) and result.uses.quantities.is_empty()
+  }
 
   written = syntax.parse(base)
   defined = @evaluate_unit(written).scaled(factor, offset)
@@ -180,6 +182,7 @@ pub fn Catalog.define_field(
 ) -> Quantity {
   claim if succeeds { result.unit.measure == @parse_unit(unit_text).measure }
   claim if succeeds { result.facility == facility and @has_all(result.uses) }
+  claim if succeeds { consistency.lists_names_of_quantity(result) }
 
   written = syntax.parse(unit_text)
   Quantity {

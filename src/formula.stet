@@ -1,6 +1,7 @@
 // Works out what a formula measures, and refuses one that makes no physical sense.
 import error
 import ./catalog { Catalog, Formula, Quantity }
+import ./consistency
 import ./dimension { Dimension }
 import ./fraction
 import ./measure { Kind, Measure }
@@ -160,6 +161,7 @@ pub fn define(
   }
 
   claim if succeeds { result.facility == facility and catalog.has_all(result.uses) }
+  claim if succeeds { consistency.lists_names_of_quantity(result) }
 
   // Its unit is a temperature or a difference as the formula is. If that can't be told, it's as
   // the lead declared, and never a guess.

@@ -1,5 +1,6 @@
 // A run: one set of readings from a tunnel.
 import ./catalog { Catalog, Quantity }
+import ./consistency
 import ./measure
 import ./refusal
 import ./syntax { Source }
@@ -26,11 +27,7 @@ pub data Run {
 
 // Whether a run's units and fields exist, and its readings fit those fields.
 pub fn Run.fits(self, catalog: Catalog) -> Bool {
-  claim result
-    == ((every name in @units { catalog.units.row(name) is not none })
-      and every name, it in @readings {
-        catalog.quantities.row(name) is some(field) and it.fits(field)
-      })
+  claim result == consistency.run_fits(self, catalog)
 
   @units.all(name => catalog.units.has(name))
     and @readings.all((name, it) => catalog.quantities.get(name) is some(field) and it.fits(field))

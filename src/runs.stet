@@ -5,6 +5,7 @@ import server/http { Created, Request, Response, SignedIn }
 import server/verbs { Verbs }
 import ./access
 import ./catalog { Catalog }
+import ./consistency
 import ./paging { Wanted }
 import ./refusal
 import ./run { Label, Reading, Run }
@@ -78,12 +79,24 @@ fn NewRun.to_run(
   entered_at: Moment,
 ) -> Run {
   claim if succeeds { result.facility == facility and result.fits(catalog) }
+  claim if succeeds { consistency.lists_names_of_run(result) }
+  claim if succeeds {
+    every name, entered in @readings {
+      result.readings.get(name) is some(it)
+        and identical(it.value, entered.value)
+        and it.unit == entered.unit
+    }
+  }
 
   var readings = Map<Text, Reading>(), used = Uses {}
   for name, entered in @readings {
     invariant every unit in used.units { catalog.units.row(unit) is not none }
     invariant every key, it in readings {
       catalog.quantities.row(key) is some(field) and it.fits(field)
+    }
+
+    invariant every _, it in readings {
+      Source.of(it.unit) is some(unit) and consistency.lists_units(used.units, unit, true)
     }
 
     readings[name] = run.reading(catalog, name, entered.value, entered.unit) catch failure {

@@ -3,6 +3,7 @@ import server/saved_state { Tx }
 import server/store
 import ./access { Action, Role }
 import ./catalog { Catalog }
+import ./consistency
 import ./names { Description }
 import ./run { Run }
 
@@ -111,6 +112,10 @@ pub State is saved_state.Stored {
     proved require kept_names
 
     guard_quotas(before, after, edit tx)
+
+    if not tx.skips_proof {
+      proved require if consistency.holds(before) { consistency.holds(after) }
+    }
   }
 }
 

@@ -31,8 +31,11 @@ pub spec fn names_quantity(node: Node, wanted: Str) -> Bool {
 }
 
 pub fn of_unit(node: Node) -> Uses {
+  claim result.quantities.is_empty()
+
   var found = Uses {}
   found.add_unit(node)
+  prove if found.quantities.first() is some(first) { found.quantities.has(first) }
   found
 }
 
