@@ -7,3 +7,6 @@ limits src/main.stet
   // `including` lets an operator link a subfolder to another disk, which they name in MORE_DATA.
   may edit ($DATA or data) including $MORE_DATA
   nobody may use saved_state.Tx.skip_proof
+  // Every route reaches the State through src/access.stet, which asks for a role.
+  only src/access may use saved_state.Database.read, saved_state.Database.write, saved_state.Database.state
+  nobody may use saved_state.Database.change, saved_state.Database.watch

@@ -1,7 +1,7 @@
 // Who may do what. Everyone who has a role anywhere reads all of the center's data, and a role
 // allows changes only at its own facility.
 import error
-import server/http { Request, SignedIn }
+import server/http { Request, Response, SignedIn }
 import server/saved_state { Tx }
 import ./state { admin_role, database, State }
 
@@ -17,6 +17,14 @@ table allows(role: Role, action: Action) -> Bool {
 // Returns whether the member that this change is for may do something at a facility. An
 // administrator may appoint people anywhere, and needs a role like anyone else for the rest.
 pub fn may(state: State, tx: Tx, facility: Str, action: Action) -> Bool {
+  // The store's rules ask this too, so they'd share a mistake in it.
+  spec held = state.roles.row((tx.user_id, facility))
+  claim result == match action {
+    :manage_people => held == :lead or tx.role >= admin_role
+    :define => held == :lead
+    :keep_runs => held == :lead or held == :technician
+  }
+
   if action is :manage_people and tx.role >= admin_role { return true }
   state.roles.get((tx.user_id, facility)) is some(role) and allows(role, action)
 }
@@ -27,19 +35,46 @@ pub fn permit(state: State, tx: Tx, facility: Str, action: Action) {
   if not state.facilities.has(facility) { fail error.not_found() }
 }
 
-pub fn permit_reading(state: State, member: Str, account_role: Int) {
+spec fn is_stranger(state: State, member: Str, account_role: Int) -> Bool {
+  account_role < admin_role and every facility: Text { state.roles.row((member, facility)) is none }
+}
+
+fn turn_away_stranger(state: State, member: Str, account_role: Int) {
+  claim fails == is_stranger(state, member, account_role)
+  claim if fails refusal { identical(refusal, not_allowed()) }
+
   if account_role < admin_role and state.roles.count_under(member) == 0 { fail not_allowed() }
 }
 
-// The only way for a route to read the State outside a change.
+// These two are the only ways for a route to reach the State, as package.stet says. So someone with
+// no role gets one reply, whatever they ask and whatever is saved.
 pub fn read<T: Copy + Owned>(
   caller: SignedIn<Text>,
   request: Request,
   answer: pure fn(State) -> T fails error.Error,
 ) -> T {
   database.read(request, state => {
-    permit_reading(state, caller.id, caller.role)
+    claim if is_stranger(state, caller.id, caller.role) {
+      fails refusal and identical(refusal, not_allowed())
+    }
+
+    turn_away_stranger(state, caller.id, caller.role)
     answer(state)
+  })
+}
+
+pub inline fn write(
+  caller: any saved_state.Author,
+  request: Request,
+  change: saved_state.Edit<State, Response>,
+) -> Response {
+  database.write(request, caller, (state, tx) => {
+    claim if is_stranger(old state, old tx.user_id, old tx.role) {
+      fails refusal and identical(refusal, not_allowed())
+    }
+
+    turn_away_stranger(state, tx.user_id, tx.role)
+    change(edit state, edit tx)
   })
 }
 

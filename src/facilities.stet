@@ -20,7 +20,7 @@ data FacilityJson is Json { name: Text, description: Text }
 data Facilities is Json { facilities: List<FacilityJson> }
 
 fn create(caller: Staff<Text>, request: Request, new: NewFacility) -> Response {
-  database.write(request, caller, (state, _) => {
+  access.write(caller, request, (state, _) => {
     if state.facilities.has(new.name) { fail names.taken() }
     state.facilities.insert(new.name, Facility { description: new.description })
     Created(new).respond()
@@ -63,7 +63,7 @@ fn appoint(
   name: Str,
   appointment: Appointment,
 ) -> Response {
-  database.write(request, caller, (state, tx) => {
+  access.write(caller, request, (state, tx) => {
     access.permit(state, tx, facility, :manage_people)
     member = error.found(tx.members.by_name(name))
     state.roles.put((member.id, facility), appointment.role)
@@ -72,7 +72,7 @@ fn appoint(
 }
 
 fn dismiss(caller: SignedIn<Text>, request: Request, facility: Str, name: Str) -> Response {
-  database.write(request, caller, (state, tx) => {
+  access.write(caller, request, (state, tx) => {
     access.permit(state, tx, facility, :manage_people)
     member = error.found(tx.members.by_name(name))
     if not state.roles.has((member.id, facility)) { fail error.not_found() }

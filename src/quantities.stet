@@ -54,7 +54,7 @@ fn define_field(
   facility: Str,
   new: NewField,
 ) -> Response {
-  database.write(request, caller, (state, tx) => {
+  access.write(caller, request, (state, tx) => {
     access.permit(state, tx, facility, :define)
     field = state.catalog.define_field(facility, new.description, new.unit)
     state.catalog.add_quantity(new.name, field)
@@ -75,7 +75,7 @@ fn define_formula(
   facility: Str,
   new: NewFormula,
 ) -> Response {
-  database.write(request, caller, (state, tx) => {
+  access.write(caller, request, (state, tx) => {
     access.permit(state, tx, facility, :define)
     defined = formula.define(state.catalog, facility, new.description, new.expression, new.unit)
     state.catalog.add_quantity(new.name, defined)
@@ -111,8 +111,7 @@ fn delete_formula(caller: SignedIn<Text>, request: Request, name: Str) -> Respon
 }
 
 fn delete(caller: SignedIn<Text>, request: Request, name: Str, is_formula: Bool) -> Response {
-  database.write(request, caller, (state, tx) => {
-    access.permit_reading(state, tx.user_id, tx.role)
+  access.write(caller, request, (state, tx) => {
     quantity = error.found(state.catalog.quantities.get(name))
     if (quantity.formula is not none) != is_formula { fail error.not_found() }
     access.permit(state, tx, quantity.facility, :define)

@@ -110,7 +110,7 @@ fn NewRun.to_run(
 }
 
 fn enter(caller: SignedIn<Text>, request: Request, facility: Str, new: NewRun) -> Response {
-  database.write(request, caller, (state, tx) => {
+  access.write(caller, request, (state, tx) => {
     access.permit(state, tx, facility, :keep_runs)
     member = tx.members.get(tx.user_id) else panic("accounts are never removed")
     saved = new.to_run(state.catalog, facility, member.name, tx.now)
@@ -140,8 +140,7 @@ fn show(caller: SignedIn<Text>, request: Request, id: Str) -> RunJson {
 }
 
 fn delete(caller: SignedIn<Text>, request: Request, id: Str) -> Response {
-  database.write(request, caller, (state, tx) => {
-    access.permit_reading(state, tx.user_id, tx.role)  // A stranger mustn't learn which runs exist.
+  access.write(caller, request, (state, tx) => {
     access.permit(state, tx, error.found(state.runs.get(id)).facility, :keep_runs)
     state.runs.remove(id)
     http.empty(204)

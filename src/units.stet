@@ -49,7 +49,7 @@ data NewUnit is Json {
 }
 
 fn define(caller: SignedIn<Text>, request: Request, facility: Str, new: NewUnit) -> Response {
-  database.write(request, caller, (state, tx) => {
+  access.write(caller, request, (state, tx) => {
     access.permit(state, tx, facility, :define)
     NewUnit { name, description, factor, offset, base } = new
     defined = state.catalog.define_unit(facility, description, base, factor, offset)
@@ -69,8 +69,7 @@ fn list(caller: SignedIn<Text>, request: Request, wanted: Wanted) -> Units {
 }
 
 fn delete(caller: SignedIn<Text>, request: Request, name: Str) -> Response {
-  database.write(request, caller, (state, tx) => {
-    access.permit_reading(state, tx.user_id, tx.role)
+  access.write(caller, request, (state, tx) => {
     access.permit(state, tx, error.found(state.catalog.units.get(name)).facility, :define)
     if state.uses_unit(name) { fail uses.in_use() }
     state.catalog.units.remove(name)
