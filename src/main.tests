@@ -3,14 +3,18 @@ import json
 import server/access_test { Customer }
 import server/request_search
 import server/scenarios { TestClient }
+import server/two_worlds
 import ./scenes { define_fields, enter_run, hire, log_in, open_facility, sign_up, with_server }
 
 // A run may use any facility's fields and units, so these belong to neither facility under test.
+// One of each kind sorts before their names. Otherwise the access test would take the first that's
+// listed for the caller's own, and couldn't try the route that deletes it.
 fn with_center(scene: fn()) {
   with_server(() => {
     lead = open_facility("center")
-    define(lead, "/facilities/center/units", "foot", "base", "ft")
-    define_fields(lead, "center", [("span", "m"), ("chord", "m")])
+    define(lead, "/facilities/center/units", "arm", "base", "ft")
+    define_fields(lead, "center", [("area", "m^2"), ("span", "m"), ("chord", "m")])
+    define(lead, "/facilities/center/formulas", "aspect", "expression", "span / chord")
     scene()
   })
 }
@@ -20,22 +24,22 @@ fn set_up_facility(name: Str) -> Customer {
   lead = open_facility(name)
   (technician, researcher) = (hire(lead, name, "technician"), hire(lead, name, "researcher"))
   here = "/facilities/{name}"
-  define(lead, "{here}/formulas", "{name}_ratio", "expression", "span / 1 [m]")
 
-  id = enter_run(technician, name, "{name} run", "span=2 foot, chord=1 m").text_at("id")
-  similar = json.object().put("run", id).put("groups", [Text("{name}_ratio")]).finish()
+  id = enter_run(technician, name, "{name} run", "span=2 arm, chord=1 m").text_at("id")
+  similar = json.object().put("run", id).put("groups", [Text("aspect")]).finish()
   expect researcher.post("/search", similar).status() == 200
   expect researcher.post("/groups", json.object().put("fields", [Text("span")]).finish()).status()
     == 200
   expect researcher.post("/convert", `{"value":1,"from":"ft","to":"m"}`).status() == 200
 
+  // Fields and formulas share their names, so each kind's is different.
   for (kind, key, value) in [
     ("units", "base", "m"),
     ("fields", "unit", "m"),
     ("formulas", "expression", "1"),
   ] {
-    define(lead, "{here}/{kind}", "{name}_spare", key, value)
-    expect lead.delete("/{kind}/{name}_spare").status() == 204
+    define(lead, "{here}/{kind}", "{name}_{kind}", key, value)
+    expect lead.delete("/{kind}/{name}_{kind}").status() == 204
   }
 
   Customer {
@@ -43,6 +47,7 @@ fn set_up_facility(name: Str) -> Customer {
     staff: [log_in("admin")],
     staff_only: ["POST /facilities"],
     refused: [
+      (sign_up("{name}_stranger"), "/* except /logout /login /join /healthz"),
       (researcher, "POST PUT DELETE /* except /logout /login /join /convert /groups /search"),
       (
         technician,
@@ -66,11 +71,6 @@ test "facilities read each other's data, and change only their own" with scenari
     :shared("POST /convert"),
     // A person may work at several facilities.
     :shared_input("PUT /facilities/:facility/people/:name", "name"),
-    // This test can't repeat these, since their names are center-wide. The scenes in uses.tests and
-    // quantities.tests try them from another facility and with a lower role.
-    :untested("DELETE /units/:name"),
-    :untested("DELETE /formulas/:name"),
-    :untested("POST /facilities/:facility/fields"),
   ])
 }
 
@@ -94,7 +94,7 @@ test "someone with no role can't even tell what exists" with scenarios {
     for path in [
       "runs/{id}",
       "runs/x",
-      "units/foot",
+      "units/arm",
       "units/x",
       "fields/span",
       "fields/x",
@@ -103,8 +103,25 @@ test "someone with no role can't even tell what exists" with scenarios {
       expect stranger.delete("/{path}").status() == 403
     }
 
-    expect stranger.post("/convert", `{"value":1,"from":"foot","to":"x"}`).status() == 403
+    expect stranger.post("/convert", `{"value":1,"from":"arm","to":"x"}`).status() == 403
     expect stranger.post("/groups", `{"fields":["span"]}`).status() == 403
     expect stranger.post("/search", `{"run":"x","groups":["1"]}`).status() == 403
+  })
+}
+
+test "no route tells someone with no role whether a facility and its data exist" with scenarios {
+  set_time_limit(5m)
+  two_worlds.run(with_server, worlds => {
+    (admin, stranger) = (log_in("admin"), sign_up("stranger"))
+
+    // Each word here is tried in each input of each route, so there are as few as can be.
+    _ = worlds.secretly(owner: admin, outsiders: [stranger], () => {
+      expect admin.post("/facilities", `{"name":"x"}`).status() == 201
+      expect admin.put("/facilities/x/people/admin", `{"role":"lead"}`).status() == 200
+      define(admin, "/facilities/x/units", "x", "base", "1")
+      define_fields(admin, "x", [("x", "x")])
+      define(admin, "/facilities/x/formulas", "y", "expression", "x")
+      enter_run(admin, "x", "x", "x=1 x")
+    })
   })
 }

@@ -66,6 +66,19 @@ fn enter_once(client: TestClient, i: Int) -> Reply {
   enter_run(client.with_header("idempotency-key", "key-{i}"), "north", "run {i}", "speed={i} m/s")
 }
 
+test "someone who has been dismissed can't get a run back by repeating its request" with scenarios {
+  with_server(() => {
+    lead = open_north()
+    technician = hire(lead, "north", "technician")
+    id = enter_once(technician, 1).text_at("id")
+    expect enter_once(technician, 1).contains(id)
+
+    expect lead.delete("/facilities/north/people/north_technician").status() == 204
+    repeated = enter_once(technician, 1)
+    expect repeated.text_at("error") == "already_done" and not repeated.contains(id)
+  })
+}
+
 test "whatever fails, an acknowledged run is kept and a retry doesn't save it twice"
     with scenarios {
   with_server(() => {
