@@ -251,3 +251,25 @@ test "a drawn formula is refused at its first mistake, or else shows the model's
     }
   }
 }
+
+fn expect_parts(source: Str, node: syntax.Node) {
+  refusal.Part { text, start } = node.part
+  expect source[start..].starts_with(text) and text == text.trim()
+  expect syntax.parse(text).part.text == text  // So it's whole, and has no parentheses around it.
+  match node.shape {
+    :number(_) | :name(_) => {}
+    :measured(_, inner) | :call(_, inner) | :negate(inner) => expect_parts(source, inner)
+    :binary(_, left, right) => {
+      expect_parts(source, left)
+      expect_parts(source, right)
+    }
+  }
+}
+
+test "every part that a refusal could name is quoted from where it starts" (
+  first: Leaf,
+  steps: Steps,
+) {
+  source = build(first, steps).text
+  expect_parts(source, syntax.parse(source))
+}

@@ -208,3 +208,19 @@ test "a search by several groups, formulas and temperatures agrees with exact ar
 ) with scenarios {
   expect_searches(runs, groups, tolerance)
 }
+
+// A quick run draws only a few searches, so this one has runs that differ in each group alone.
+test "each of a search's groups can rule a run out" with scenarios {
+  same = Drawn { facility: :south, chord: 2, gust: 3, air: 4, wall: 6, rise: 1, units: 0 }
+  runs: Runs = [
+    Drawn { ..same, facility: :north },
+    Drawn { ..same, units: 0b1001_1011 },
+    Drawn { ..same, gust: 1, units: 0b0100_1110 },
+    Drawn { ..same, air: 2, wall: 4, units: 0b1101_0101 },
+    Drawn { ..same, rise: 2, facility: :east },
+    Drawn { ..same, rise: none },
+    Drawn { ..same, chord: 3, gust: 4, units: 0b1111_1111 },
+    Drawn { ..same, air: 0, rise: -1 },
+  ]
+  expect_searches(runs, [:strouhal, :ratio, :efficiency], tolerance: 1)
+}
