@@ -111,11 +111,6 @@ pub proof fn zero_dot_cancels(
   }
 }
 
-pub proof fn empty_dot_is_zero(powers: [Int], row: [Int], count: Int) {
-  require every power in powers { power == 0 }
-  claim dot(powers, row, count) == 0
-}
-
 pub proof fn mix_cancels(
   mixed: [Int],
   divisor: Int,

@@ -102,9 +102,7 @@ fn suggestions(fields: Chosen, dimensions: [Dimension]) -> Suggestions {
   )
 
   var suggested = List<GroupJson>()
-  for at, slot in found {
-    invariant are_listed(suggested, fields, found[..at])
-
+  for slot in found {
     if slot is some(group) { suggested.push(to_json(fields, group)) }
   }
 

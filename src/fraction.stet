@@ -82,7 +82,6 @@ pub fn Fraction.to_float(self) -> F64 { F64(@numerator) / F64(@denominator) }
 pub fn Fraction.negated(self) -> Fraction {
   claim result.is_exactly(-@numerator, @denominator)
 
-  proof sign_keeps_lowest(@numerator, @denominator)
   Fraction { numerator: -@numerator, denominator: @denominator }
 }
 

@@ -37,10 +37,6 @@ proof fn only_one_divides(top: Int, bottom: Int, factor: Int, top_share: Int, bo
     top == factor * top_share,
     bottom == factor * bottom_share
   claim factor == 1
-
-  prove factor <= bottom
-  prove top % factor == 0 and bottom % factor == 0
-  prove top.gcd(bottom) % factor == 0
 }
 
 proof fn lowest_terms_are_unique(a: Int, b: Int, c: Int, d: Int) {
@@ -50,14 +46,6 @@ proof fn lowest_terms_are_unique(a: Int, b: Int, c: Int, d: Int) {
   shared = common_terms(a, b, c, d)
   only_one_divides(a, b, shared.first, shared.top, shared.bottom)
   only_one_divides(c, d, shared.second, shared.top, shared.bottom)
-}
-
-proof fn sign_keeps_lowest(top: Int, bottom: Int) {
-  require is_lowest(top, bottom)
-  claim is_lowest(-top, bottom)
-
-  factor = (-top).gcd(bottom)
-  only_one_divides(top, bottom, factor, -(-top / factor), bottom / factor)
 }
 
 proof fn reduced_is_lowest(top: Int, bottom: Int, numerator: Int, denominator: Int) {
@@ -70,9 +58,6 @@ proof fn reduced_is_lowest(top: Int, bottom: Int, numerator: Int, denominator: I
 
   (divisor, left) = (top.gcd(bottom), numerator.gcd(denominator))
   both = divisor * left
-  prove top == (numerator / left * bottom.sign()) * both
-    and bottom.abs() == (denominator / left) * both
   prove 0 < both <= bottom.abs()
   prove top % both == 0 and bottom % both == 0
-  prove divisor % both == 0
 }

@@ -83,12 +83,6 @@ proof fn take_out_last(product: [Int], other: [Int], own: Int, rows: [Row], at: 
       size,
     )
   }
-
-  if is_clear(rest, rows, at + 1) {
-    prove dot(rest, rows[at].exponents, size) == 0
-    prove (dot(product, rows[at].exponents, size) == 0)
-      == (dot(other, rows[at].exponents, size) == 0)
-  }
 }
 
 // If the next base cancels in each product before `end`, it does in all that's made from them.
@@ -107,20 +101,16 @@ proof fn short_products_cancel(
   claim is_clear(product, rows, at + 1)
   decreases end
 
-  if end == 0 {
-    cancellation.empty_dot_is_zero(product, rows[at].exponents, product.size)
-  } else if product[end - 1] == 0 {
+  if end == 0 { return }
+  if product[end - 1] == 0 {
     short_products_cancel(product, products, end - 1, rows, at)
-  } else {
-    prove ends_at(Product { powers: product }.powers, end - 1)
-    prove products[end - 1] is not none
-    if products[end - 1] is some(other) {
-      take_out_last(product, other, end - 1, rows, at)
-      short_products_cancel(without(product, other, end - 1), products, end - 1, rows, at)
-    }
+  } else if products[end - 1] is some(other) {
+    take_out_last(product, other, end - 1, rows, at)
+    short_products_cancel(without(product, other, end - 1), products, end - 1, rows, at)
   }
 }
 
+// So the quantity whose product is the pivot can't be made from the earlier ones.
 proof fn pivot_never_cancels(
   product: [Int],
   products: [Powers?],
