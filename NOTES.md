@@ -20,7 +20,7 @@
 3. Exponents are exact fractions, and are never rounded.
 4. Every combination that's suggested to me cancels to exactly zero.
 5. My reading is accepted only in a unit that fits its field, and once it's saved it isn't lost and
-   never changes its meaning.
+   never changes its meaning. Every unit, field or formula that a run or a definition names exists.
 6. A search shows me the other facilities' runs that are within my tolerance, and no others,
    whatever units they were entered in.
 7. Only leads define things, only a facility's own people change its runs, and someone with no role
@@ -52,6 +52,8 @@ Temperatures
 Values
 - Values are 64-bit floats, kept in SI units to 15 digits and shown to 12. A run also keeps each
   reading as it was entered, and every reading needs a unit.
+- A cold temperature that's within a float's noise of a shorter number is kept as that number, so
+  -268.95 degC and 4.2 K are the same.
 - An angle is a pure number, in radians.
 - A formula with no `unit` is shown in SI units. `GET /runs/:id` shows every formula that the run has
   the fields for, even one that was defined later.

@@ -93,25 +93,65 @@ either, as with `p/(density*R)`, its `unit` has to say which.
 
 ## What's proved, and what's tested
 
-Proved, for every call that returns:
-- An accepted formula has no sum or difference of unlike dimensions, however deep, and its unit has
-  the dimension that follows from its parts. This is about the formula as it was parsed.
-- Adding, multiplying or dividing exponents gives the exact fraction or no answer, and never a
-  rounded one.
-- In each combination that's found for a list of dimensions, length, mass, time and temperature all
-  have an exponent of exactly zero.
-- A conversion, or a reading for a field, is accepted only if the two units have the same dimension,
-  and one isn't a temperature while the other is a difference.
+The proofs are about calls that return, and trust the libraries, such as the store. Those about a
+formula or a unit start from what the parser made of its text.
 
-Checked at every change to the data: who may add or remove what, that no run or definition is
-edited, that a definition in use stays, and the quotas.
+**Exponents**
+- Proved: adding, multiplying or dividing them gives the exact fraction, or no answer if that's too
+  large to keep. They're in lowest terms, so two dimensions count as alike just if each exponent has
+  the same value.
+- Only tested: reading an exponent from text, and writing one.
 
-Only tested:
-- Reading formulas, units and written exponents, that sound ones are accepted, and which part a
-  refusal names.
-- Which units and formulas are temperatures and which are differences, and all arithmetic on values.
-- That the combinations are independent and none is left out, and writing them as text.
-- The search, who may read, and that saved runs survive crashes and disk failures.
+**Formulas**
+- Proved: an accepted formula has no sum or difference of unlike dimensions, however deep, and its
+  unit has the dimension that follows from its parts. If its first mistake is such a sum, the
+  refusal quotes that sum, with the `start` that the parser gave it. The check of dimensions and
+  temperatures passes every sound formula.
+- Only tested: the parser and its positions, a compound unit's dimension, a refusal's `error` code,
+  that a sound formula also gets through the rest of being defined, and its value. Drawn formulas
+  are compared with a model, in src/formula_model.tests.
+
+**Temperatures and differences**
+- Proved: only a scale's name on its own is a temperature, and its `delta_` unit is a difference in
+  degrees of the same size. A new unit measures what its base does.
+- Proved: a formula that comes to one temperature is a temperature, and one in which they cancel is
+  a difference. If that can't be told, the formula is accepted only with a `unit`, which decides.
+- Proved: a conversion, or a reading for a field, is accepted only if the two units have the same
+  dimension, and one isn't a temperature while the other is a difference. On its way to SI units a
+  temperature is shifted and then scaled. A difference is only scaled, both there and back.
+- Only tested: each scale's size and zero, shifting a temperature back to show it, and rounding.
+
+**Combinations**
+- Proved: in each one, length, mass, time and temperature all have an exponent of exactly zero. Each
+  has a field of its own to a positive power, which is in no other, and every field that can cancel
+  with those before it gets one. The reply's `exponents` are those of just these combinations.
+- Only tested: that `expression` has the same exponents, that they're in lowest terms, `unused`, and
+  that small exponents are never refused as too large.
+
+**The search**
+- Proved: it's by unitless expressions alone. It finds every run of another facility whose deviation
+  is within the tolerance for all of them, and no other run, with the closest first.
+- Only tested: working out values and deviations, the order of ties, the counts and the pages. The
+  server's replies are compared with exact arithmetic, in src/search_model.tests.
+
+**Saved data**
+- Proved for every route, and also checked at each change: who may add or remove what, that no run
+  or definition is edited, that a definition in use stays, and that a new row names only what
+  exists, with readings that fit their fields.
+- Proved: so on a new server and after any change, every reading fits its field, and every unit,
+  field or formula that a row lists exists. That the list has every name in the row's text is proved
+  of the functions that make rows today, as is that a run has each reading as it was entered.
+- Checked at each change, and not proved: the quotas.
+- Only tested: that valid requests are accepted, and that saved runs survive crashes and disk
+  failures.
+
+**Access**
+- Proved: someone who has no role and isn't an administrator gets one fixed refusal from any read or
+  change of the center's data, whatever is saved. The compiler lets a route reach that data in no
+  other way.
+- Only tested: signing in, replies to a repeated `Idempotency-Key`, and that the whole server tells
+  such a person nothing. That test and the one of each role try every route, including new ones.
+  Which account names are taken isn't hidden, since anyone can try to join.
 
 test/run.stet sends the built server its largest requests. `slow/full_facility.py tmp/main` fills a
 facility with 100,000 runs. A usual search of those took 0.04 s, and the longest allowed took 1.3 s.
