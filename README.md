@@ -97,16 +97,16 @@ The proofs are about calls that return, and trust the libraries, such as the sto
 formula or a unit start from what the parser made of its text.
 
 **Exponents**
-- Proved: adding, multiplying or dividing them gives the exact fraction, or no answer if that's too
-  large to keep. They're in lowest terms, so two dimensions count as alike just if each exponent has
+- Proved: adding, multiplying or dividing them gives the exact fraction or no answer, and never a
+  rounded one. They're in lowest terms, so two dimensions count as alike just if each exponent has
   the same value.
-- Only tested: reading an exponent from text, and writing one.
+- Only tested: reading an exponent from text, writing one, and that only a large one is refused.
 
 **Formulas**
 - Proved: an accepted formula has no sum or difference of unlike dimensions, however deep, and its
   unit has the dimension that follows from its parts. If its first mistake is such a sum, the
   refusal quotes that sum, with the `start` that the parser gave it. The check of dimensions and
-  temperatures passes every sound formula.
+  temperatures passes every sound formula whose units and exponents can be worked out.
 - Only tested: the parser and its positions, a compound unit's dimension, a refusal's `error` code,
   that a sound formula also gets through the rest of being defined, and its value. Drawn formulas
   are compared with a model, in src/formula_model.tests.
