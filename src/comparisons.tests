@@ -146,6 +146,19 @@ test "a search finds other facilities' runs, whatever their units and model size
   })
 }
 
+test "a search finds a run whose value is 0 too, whatever units it was entered in" with scenarios {
+  with_server(() => {
+    (north, south) = (open_facility("north"), open_facility("south"))
+    define_fields(north, "north", [("tap", "Pa"), ("stream", "Pa"), ("yaw", "deg")])
+    id = enter_run(north, "north", "a", "tap=1 bar, stream=1 bar, yaw=0 deg").text_at("id")
+    mixed = "tap=10.71 psi, stream=1542.24 lbf/ft^2, yaw=180 deg"  // The two pressures are equal.
+    expect enter_run(south, "south", "b", mixed).status() == 201
+    for group in ["(tap - stream) / stream", "ln(tap / stream)", "sin(yaw)"] {
+      expect labels(send(north, search_body(id, [Source(group)]))) == ["b"]
+    }
+  })
+}
+
 test "a search that can't be made says why" with scenarios {
   with_server(() => {
     lead = open_north()

@@ -90,6 +90,29 @@ test "a run shows each formula that it has the fields for" with scenarios {
   })
 }
 
+test "a float's noise isn't shown as a value, and doesn't make one undefined" with scenarios {
+  with_server(() => {
+    lead = open_north()
+    define_fields(lead, "north", [("rise", "delta_K"), ("yaw", "deg")])
+    readings = "air=20.1 degC, wall=20.3 degC, rise=0.2 delta_K, yaw=90 deg, speed=-2 m/s"
+    id = enter_run(lead, "north", "a", readings).text_at("id")
+    for (name, expression) in [
+      ("rest", "wall - air - rise"),
+      ("gain", "rise / rest"),
+      ("root", "sqrt(rest / rise)"),
+      ("slope", "tan(yaw)"),
+      ("cube", "speed^(0.3 / 0.1)"),
+    ] {
+      expect post_formula(lead, name, expression).status() == 201
+    }
+
+    shown = lead.get("/runs/{id}")
+    expect shown.json_at("undefined") == `["gain","slope"]`
+    expect shown.json_at("values.rest.value") == "0" and shown.json_at("values.root.value") == "0"
+    expect shown.json_at("values.cube.value") == "-8"
+  })
+}
+
 test "formulas that keep doubling are refused before they get large" with scenarios {
   with_server(() => {
     lead = open_north()
