@@ -54,11 +54,16 @@ Values
   reading as it was entered, and every reading needs a unit.
 - A cold temperature that's within a float's noise of a shorter number is kept as that number, so
   -268.95 degC and 4.2 K are the same.
+- In a formula or a search, a sum, logarithm, sine or cosine that's within its noise of 0 is 0, and
+  an exponent that's within its noise of a whole number is that number. Each reading and constant
+  counts as good to 14 digits, and a temperature to 1e-12 K at best. A small difference of large
+  readings has fewer good digits than are shown.
 - An angle is a pure number, in radians.
 - A formula with no `unit` is shown in SI units. `GET /runs/:id` shows every formula that the run has
   the fields for, even one that was defined later.
 - A formula is listed as `undefined` for a run if any step divides by zero, takes a root of a
-  negative number or leaves a float's range, or if it gives a temperature below absolute zero.
+  negative number, leaves a float's range or is all noise, as `sin(1e15)` is, or if the formula
+  gives a temperature below absolute zero.
 
 Combinations and searches
 - Combinations have whole exponents in lowest terms. There's one for each field whose dimension can

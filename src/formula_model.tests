@@ -50,19 +50,27 @@ type Binding = sum | product | factor | atom
 data Fault { code: Text, part: Text, start: Int }
 
 // A formula so far. Floats hold these exponents exactly, since they're only ever halved. `si` is
-// NaN if it's undefined.
+// NaN if it's undefined, and may be off by `error`.
 data Term {
   text: Text,
   binding: Binding,
   exponents: List<F64>,
   sort: Sort,
   si: F64,
+  error: F64,
   fault: Fault? = none,
 }
 
 fn Leaf.term(self) -> Term {
   binding: Binding = if @text.starts_with("-") { :factor } else { :atom }
-  Term { text: @text, binding, exponents: @exponents.map(it => F64(it)), sort: @sort, si: @si }
+  exponents = @exponents.map(it => F64(it))
+  error = if self is :chill { (Leaf.air.si + Leaf.coolant.si) * 1e-14 } else { @si * 1e-14 }
+  Term { text: @text, binding, exponents, sort: @sort, si: @si, error }
+}
+
+// What a term's error comes to in a product that has this value.
+fn Term.error_in(self, value: F64) -> F64 {
+  if value == 0.0 { 0.0 } else { @error * (value / @si).abs() }
 }
 
 fn Term.is_pure(self) -> Bool { @exponents.all(it => it == 0.0) }
@@ -99,6 +107,8 @@ fn written(left: Term, symbol: Str, right: Term, binding: Binding) -> Term {
 fn sum(left: Term, is_addition: Bool, right: Term) -> Term {
   var term = written(left, if is_addition { " + " } else { "-" }, right, :sum)
   term.si = defined_if(true, if is_addition { left.si + right.si } else { left.si - right.si })
+  term.error = left.error + right.error
+  if term.si.abs() <= term.error { term.si = 0.0 }
   sort: Sort? = match (left.sort, right.sort) {
     (:either, _) | (_, :either) => :either
     (:temperature, :temperature) => if is_addition { none } else { :difference }
@@ -129,12 +139,14 @@ fn product(left: Term, is_division: Bool, right: Term) -> Term {
     defined_if(left.si == 0.0 or right.si == 0.0, left.si * right.si)
   }
 
+  term.error = left.error_in(term.si) + right.error_in(term.si)
   term
 }
 
 fn Term.raised(self, power: F64, si: F64) -> Term {
   exponents = @exponents.map(it => it * power)
-  Term { ..self, exponents, sort: sort_of(exponents), si: defined_if(@si == 0.0, si) }
+  error = power * @error_in(si)
+  Term { ..self, exponents, sort: sort_of(exponents), si: defined_if(@si == 0.0, si), error }
 }
 
 fn Term.negated(self) -> Term {
@@ -150,7 +162,8 @@ fn Term.like(self, other: Term) -> Term {
   exponents = List.filled_by(4, i => other.exponents[i] - @exponents[i])
   unit = Base.all.map(base => "{base.si_unit}^{exponents[Int(base)]}").join("*")
   sort = if sort_of(exponents) is :either { Sort.difference } else { Sort.ordinary }
-  product(self, false, Term { text: "3 [{unit}]", binding: :atom, exponents, sort, si: 3.0 })
+  constant = Term { text: "3 [{unit}]", binding: :atom, exponents, sort, si: 3.0, error: 3e-14 }
+  product(self, false, constant)
 }
 
 type Piece =

@@ -1,10 +1,10 @@
 // A formula as steps for a stack machine, which works out its value for a run in SI units.
 import ./catalog { Catalog }
+import ./estimate { Estimate }
 import ./formula { Function }
 import ./refusal
 import ./run { Reading }
 import ./syntax { Node, Operator }
-import ./unit
 
 pub type Step =
   | constant(F64)
@@ -64,58 +64,31 @@ pub fn Program.has_fields_in(self, readings: Map<Text, Reading>) -> Bool {
 
 // Returns none if a field is missing, or if any step has no finite value, as in a division by zero.
 pub fn Program.value(self, readings: Map<Text, Reading>) -> F64? {
-  var stack = List<F64>()
+  var stack = List<Estimate>()
   for step in @steps {
     result = match step {
-      :constant(value) => value
-      :field(name) => (try readings.get(name)).amount.si
-      :call(function) => try call(function, pop(edit stack))
-      :negate => -pop(edit stack)
+      :constant(value) => estimate.of_constant(value)
+      :field(name) => estimate.of_reading((try readings.get(name)).amount)
+      :call(function) => try estimate.call(function, pop(edit stack))
+      :negate => pop(edit stack).negated()
       :binary(operator) => {
         right = pop(edit stack)
-        try apply(operator, pop(edit stack), right)
+        try estimate.apply(operator, pop(edit stack), right)
       }
       :check_temperature => {
         kelvins = pop(edit stack)
-        if kelvins < 0.0 { return none }
+        if kelvins.value < 0.0 { return none }
         kelvins
       }
     }
 
-    if not result.is_finite() { return none }
+    if not result.value.is_finite() { return none }
     stack.push(result)
   }
 
-  pop(edit stack)
+  pop(edit stack).value
 }
 
-fn pop(edit stack: List<F64>) -> F64 {
+fn pop(edit stack: List<Estimate>) -> Estimate {
   stack.pop() else panic("each step's operands come before it")
-}
-
-fn apply(operator: Operator, left: F64, right: F64) -> F64? {
-  match operator {
-    :add => left + right
-    :subtract => left - right
-    :multiply => unless_underflow(left * right, is_zero: left == 0.0 or right == 0.0)
-    :divide => unless_underflow(left / right, is_zero: left == 0.0)
-    :power => unless_underflow(left.pow(right), is_zero: left == 0.0)
-  }
-}
-
-fn call(function: Function, argument: F64) -> F64? {
-  match function {
-    :sqrt => argument.sqrt()
-    :abs => argument.abs()
-    :ln => argument.ln()
-    :exp => unless_underflow(argument.exp(), is_zero: false)
-    :sin => argument.sin()
-    :cos => argument.cos()
-    :tan => argument.tan()
-  }
-}
-
-// A result that's too small for a float would become 0, and unlike runs would then seem to match.
-fn unless_underflow(result: F64, is_zero: Bool) -> F64? {
-  if is_zero or unit.is_normal(result) { result } else { none }
 }

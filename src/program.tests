@@ -1,6 +1,7 @@
 import ./refusals { outcome }
 import ./samples
 import ./syntax { Source }
+import ./unit
 
 fn readings() -> Map<Text, Reading> {
   sample = samples.aerodynamics()
@@ -25,6 +26,13 @@ test "a formula is worked out in SI units" {
 test "a value that's undefined at any step is none" {
   expect value_of(each("1/0", "0/0", "1/(1/0)", "sqrt(-1)", "ln(0)", "(-8)^(1/3)", "0^-1")) is none
   expect value_of(each("1e200 * 1e200", "1e-200 * 1e-200", "0.1^400", "exp(-800)")) is none
+}
+
+test "a value that would be all noise is none, and a small one is kept" {
+  expect value_of(each("sin(1e15)", "cos(1e15)", "1^1e15")) is none
+  expect value_of("sin(1e-200)") == 1e-200 and value_of("1e-200 + 1e-200") == 2e-200
+  expect value_of("(1 + 0.5^40 - 1) * 2^40") == 1.0 and value_of("0^0 + 0^0.5") == 1.0
+  expect value_of("(chord / chord - 1)^(1/7) + 0.001") == 0.001
 }
 
 test "a missing field is told apart from an undefined value" {

@@ -78,7 +78,7 @@ fn value_of(sample: Catalog, source: Source, readings: Map<Text, Reading>) -> F6
   program.compile(sample, syntax.parse(source)).value(readings)
 }
 
-test "a formula is 0, or has no value, just where exact arithmetic says so" (drawn: Drawn) {
+fn expect_exact(drawn: Drawn) {
   sample = sample_catalog()
   (readings, miss) = (drawn.readings(sample), drawn.miss)
   for gap in gaps {
@@ -93,4 +93,14 @@ test "a formula is 0, or has no value, just where exact arithmetic says so" (dra
   // A negative number has only whole powers.
   power = value_of(sample, "(-2)^((total - still) / dynamic)", readings)
   expect power == if miss == 0 { some(-2.0) } else { none }
+}
+
+test "a formula is 0, or has no value, just where exact arithmetic says so" (drawn: Drawn) {
+  expect_exact(drawn)
+}
+
+test "that holds if a term is lost in a larger one's noise, or a temperature is very cold" {
+  same = Drawn { first: 9_958_480, second: 2, miss: each(-1, 0, 1), turns: 0, units: 0 }
+  expect_exact(same)
+  expect_exact(Drawn { ..same, first: each(2..20), units: 0b1_0000 })
 }
