@@ -44,3 +44,12 @@ test "reading takes a role, and ends with it" with scenarios {
     expect researcher.get("/facilities").status() == 403
   })
 }
+
+test "nobody joins under an email address, which no lead could appoint" with scenarios {
+  with_server(() => {
+    login = `{"name":"ann@lab.org","password":"a long password"}`
+    refused = anonymous().post("/join", login)
+    expect refused.status() == 400 and refused.text_at("error") == "bad_name"
+    expect anonymous().post("/login", login).status() == 401
+  })
+}
