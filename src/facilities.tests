@@ -1,4 +1,5 @@
-import server/scenarios { anonymous, kill, start }
+import json
+import server/scenarios { anonymous, as_user, kill, start }
 import ./scenes { hire, log_in, open_facility, sign_up, with_server }
 
 test "only an administrator adds a facility, and it survives a crash" with scenarios {
@@ -51,5 +52,30 @@ test "nobody joins under an email address, which no lead could appoint" with sce
     refused = anonymous().post("/join", login)
     expect refused.status() == 400 and refused.text_at("error") == "bad_name"
     expect anonymous().post("/login", login).status() == 401
+  })
+}
+
+const marks: List<Text> = [
+  "@", ".", "/", "\\", " ", "%41", "?", "#", "+", ";", ":", "*", "'", "É", "ß", "İ", "日",
+]
+
+type Ending = Text where it.size <= 8
+
+test "whoever can join can be appointed and dismissed" (ending: Ending) with scenarios {
+  with_server(() => {
+    lead = open_facility("north")
+    for mark in marks {
+      for name in ["{mark}{ending}", "ann{mark}lab{ending}"] {
+        login = json.object().put("name", name).put("password", "a long password").finish()
+        joined = anonymous().post("/join", login)
+        if joined.status() == 400 and joined.text_at("error") == "bad_name" { continue }
+
+        person = as_user(name).with_login(joined)
+        path = "/facilities/north/people/{name.percent_encode()}"
+        expect lead.put(path, `{"role":"researcher"}`).status() == 200
+        expect person.get("/facilities").status() == 200
+        expect lead.delete(path).status() == 204 and person.get("/facilities").status() == 403
+      }
+    }
   })
 }
