@@ -31,6 +31,8 @@
 People
 - An administrator may read everything and appoint people anywhere, but needs a role to define
   things or enter runs. A lead may appoint or dismiss any of their facility's people, even a lead.
+- Nobody can join under an email address, since nothing here could confirm that it's theirs. Any
+  name with an @ after its first character counts as one.
 - A person has one role at a facility, and may have roles at several.
 - Accounts and facilities are never removed. A run is corrected by deleting it and entering it again.
 

@@ -1,4 +1,5 @@
 // Signing up, logging in and logging out. An account alone gives no access to the center's data.
+import error
 import server/http { Anyone, NoLimit, Request, Response, SignedIn }
 import server/members
 import server/verbs { Verbs }
@@ -16,7 +17,15 @@ pub fn add_routes(edit router: http.Router<Text>) {
 
 // server/members limits the rate of these two itself.
 fn join(_: Anyone<NoLimit>, request: Request) -> Response {
-  members.sign_up_by_name(request, database)
+  login = members.login_in(request, "name")
+  members.sign_up_and_log_in(request, login, database, (_, member) => {
+    // Nobody could appoint them: an address is found only once it's confirmed, and we send no mail.
+    if member.unconfirmed {
+      fail error.new(400, "A name can't be an email address.", code: "bad_name")
+    }
+
+    member.to_member().to_response()
+  })
 }
 
 fn log_in(_: Anyone<NoLimit>, request: Request) -> Response {

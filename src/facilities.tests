@@ -52,6 +52,7 @@ test "nobody joins under an email address, which no lead could appoint" with sce
     refused = anonymous().post("/join", login)
     expect refused.status() == 400 and refused.text_at("error") == "bad_name"
     expect anonymous().post("/login", login).status() == 401
+    expect anonymous().post("/join", login.replace("@", " at ")).text_at("name") == "ann at lab.org"
   })
 }
 
