@@ -44,3 +44,9 @@ test "a missing field is told apart from an undefined value" {
 test "a constant below absolute zero is refused" {
   expect outcome(() => _ = compiled("air - -300 [degC]")) == "below_absolute_zero"
 }
+
+test "a power of -40 degC isn't worked out from 40 degC" {
+  expect outcome(() => _ = compiled("air^4 - -40 [degC]^4")) == "temperature_mixup: -40 [degC]^4"
+  expect value_of("(-40 [degC])^2") == 54_358.9225 and value_of("-(40 [degC])^2") == -98_062.9225
+  expect value_of("-300 [K]^2") == -90_000.0 and value_of("-2 [m]^2") == -4.0
+}
