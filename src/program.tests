@@ -50,3 +50,40 @@ test "a power of -40 degC isn't worked out from 40 degC" {
   expect value_of("(-40 [degC])^2") == 54_358.9225 and value_of("-(40 [degC])^2") == -98_062.9225
   expect value_of("-300 [K]^2") == -90_000.0 and value_of("-2 [m]^2") == -4.0
 }
+
+type Degrees = Int where -200 <= it <= 200
+
+// The places that a constant `#` can stand in, other than straight after a sign of its own.
+const places: List<Text> = [
+  "#",
+  "air - #",
+  "# - air",
+  "2 * #",
+  "# / air",
+  "air / #",
+  "sqrt(#)",
+  "#^2",
+  "#^-1",
+  "# ^ 1.5",
+  "air^4 - #^4",
+  "air^4 + #^4",
+  "air^3 / #^3",
+]
+
+test "a temperature is the same in every place in a formula, or else is refused" (
+  degrees: Degrees,
+) {
+  (sample, written) = (samples.aerodynamics(), "{degrees} [{each("degC", "degF", "degRe")}]")
+  kelvins = value_of(written) else panic("it's above absolute zero")
+  for place in places {
+    expected = value_of(place.replace("#", "({kelvins} [K])"))
+    expect value_of(place.replace("#", "({written})")) == expected
+
+    bare = compile(sample, syntax.parse(place.replace("#", written))) catch failure {
+      expect degrees < 0 and failure.code == "temperature_mixup"
+      continue
+    }
+
+    expect bare.value(readings()).map(it => unit.shown(it)) == some(expected)
+  }
+}
