@@ -48,6 +48,8 @@ Temperatures
   gets a `delta_` unit.
 - A temperature below absolute zero is refused. In a product or a power, a temperature counts from
   absolute zero.
+- A minus sign is part of a constant, so `-40 [degC]` is 233.15 K. A power comes first, as in
+  `-2 [m]^2`, but on a scale that has an offset it needs parentheses, as in `(-40 [degC])^4`.
 - A difference times or over a pure number is a difference. Any other product, power or negated
   temperature that comes out in degrees could be either, and so could a sum that has one.
 

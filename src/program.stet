@@ -40,6 +40,7 @@ fn add_steps(edit steps: List<Step>, catalog: Catalog, node: Node) {
       steps.push(:call(formula.function_named(name, node)))
     }
     :negate(operand) => {
+      check_sign(catalog, node, operand)
       add_steps(edit steps, catalog, operand)
       steps.push(:negate)
     }
@@ -51,6 +52,19 @@ fn add_steps(edit steps: List<Step>, catalog: Catalog, node: Node) {
   }
 
   check_length(steps.size)
+}
+
+// In `-40 [degC]^4`, the minus could be the number's or the power's, and those have different
+// temperatures in them.
+fn check_sign(catalog: Catalog, negated: Node, operand: Node) {
+  :binary(:power, base, _) = operand.shape else return
+  :measured(_, written) = base.shape else return
+  is_bare = negated.part.text.trim_prefix("-").trim_start().starts_with(base.part.text)
+  if not is_bare or catalog.evaluate_unit(written).offset == 0.0 { return }
+
+  choices = "(-{base.part.text}) or -({base.part.text})"
+  message = "The minus in `{negated.part.text}` could be the temperature's. Write {choices}."
+  fail refusal.new(:temperature_mixup, message, negated.part)
 }
 
 pub fn check_length(step_count: Int) {

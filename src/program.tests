@@ -74,7 +74,7 @@ test "a temperature is the same in every place in a formula, or else is refused"
   degrees: Degrees,
 ) {
   (sample, written) = (samples.aerodynamics(), "{degrees} [{each("degC", "degF", "degRe")}]")
-  kelvins = value_of(written) else panic("it's above absolute zero")
+  kelvins = compiled(written).value(readings()) else panic("it's above absolute zero")
   for place in places {
     expected = value_of(place.replace("#", "({kelvins} [K])"))
     expect value_of(place.replace("#", "({written})")) == expected
