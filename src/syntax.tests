@@ -52,3 +52,7 @@ test "any text is parsed or refused" (source: Source) {
   result = refusal_of(source)
   expect result == "accepted" or result.starts_with("bad_syntax")
 }
+
+test "a number that's too small for a float isn't read as 0" {
+  expect refusal_of("1e-400 * 1e300") == "bad_syntax: 1e-400"
+}
