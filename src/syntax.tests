@@ -1,3 +1,4 @@
+import printf
 import ./refusals { outcome }
 
 fn Node.bracketed(self) -> Text {
@@ -55,4 +56,20 @@ test "any text is parsed or refused" (source: Source) {
 
 test "a number that's too small for a float isn't read as 0" {
   expect refusal_of("1e-400 * 1e300") == "bad_syntax: 1e-400"
+}
+
+type Decade = Int where -500 <= it <= 500
+
+test "a number is read with its full precision, or else is refused" (decade: Decade) {
+  (marker, mantissa) = (each("e", "E"), "1.23456789012345")
+  expect read("0.0{marker}{decade}") == "0"
+
+  source: Source = "{mantissa}{marker}{decade}"
+  if not -308 < decade <= 308 {
+    expect refusal_of(source) == "bad_syntax: {source}"
+    return
+  }
+
+  :number(value) = parse(source).shape else panic("it's a number")
+  expect printf.format_double(value, 'e', 14).cut('e').0 == mantissa
 }
