@@ -4,6 +4,7 @@ import scan { Scanner }
 import ./fraction { Fraction }
 import ./names { word_bytes }
 import ./refusal { Part }
+import ./unit { is_normal }
 import ./uses
 
 pub type Source = Text where it.size <= 1_000, "can have at most 1,000 characters"
@@ -114,14 +115,15 @@ fn parse_number(edit input: Scanner) -> F64 {
   start = input.offset()
   input.skip_while(digits)
   if input.eat(".") { input.skip_while(digits) }
+  is_zero = input.text_since(start).bytes.all(byte => byte is '0' | '.')
   if input.eat("e") or input.eat("E") {
     _ = input.eat("-") or input.eat("+")
     input.skip_while(digits)
   }
 
   text = input.text_since(start)
-  text.to_float()
-    else fail refusal.new(:bad_syntax, "`{text}` isn't a number in range.", Part { text, start })
+  if text.to_float() is some(value) and (is_zero or is_normal(value)) { return value }
+  fail refusal.new(:bad_syntax, "`{text}` isn't a number in range.", Part { text, start })
 }
 
 fn eat_operator(edit input: Scanner, choices: [Operator]) -> Operator? {
