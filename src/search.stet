@@ -56,6 +56,11 @@ pub fn similar(state: State, reference: Run, targets: [Target], tolerance: Toler
         and is_within(run, targets, tolerance))
   }
 
+  // They're in the order of their deviations, and each one's is that of its run.
+  claim every it in result.matches {
+    state.runs.row(it.id) is some(run) and largest_deviation(run, targets) == it.deviation
+  }
+
   claim every i in 1..result.matches.size {
     result.matches[i - 1].deviation <= result.matches[i].deviation
   }
