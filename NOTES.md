@@ -9,9 +9,20 @@
   to search the others. There are no confidential runs.
 - **Is a facility one tunnel?** Yes. A site with two tunnels is two facilities.
 - **What is "similar"?** Every combination is within a relative tolerance of its value in a run that
-  the researcher picks.
+  the researcher picks. So from a run at 0 degrees, no tolerance finds one at 0.001 degrees. An
+  absolute tolerance would.
 - **Can a definition be corrected?** Only by deleting it while nothing uses it. An edit would
   silently change the meaning of runs that are already saved.
+- **Should a lead's `unit` always settle a formula that could be a temperature or a difference?** It
+  does, even where it's almost surely a slip. `air + speed^2/(2*cp)` is accepted in `delta_degC`, and
+  shows 294 for a total temperature of 21 degC. `sqrt(rise^2)` is accepted in `degC`, and shows
+  -272.95 for a rise of 0.2. Guessing would catch those, but refuse sound ones like `air + -1*wall`.
+- **Is an angle a pure number?** Yes, as the spec has only four dimensions. So 50 Hz is accepted as
+  50 rad/s, and not 314, and `percent` is accepted for an angle. The alternative is to tell angles
+  apart, as temperatures are.
+- **How much may a facility store?** Its quota counts runs, and not their size. 100,000 runs of 500
+  readings need about 14 GB. Once memory is three quarters full, every facility's new runs get 507.
+  A quota of readings would keep one from crowding out the rest, but needs the center's real sizes.
 
 ## Rules that must always hold
 
@@ -55,7 +66,8 @@ Temperatures
 
 Values
 - Values are 64-bit floats, kept in SI units to 15 digits and shown to 12. A run also keeps each
-  reading as it was entered, and every reading needs a unit.
+  reading as it was entered, and every reading needs a unit. A JSON number that's too small for a
+  float, such as 1e-400, is read as 0, but one in a formula is refused.
 - A cold temperature that's within a float's noise of a shorter number is kept as that number, so
   -268.95 degC and 4.2 K are the same.
 - In a formula or a search, a sum, logarithm, sine or cosine that's within its noise of 0 is 0, and

@@ -109,17 +109,19 @@ formula or a unit start from what the parser made of its text.
   temperatures passes every sound formula whose units and exponents can be worked out.
 - Only tested: the parser and its positions, a compound unit's dimension, a refusal's `error` code,
   that a sound formula also gets through the rest of being defined, and its value. Drawn formulas
-  are compared with a model, in src/formula_model.tests.
+  are compared with a model, in src/formula_model.tests, and values at or beside 0 with exact
+  arithmetic, in src/zeros.tests.
 
 **Temperatures and differences**
 - Proved: only a scale's name on its own is a temperature, and its `delta_` unit is a difference in
   degrees of the same size. A new unit measures what its base does.
-- Proved: a formula that comes to one temperature is a temperature, and one in which they cancel is
-  a difference. If that can't be told, the formula is accepted only with a `unit`, which decides.
+- Proved: a sum that comes to one temperature is a temperature. One in which they cancel is a
+  difference, and so is any multiple of a difference. Any other formula in degrees is accepted only
+  with a `unit`, which decides. Nothing checks that the lead chose the right one.
 - Proved: a conversion, or a reading for a field, is accepted only if the two units have the same
   dimension, and one isn't a temperature while the other is a difference. On its way to SI units a
   temperature is shifted and then scaled. A difference is only scaled, both there and back.
-- Only tested: each scale's size and zero, shifting a temperature back to show it, and rounding.
+- Only tested: each unit's size and zero, shifting a temperature back to show it, and rounding.
 
 **Combinations**
 - Proved: in each one, length, mass, time and temperature all have an exponent of exactly zero. Each
@@ -131,8 +133,9 @@ formula or a unit start from what the parser made of its text.
 **The search**
 - Proved: it's by unitless expressions alone. It finds every run of another facility whose deviation
   is within the tolerance for all of them, and no other run, with the closest first.
-- Only tested: working out values and deviations, the order of ties, the counts and the pages. The
-  server's replies are compared with exact arithmetic, in src/search_model.tests.
+- Only tested: working out values and deviations, the order of ties, that no run is listed twice,
+  and the reply's counts and pages. The server's replies are compared with exact arithmetic, in
+  src/search_model.tests.
 
 **Saved data**
 - Proved for every route, and also checked at each change: who may add or remove what, that no run
@@ -154,4 +157,4 @@ formula or a unit start from what the parser made of its text.
   Which account names are taken isn't hidden, since anyone can try to join.
 
 test/run.stet sends the built server its largest requests. `slow/full_facility.py tmp/main` fills a
-facility with 100,000 runs. A usual search of those took 0.04 s, and the longest allowed took 1.3 s.
+facility with 100,000 runs. A usual search of those took 0.05 s, and the longest allowed took 1.5 s.
