@@ -116,8 +116,8 @@ formula or a unit start from what the parser made of its text.
 - Proved: only a scale's name on its own is a temperature, and its `delta_` unit is a difference in
   degrees of the same size. A new unit measures what its base does.
 - Proved: a sum that comes to one temperature is a temperature. One in which they cancel is a
-  difference, and so is any multiple of a difference. Any other formula in degrees is accepted only
-  with a `unit`, which decides. Nothing checks that the lead chose the right one.
+  difference, and so is any multiple of a difference. `abs` changes neither. Any other formula in
+  degrees is accepted only with a `unit`, which decides. Nothing checks that it's the right one.
 - Proved: a conversion, or a reading for a field, is accepted only if the two units have the same
   dimension, and one isn't a temperature while the other is a difference. On its way to SI units a
   temperature is shifted and then scaled. A difference is only scaled, both there and back.
