@@ -61,3 +61,28 @@ pub fn post_formula(lead: TestClient, name: Str, expression: Str, unit: Str? = n
   if unit is some(declared) { body = body.put("unit", declared) }
   lead.post("/facilities/north/formulas", body.finish())
 }
+
+// Opens the facility "north" with fields for temperatures and rotation, and returns its lead.
+pub fn open_tunnel() -> TestClient {
+  lead = open_facility("north")
+  define_fields(lead, "north", [
+    ("air", "degC"),
+    ("wall", "degC"),
+    ("rise", "delta_degC"),
+    ("drift", "delta_degC"),
+    ("speed", "m/s"),
+    ("cp", "J/(kg*K)"),
+    ("chord", "m"),
+    ("omega", "rad/s"),
+  ])
+  lead
+}
+
+// For each of those fields but omega.
+pub const tunnel_readings = "air=20 degC, wall=30 degC, rise=0.3 delta_degC, drift=0.4 delta_degC, "
+  + "speed=50 m/s, cp=1000 J/(kg*K), chord=0.2 m"
+
+// Returns what a run shows for a field or a formula, as in "0.5 delta_K".
+pub fn value_in(run: Reply, name: Str) -> Text {
+  "{run.json_at("values.{name}.value")} {run.text_at("values.{name}.unit")}"
+}
