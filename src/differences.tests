@@ -1,5 +1,9 @@
 // Tests of which formulas are temperature differences.
 import server/scenarios { TestClient }
+import ./catalog { Catalog }
+import ./formula
+import ./refusals { outcome }
+import ./samples
 import ./scenes { enter_run, open_tunnel, post_formula, tunnel_readings, value_in, with_server }
 
 data Tunnel { lead: TestClient, run: Text }
@@ -82,4 +86,74 @@ test "whatever else could be either is settled by the lead's unit" with scenario
       expect tunnel.shown(expression) == "ambiguous_temperature"
     }
   })
+}
+
+// Differences, and parts that have no temperature in their dimension.
+table Piece | text: Str                | length: F64 | degrees: F64 {
+  rise      | "rise"                   | 0.0         | 1.0
+  step      | "2 [delta_degRe]"        | 0.0         | 1.0
+  excess    | "(wall - air)"           | 0.0         | 1.0
+  turned    | "(-air + wall)"          | 0.0         | 1.0
+  chill     | "(air + -(wall + rise))" | 0.0         | 1.0
+  chord     | "chord"                  | 1.0         | 0.0
+  ratio     | "(air/wall)"             | 0.0         | 0.0
+  depth     | "(air / 3 [K/m])"        | 1.0         | 0.0
+}
+
+type Step = times(Piece) | over(Piece) | plus(Piece) | negate | abs | root | power(i8) | name
+type Steps = List<Step> where it.size <= 6
+
+// A formula so far, with its exponents of length and temperature. Floats hold those exactly.
+data Built { text: Text, length: F64, degrees: F64 }
+
+fn Piece.built(self) -> Built { Built { text: @text, length: @length, degrees: @degrees } }
+
+// Writes `base`, times whatever gives it these exponents.
+fn with_exponents(base: Built, length: F64, degrees: F64) -> Text {
+  "({base.text})*chord^{length - base.length}*rise^{degrees - base.degrees}"
+}
+
+fn Built.then(self, step: Step, edit sample: Catalog) -> Built {
+  Built { text, length, degrees } = self
+  match step {
+    :times(it) => Built {
+      text: "{it.text}*({text})",
+      length: length + it.length,
+      degrees: degrees + it.degrees,
+    }
+    :over(it) => Built {
+      text: "({text})/{it.text}",
+      length: length - it.length,
+      degrees: degrees - it.degrees,
+    }
+    :plus(it) => Built { ..self, text: "{text} + {with_exponents(it.built(), length, degrees)}" }
+    :negate => Built { ..self, text: "-({text})" }
+    :abs => Built { ..self, text: "abs({text})" }
+    :root => Built { text: "sqrt({text})", length: length / 2.0, degrees: degrees / 2.0 }
+    :power(drawn) => {
+      n = F64(drawn % 4)
+      Built { text: "({text})^{n}", length: length * n, degrees: degrees * n }
+    }
+    :name => {
+      name = "f{sample.quantities.all().count()}"
+      samples.add_formula(edit sample, name, text)
+      Built { ..self, text: name }
+    }
+  }
+}
+
+test "a formula whose degrees all come from differences is never accepted as a temperature" (
+  first: Piece,
+  steps: Steps,
+) {
+  var sample = samples.aerodynamics(), built = first.built()
+  for step in steps { built = built.then(step, edit sample) }
+  expression = with_exponents(built, length: 0.0, degrees: 1.0)
+  for scale in ["K", "degC", "degF", "degRe"] {
+    expect outcome(() => _ = formula.define(sample, "north", "", expression, scale))
+      == "temperature_mixup: {scale}"
+  }
+
+  expect formula.define(sample, "north", "", expression, none).unit_text == "delta_K"
+  expect formula.define(sample, "north", "", "air + {expression}", none).unit_text == "K"
 }

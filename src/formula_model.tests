@@ -50,7 +50,8 @@ type Binding = sum | product | factor | atom
 data Fault { code: Text, part: Text, start: Int }
 
 // A formula so far. Floats hold these exponents exactly, since they're only ever halved. `si` is
-// NaN if it's undefined, and may be off by `error`.
+// NaN if it's undefined, and may be off by `error`. `has_other_degrees` is whether it has degrees
+// that don't come from differences.
 data Term {
   text: Text,
   binding: Binding,
@@ -58,6 +59,8 @@ data Term {
   sort: Sort,
   si: F64,
   error: F64,
+  has_other_degrees: Bool = false,
+  is_negated_temperature: Bool = false,
   fault: Fault? = none,
 }
 
@@ -65,15 +68,14 @@ fn Leaf.term(self) -> Term {
   binding: Binding = if @text.starts_with("-") { :factor } else { :atom }
   exponents = @exponents.map(it => F64(it))
   error = if self is :chill { (Leaf.air.si + Leaf.coolant.si) * 1e-14 } else { @si * 1e-14 }
-  Term { text: @text, binding, exponents, sort: @sort, si: @si, error }
+  has_other_degrees = @sort is :temperature
+  Term { text: @text, binding, exponents, sort: @sort, si: @si, error, has_other_degrees }
 }
 
 // What a term's error comes to in a product that has this value.
 fn Term.error_in(self, value: F64) -> F64 {
   if value == 0.0 { 0.0 } else { @error * (value / @si).abs() }
 }
-
-fn Term.is_pure(self) -> Bool { @exponents.all(it => it == 0.0) }
 
 fn Term.between(self, before: Str, after: Str, binding: Binding) -> Term {
   fault = @fault.map(it => Fault { ..it, start: it.start + before.size })
@@ -85,8 +87,9 @@ fn Term.at_least(self, binding: Binding) -> Term {
   if Int(@binding) >= Int(binding) { self } else { @between("(", ")", :atom) }
 }
 
-fn sort_of(exponents: [F64]) -> Sort {
-  if exponents == [0.0, 0.0, 0.0, 1.0] { :either } else { :ordinary }
+fn sort_of(exponents: [F64], has_other_degrees: Bool) -> Sort {
+  if exponents != [0.0, 0.0, 0.0, 1.0] { return :ordinary }
+  if has_other_degrees { :either } else { :difference }
 }
 
 fn defined_if(is_zero: Bool, value: F64) -> F64 {
@@ -101,7 +104,14 @@ fn defined_if(is_zero: Bool, value: F64) -> F64 {
 fn written(left: Term, symbol: Str, right: Term, binding: Binding) -> Term {
   first = left.at_least(binding)
   second = right.at_least(Binding.all[Int(binding) + 1]).between(first.text + symbol, "", binding)
-  Term { ..first, text: second.text, binding, fault: first.fault else second.fault }
+  Term {
+    ..first,
+    text: second.text,
+    binding,
+    has_other_degrees: left.has_other_degrees or right.has_other_degrees,
+    is_negated_temperature: false,
+    fault: first.fault else second.fault,
+  }
 }
 
 fn sum(left: Term, is_addition: Bool, right: Term) -> Term {
@@ -110,6 +120,8 @@ fn sum(left: Term, is_addition: Bool, right: Term) -> Term {
   term.error = left.error + right.error
   if term.si.abs() <= term.error { term.si = 0.0 }
   sort: Sort? = match (left.sort, right.sort) {
+    (:either, :temperature) if is_addition and left.is_negated_temperature => :difference
+    (:temperature, :either) if is_addition and right.is_negated_temperature => :difference
     (:either, _) | (_, :either) => :either
     (:temperature, :temperature) => if is_addition { none } else { :difference }
     (:difference, :temperature) => if is_addition { :temperature } else { none }
@@ -117,6 +129,7 @@ fn sum(left: Term, is_addition: Bool, right: Term) -> Term {
   }
 
   if left.exponents == right.exponents and sort is some(known) {
+    if known is :difference { term.has_other_degrees = false }
     return Term { ..term, sort: known }
   }
 
@@ -130,9 +143,8 @@ fn product(left: Term, is_division: Bool, right: Term) -> Term {
     term.exponents[i] += if is_division { -it } else { it }
   }
 
-  is_difference = (left.sort is :difference and right.is_pure())
-    or (left.is_pure() and right.sort is :difference and not is_division)
-  term.sort = if is_difference { :difference } else { sort_of(term.exponents) }
+  if term.exponents[Int(Base.temperature)] == 0.0 { term.has_other_degrees = false }
+  term.sort = sort_of(term.exponents, term.has_other_degrees)
   term.si = if is_division {
     defined_if(left.si == 0.0, left.si / right.si)
   } else {
@@ -146,14 +158,22 @@ fn product(left: Term, is_division: Bool, right: Term) -> Term {
 fn Term.raised(self, power: F64, si: F64) -> Term {
   exponents = @exponents.map(it => it * power)
   error = power * @error_in(si)
-  Term { ..self, exponents, sort: sort_of(exponents), si: defined_if(@si == 0.0, si), error }
+  Term {
+    ..self,
+    exponents,
+    sort: sort_of(exponents, @has_other_degrees),
+    si: defined_if(@si == 0.0, si),
+    error,
+    is_negated_temperature: false,
+  }
 }
 
 fn Term.negated(self) -> Term {
   // Without parentheses, the sign would become part of a constant.
   inner = if @text.ends_with("]") { @between("(", ")", :atom) } else { @at_least(:factor) }
-  sort = if @sort is :temperature { Sort.either } else { @sort }
-  Term { ..inner.between("-", "", :factor), sort, si: -@si }
+  is_negated_temperature = @sort is :temperature
+  sort = if is_negated_temperature { Sort.either } else { @sort }
+  Term { ..inner.between("-", "", :factor), sort, si: -@si, is_negated_temperature }
 }
 
 // Multiplies a term by a constant that gives it another's dimension, so that sums are often sound.
@@ -161,8 +181,17 @@ fn Term.like(self, other: Term) -> Term {
   if @exponents == other.exponents { return self }
   exponents = List.filled_by(4, i => other.exponents[i] - @exponents[i])
   unit = Base.all.map(base => "{base.si_unit}^{exponents[Int(base)]}").join("*")
-  sort = if sort_of(exponents) is :either { Sort.difference } else { Sort.ordinary }
-  constant = Term { text: "3 [{unit}]", binding: :atom, exponents, sort, si: 3.0, error: 3e-14 }
+  sort = sort_of(exponents, has_other_degrees: false)
+  constant = Term {
+    text: "3 [{unit}]",
+    binding: :atom,
+    exponents,
+    sort,
+    si: 3.0,
+    error: 3e-14,
+    has_other_degrees: sort is :ordinary and exponents[Int(Base.temperature)] != 0.0,
+  }
+
   product(self, false, constant)
 }
 
@@ -197,7 +226,11 @@ fn build(first: Leaf, steps: Steps) -> Term {
         product(left, is_division, right)
       }
       :negate => last.negated()
-      :abs => Term { ..last.between("abs(", ")", :atom), si: last.si.abs() }
+      :abs => Term {
+        ..last.between("abs(", ")", :atom),
+        si: last.si.abs(),
+        is_negated_temperature: false,
+      }
       :root => last.between("sqrt (", ")", :atom).raised(0.5, last.si.sqrt())
       :square => last.at_least(:atom).between("", "^2", :factor).raised(2.0, last.si.pow(2.0))
       :brackets => last.between("( ", " ) ", :atom)
@@ -230,11 +263,7 @@ fn expect_shown(sample: Catalog, term: Term, unit: Source?, size: F64, zero: F64
   expect (zero + shown * size - term.si).abs() <= 1e-11 * (term.si.abs() + zero)
 }
 
-test "a drawn formula is refused at its first mistake, or else shows the model's value" (
-  first: Leaf,
-  steps: Steps,
-) {
-  (sample, term) = (sample_catalog(), build(first, steps))
+fn expect_as_modeled(sample: Catalog, term: Term) {
   if term.fault is some(fault) {
     _ = define(sample, term, none) catch failure {
       expect failure.code == fault.code and refusal.detail(failure, "part") == fault.part.trim_end()
@@ -261,6 +290,31 @@ test "a drawn formula is refused at its first mistake, or else shows the model's
       expect refusal_in(sample, term, none).starts_with("ambiguous_temperature")
       expect_shown(sample, term, "degRe", 1.25, zero: 273.15)
       expect_shown(sample, term, "delta_degRe", 1.25)
+    }
+  }
+}
+
+test "a drawn formula is refused at its first mistake, or else shows the model's value" (
+  first: Leaf,
+  steps: Steps,
+) {
+  expect_as_modeled(sample_catalog(), build(first, steps))
+}
+
+// Few drawn formulas come back to degrees after a product or a power, so this tries all short ones.
+test "a short formula in degrees is a temperature, a difference or either, as in the model" {
+  sample = sample_catalog()
+  leaves: List<Piece> = [:leaf(:air), :leaf(:rise), :leaf(:two)]
+  changes: List<List<Piece>> = [[], [:negate], [:negate, :abs], [:square], [:square, :root]]
+  sides = leaves.flat_map(leaf => changes.map(change => [leaf] + change))
+  join = each(Piece.sum(true, false), :sum(false, false), :product(false), :product(true))
+  for left in sides {
+    :leaf(first) = left[0] else panic("a side begins with a leaf")
+    for right in sides {
+      pieces = left[1..] + right + [join]
+      term = build(first, pieces.map(piece => (piece, first)))
+      expect_as_modeled(sample, term)
+      expect_as_modeled(sample, term.between("sqrt(", ")", :atom).raised(0.5, term.si.sqrt()))
     }
   }
 }
