@@ -13,10 +13,13 @@
   absolute tolerance would.
 - **Can a definition be corrected?** Only by deleting it while nothing uses it. An edit would
   silently change the meaning of runs that are already saved.
-- **Should a lead's `unit` always settle a formula that could be a temperature or a difference?** It
-  does, even where it's almost surely a slip. `air + speed^2/(2*cp)` is accepted in `delta_degC`, and
-  shows 294 for a total temperature of 21 degC. `sqrt(rise^2)` is accepted in `degC`, and shows
-  -272.95 for a rise of 0.2. Guessing would catch those, but refuse sound ones like `air + -1*wall`.
+- **What is a saved formula that's in degC, but made of differences, to a new formula?** A
+  difference, or the new one would be wrong too. It still shows its own old values, so look for any
+  in `GET /formulas` and replace them. A saved formula with a sum that would now be refused isn't
+  looked into, and counts as just what its unit says.
+- **Do the degrees in a field or a constant in `delta_K/m` or `delta_K^2` come from differences?**
+  That isn't assumed, since those are the same units as `K/m` and `K^2`. So a gradient that's entered
+  as a field, times a length, is settled by the lead's `unit`.
 - **Is an angle a pure number?** Yes, as the spec has only four dimensions. So 50 Hz is accepted as
   50 rad/s, and not 314, and `percent` is accepted for an angle. The alternative is to tell angles
   apart, as temperatures are.
@@ -28,6 +31,7 @@
 
 1. A formula that adds unlike dimensions is refused, and I'm told which part is at fault.
 2. A temperature is never converted as a temperature difference, nor a difference as a temperature.
+   A formula whose degrees all come from differences is never accepted as a temperature.
 3. Exponents are exact fractions, and are never rounded.
 4. Every combination that's suggested to me cancels to exactly zero.
 5. My reading is accepted only in a unit that fits its field, and once it's saved it isn't lost and
@@ -61,8 +65,13 @@ Temperatures
   absolute zero.
 - A minus sign is part of a constant, so `-40 [degC]` is 233.15 K. A power comes first, as in
   `-2 [m]^2`, but on a scale that has an offset it needs parentheses, as in `(-40 [degC])^4`.
-- A difference times or over a pure number is a difference. Any other product, power or negated
-  temperature that comes out in degrees could be either, and so could a sum that has one.
+- A product, quotient, power or root that comes out in degrees is a difference if it's built only
+  from differences and from parts that have no temperature in their dimension. A formula that it
+  names counts as if it were written out. Parts are as they're grouped, so `rise*(air/wall)` is a
+  difference, and `rise*air/wall` could be either.
+- A negated temperature plus a temperature, in either order, is a difference. Any other negated
+  temperature, product or power that comes out in degrees could be either, and so could a sum that
+  has one, such as `-air + rise + wall`.
 
 Values
 - Values are 64-bit floats, kept in SI units to 15 digits and shown to 12. A run also keeps each

@@ -88,8 +88,11 @@ needs an exact exponent, such as `2`, `0.5` or `(1/3)`. Exponents are sent as te
 
 **Temperatures** are in `K`, `degC`, `degF` or `degR`, and their **differences** are in `delta_K`,
 `delta_degC` and so on. Neither is accepted for the other, even between `K` and `delta_K`. One
-temperature minus another is a difference, and adding two is refused. If a formula's result could be
-either, as with `p/(density*R)`, its `unit` has to say which.
+temperature minus another is a difference, as is `-air + wall`, and adding two is refused. A formula
+whose degrees all come from differences, such as `sqrt(rise^2 + drift^2)`, is a difference too.
+
+If a formula's result could still be either, as with `p/(density*R)` or `air + speed^2/(2*cp)`, its
+`unit` has to say which. **Nothing checks that choice,** and the wrong one shows wrong values.
 
 ## What's proved, and what's tested
 
@@ -116,8 +119,11 @@ formula or a unit start from what the parser made of its text.
 - Proved: only a scale's name on its own is a temperature, and its `delta_` unit is a difference in
   degrees of the same size. A new unit measures what its base does.
 - Proved: a sum that comes to one temperature is a temperature. One in which they cancel is a
-  difference, and so is any multiple of a difference. `abs` changes neither. Any other formula in
-  degrees is accepted only with a `unit`, which decides. Nothing checks that it's the right one.
+  difference, and so is a negated temperature plus a temperature. `abs` changes neither. A formula
+  in degrees that's built only from differences, and from parts with no temperature in their
+  dimension, is a difference, and is never accepted as a temperature. Any other is accepted only
+  with a `unit`, which decides.
+- Only tested: finding which of the formulas that it names are themselves built that way.
 - Proved: a conversion, or a reading for a field, is accepted only if the two units have the same
   dimension, and one isn't a temperature while the other is a difference. On its way to SI units a
   temperature is shifted and then scaled. A difference is only scaled, both there and back.

@@ -19,26 +19,72 @@ pub type Function = sqrt | abs | ln | exp | sin | cos | tan
 
 // `kind` is none for a result in degrees that could be either a temperature or a difference. Both
 // `p / (density * R)` and `speed^2 / (2 * cp)` are like that, and only a person can tell which.
-pub data Inferred { dimension: Dimension, kind: Kind? }
-  where (kind == :ordinary) == (dimension != degrees)
+pub data Inferred {
+  dimension: Dimension,
+  kind: Kind?,
+  is_of_differences: Bool,  // Any degrees that it has come from differences, as in `rise^2/chord`.
+  is_negated_temperature: Bool = false,
+} where (kind == :ordinary) == (dimension != degrees)
 
-const pure_number = Inferred { dimension: dimension.unitless, kind: :ordinary }
+const pure_number = known(measure.unitless)
 
-fn known(of: Measure) -> Inferred { Inferred { dimension: of.dimension, kind: of.kind } }
-
-fn from_dimension(of: Dimension) -> Inferred {
-  Inferred { dimension: of, kind: if of == degrees { none } else { :ordinary } }
+fn known(of: Measure) -> Inferred {
+  is_of_differences = of.kind is :temperature_difference or of.dimension.temperature.is_zero()
+  Inferred { dimension: of.dimension, kind: of.kind, is_of_differences }
 }
 
-pub fn infer(catalog: Catalog, node: Node) -> Inferred {
-  claim succeeds == textbook.is_sound(catalog, node)
-  claim if textbook.unlike_sum(catalog, node) is some(sum) {
+// For a product, a quotient or a power. If it's in degrees, only its parts can say of which kind.
+fn from_parts(of: Dimension, are_of_differences: Bool) -> Inferred {
+  kind: Kind? = if of != degrees {
+    :ordinary
+  } else if are_of_differences {
+    :temperature_difference
+  } else {
+    none
+  }
+
+  Inferred {
+    dimension: of,
+    kind,
+    is_of_differences: are_of_differences or of.temperature.is_zero(),
+  }
+}
+
+// Returns the formulas that `root` is built on whose degrees all come from differences, though
+// their units don't say so. One is `rise^2`, in K^2. Another is `sqrt(rise^2)`, if an earlier
+// release saved it in degC.
+pub fn trace_differences(catalog: Catalog, root: Node) -> Set<Text> {
+  var named = uses.Uses {}, traced = Set<Text>()
+  named.add_formula(root)
+  for name in uses.parts_first(named.quantities, it => in_doubt(catalog, it)?.uses.quantities) {
+    saved = catalog.quantities.get(name)?.formula else continue
+
+    // One that would now be refused counts as what it was saved as.
+    inferred = infer(catalog, traced, syntax.parse(saved.expression)) catch _ { continue }
+    if inferred.is_of_differences { _ = traced.add(name) }
+  }
+
+  traced
+}
+
+// Returns a field or a formula, if its unit has degrees that may not come from differences.
+fn in_doubt(catalog: Catalog, name: Str) -> Quantity? {
+  quantity = try catalog.quantities.get(name)
+  if known(quantity.unit.measure).is_of_differences { none } else { quantity }
+}
+
+// `traced` is what `trace_differences` returned for the whole formula.
+pub fn infer(catalog: Catalog, traced: Set<Text>, node: Node) -> Inferred {
+  claim succeeds == textbook.is_sound(catalog, traced, node)
+  claim if textbook.unlike_sum(catalog, traced, node) is some(sum) {
     fails failure and refusal.quotes(failure, sum.part)
   }
 
   claim if succeeds { dimension_of(catalog, node) == result.dimension }
   claim if succeeds {
-    net_temperatures(catalog, node) == temperatures_in(result.kind)
+    net_temperatures(catalog, traced, node) == temperatures_in(result.kind)
+      and textbook.is_of_differences(catalog, traced, node) == result.is_of_differences
+      and textbook.is_negated_temperature(catalog, traced, node) == result.is_negated_temperature
   }
 
   claim if succeeds {
@@ -48,19 +94,31 @@ pub fn infer(catalog: Catalog, node: Node) -> Inferred {
   match node.shape {
     :number(_) => pure_number
     :measured(_, written) => known(catalog.evaluate_unit(written).measure)
-    :name(name) => known(catalog.quantity(name, node.part).unit.measure)
+    :name(name) => {
+      saved = catalog.quantity(name, node.part).unit.measure
+      if traced.has(name) {
+        from_parts(saved.dimension, are_of_differences: true)
+      } else {
+        known(saved)
+      }
+    }
     :call(name, argument) =>
-      call(node, function_named(name, node), infer(catalog, argument), argument)
+      call(node, function_named(name, node), infer(catalog, traced, argument), argument)
     :negate(operand) => {
-      inferred = infer(catalog, operand)
-      if inferred.kind == :temperature { from_dimension(inferred.dimension) } else { inferred }
+      inferred = infer(catalog, traced, operand)
+      is_negated_temperature = inferred.kind == :temperature
+      kind = if is_negated_temperature { none } else { inferred.kind }
+      Inferred { ..inferred, kind, is_negated_temperature }
     }
     :binary(operator, left, right) => {
-      (a, b) = (infer(catalog, left), infer(catalog, right))
+      (a, b) = (infer(catalog, traced, left), infer(catalog, traced, right))
       match operator {
         :add | :subtract => {
           if a.dimension != b.dimension { fail unlike(node, left, a, right, b) }
-          Inferred { dimension: a.dimension, kind: kind_of_sum(node, operator, a.kind, b.kind) }
+          kind = kind_of_sum(node, operator, a, b)
+          is_of_differences =
+            kind == :temperature_difference or (a.is_of_differences and b.is_of_differences)
+          Inferred { dimension: a.dimension, kind, is_of_differences }
         }
         :multiply | :divide => product(node, operator, a, b)
         :power => power(node, a, b, right)
@@ -85,8 +143,11 @@ table sum_rule(is_addition: Bool, left: Kind, right: Kind) -> Kind? {
   _     | :ordinary               | _            => :ordinary
 }
 
-fn kind_of_sum(sum: Node, operator: Operator, left: Kind?, right: Kind?) -> Kind? {
-  if sum_rule(operator is :add, try left, try right) is some(kind) { return kind }
+fn kind_of_sum(sum: Node, operator: Operator, left: Inferred, right: Inferred) -> Kind? {
+  cancel = (left.is_negated_temperature and right.kind == :temperature)
+    or (left.kind == :temperature and right.is_negated_temperature)
+  if operator is :add and cancel { return :temperature_difference }
+  if sum_rule(operator is :add, try left.kind, try right.kind) is some(kind) { return kind }
 
   problem = if operator is :add {
     "adds two temperatures. For their mean, write a + (b - a)/2"
@@ -107,18 +168,15 @@ fn product(node: Node, operator: Operator, a: Inferred, b: Inferred) -> Inferred
     a.dimension.over(b.dimension)
   }
 
-  // A multiple of a difference is a difference, while a multiple of a temperature may be either.
-  is_difference = (a.kind == :temperature_difference and b == pure_number)
-    or (b.kind == :temperature_difference and a == pure_number and operator is :multiply)
-  inferred = from_dimension(unit.fitted(combined, node))
-  if is_difference { Inferred { ..inferred, kind: :temperature_difference } } else { inferred }
+  from_parts(unit.fitted(combined, node), a.is_of_differences and b.is_of_differences)
 }
 
 // A pure number can have any pure number as its exponent, as in `ratio^((gamma - 1)/gamma)`.
 fn power(node: Node, base: Inferred, exponent: Inferred, written: Node) -> Inferred {
   check_pure(exponent, written)
   if base.dimension == dimension.unitless { return pure_number }
-  from_dimension(unit.fitted(base.dimension.to_the(unit.exact_exponent(written)), node))
+  raised = unit.fitted(base.dimension.to_the(unit.exact_exponent(written)), node)
+  from_parts(raised, base.is_of_differences)
 }
 
 pub fn function_named(name: Str, node: Node) -> Function {
@@ -128,8 +186,11 @@ pub fn function_named(name: Str, node: Node) -> Function {
 
 fn call(node: Node, function: Function, argument: Inferred, written: Node) -> Inferred {
   match function {
-    :abs => argument
-    :sqrt => from_dimension(unit.fitted(argument.dimension.to_the(fraction.half), node))
+    :abs => Inferred { ..argument, is_negated_temperature: false }
+    :sqrt => {
+      root = unit.fitted(argument.dimension.to_the(fraction.half), node)
+      from_parts(root, argument.is_of_differences)
+    }
     :ln | :exp | :sin | :cos | :tan => {
       check_pure(argument, written)
       pure_number
@@ -156,7 +217,7 @@ pub fn define(
   }
 
   claim if syntax.parse(expression) returns root
-      and textbook.unlike_sum(catalog, root) is some(sum) {
+      and textbook.unlike_sum(catalog, trace_differences(catalog, root), root) is some(sum) {
     fails failure and refusal.quotes(failure, sum.part)
   }
 
@@ -165,11 +226,18 @@ pub fn define(
 
   // Its unit is a temperature or a difference as the formula is. If that can't be told, it's as
   // the lead declared, and never a guess.
-  claim if succeeds {
-    match net_temperatures(catalog, syntax.parse(expression)) {
+  claim if succeeds and syntax.parse(expression) returns root {
+    match net_temperatures(catalog, trace_differences(catalog, root), root) {
       some(count) => temperatures_in(result.unit.measure.kind) == count
       none => result.unit.measure.kind is :ordinary or declared is not none
     }
+  }
+
+  // A formula whose degrees all come from differences is never accepted as a temperature.
+  claim if succeeds
+      and syntax.parse(expression) returns root
+      and textbook.is_of_differences(catalog, trace_differences(catalog, root), root) {
+    result.unit.measure.kind is not :temperature
   }
 
   claim if succeeds and declared is some(written) {
@@ -177,7 +245,7 @@ pub fn define(
   }
 
   root = syntax.parse(expression)
-  inferred = infer(catalog, root)
+  inferred = infer(catalog, trace_differences(catalog, root), root)
   unit_text = declared else default_unit(inferred, root)
   shown_in = catalog.parse_unit(unit_text)
 

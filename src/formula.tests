@@ -3,7 +3,10 @@ import ./run
 import ./samples
 import ./syntax { Source }
 
-fn inferred(source: Source) -> Inferred { infer(samples.aerodynamics(), syntax.parse(source)) }
+fn inferred(source: Source) -> Inferred {
+  infer(samples.aerodynamics(), Set(), syntax.parse(source))
+}
+
 fn dimension_text(source: Source) -> Text { "{inferred(source).dimension}" }
 fn refusal_of(source: Source) -> Text { outcome(() => _ = inferred(source)) }
 
@@ -48,14 +51,20 @@ test "other mistakes are named too" {
 test "temperatures and their differences are told apart" {
   temperature = each("air", "air + rise", "rise + air", "air - rise", "air + (wall - air)/2")
   expect inferred(temperature).kind == :temperature
-  difference = each("wall - air", "air - 15 [degC]", "rise + rise", "-rise", "2 * rise - rise / 3")
+  difference = each(
+    "wall - air",
+    "-air + wall",
+    "air - 15 [degC]",
+    "rise + rise",
+    "-rise",
+    "2 * rise - rise / 3",
+  )
   expect inferred(difference).kind == :temperature_difference
   expect inferred("rise / air").kind == :ordinary and inferred("1 / rise").kind == :ordinary
 }
 
 test "where the kind can't be told, it isn't guessed" {
-  expect inferred(each("air * 2", "-air + wall", "-1 * air + wall", "sqrt(air * wall)")).kind
-    is none
+  expect inferred(each("air * 2", "-air", "-1 * air + wall", "sqrt(air * wall)")).kind is none
 }
 
 test "a sum of temperatures that has no meaning is refused" {
@@ -95,7 +104,7 @@ fn reading_of(field: Quantity, si: F64) -> run.Reading {
 // dimensions grows by no one power. Floats scale exactly by 256 and its square roots.
 test "an accepted formula scales as its dimension says" (pieces: [Piece]) {
   (sample, root) = (samples.aerodynamics(), syntax.parse(written(pieces)))
-  found = infer(sample, root) catch _ { return }
+  found = infer(sample, Set(), root) catch _ { return }
   (base, compiled) = (each(dimension.Base.all), program.compile(sample, root))
 
   var before = Map<Text, run.Reading>(), after = Map<Text, run.Reading>()

@@ -24,7 +24,7 @@ pub fn target(catalog: Catalog, group: Source, reference: Run) -> Target {
   claim if succeeds { textbook.is_pure(catalog, syntax.parse(group)) }
 
   root = syntax.parse(group)
-  formula.check_pure(formula.infer(catalog, root), root)
+  formula.check_pure(formula.infer(catalog, formula.trace_differences(catalog, root), root), root)
   compiled = program.compile(catalog, root)
   if compiled.value(reference.readings) is some(value) {
     return Target { program: compiled, value }

@@ -40,29 +40,52 @@ fn unit_measure(catalog: Catalog, written: Node) -> Measure? {
 }
 
 // How many temperatures a formula adds, less those that it subtracts. That's 1 for a temperature,
-// and 0 for a difference. It's none if the formula isn't in degrees, or if that can't be told.
-pub spec fn net_temperatures(catalog: Catalog, node: Node) -> Int? {
+// and 0 for a difference. It's none if the formula isn't in degrees, or if that can't be told. Here
+// and below, `traced` names the formulas that are known to be made of differences.
+pub spec fn net_temperatures(catalog: Catalog, traced: Set<Text>, node: Node) -> Int? {
+  if dimension_of(catalog, node) == dimension.temperature
+      and has_parts_of_differences(catalog, traced, node) {
+    return 0
+  }
+
   match node.shape {
-    :number(_) | :binary(:power, _, _) => none
+    :number(_) | :binary(:multiply | :divide | :power, _, _) | :negate(_) => none
     :measured(_, written) => temperatures_in(unit_measure(catalog, written)?.kind)
     :name(name) => temperatures_in(catalog.quantities.row(name)?.unit.measure.kind)
-    :negate(operand) => if net_temperatures(catalog, operand) == 0 { 0 } else { none }
-    :call(name, argument) => if name == "abs" { net_temperatures(catalog, argument) } else { none }
-    :binary(:add, left, right) =>
-      (try net_temperatures(catalog, left)) + (try net_temperatures(catalog, right))
-    :binary(:subtract, left, right) =>
-      (try net_temperatures(catalog, left)) - (try net_temperatures(catalog, right))
-    :binary(:multiply, left, right) => {
-      is_multiple = (net_temperatures(catalog, left) == 0 and is_pure(catalog, right))
-        or (is_pure(catalog, left) and net_temperatures(catalog, right) == 0)
-      if is_multiple { 0 } else { none }
-    }
-    :binary(:divide, left, right) => if net_temperatures(catalog, left) == 0
-        and is_pure(catalog, right) {
-      0
+    :call(name, argument) => if name == "abs" {
+      net_temperatures(catalog, traced, argument)
     } else {
       none
     }
+    :binary(operator, left, right) => {
+      (a, b) = (net_temperatures(catalog, traced, left), net_temperatures(catalog, traced, right))
+      if operator is :subtract { return (try a) - (try b) }
+      if is_negated_temperature(catalog, traced, left) and b == 1 { return 0 }
+      if a == 1 and is_negated_temperature(catalog, traced, right) { return 0 }
+      (try a) + (try b)
+    }
+  }
+}
+
+pub spec fn is_negated_temperature(catalog: Catalog, traced: Set<Text>, node: Node) -> Bool {
+  node.shape is :negate(operand) and net_temperatures(catalog, traced, operand) == 1
+}
+
+// Whether a formula is a difference, has no temperature in its dimension, or is built only from
+// parts that are one or the other.
+pub spec fn is_of_differences(catalog: Catalog, traced: Set<Text>, node: Node) -> Bool {
+  net_temperatures(catalog, traced, node) == 0
+    or dimension_of(catalog, node)?.temperature.numerator == 0
+    or has_parts_of_differences(catalog, traced, node)
+}
+
+spec fn has_parts_of_differences(catalog: Catalog, traced: Set<Text>, node: Node) -> Bool {
+  match node.shape {
+    :number(_) | :measured(_, _) => false
+    :name(name) => traced.has(name)
+    :negate(operand) | :call(_, operand) => is_of_differences(catalog, traced, operand)
+    :binary(_, left, right) =>
+      is_of_differences(catalog, traced, left) and is_of_differences(catalog, traced, right)
   }
 }
 
@@ -79,24 +102,26 @@ pub spec fn is_pure(catalog: Catalog, node: Node) -> Bool {
 }
 
 // Whether a formula has a dimension, and no part of it comes to two temperatures or to minus one.
-pub spec fn is_sound(catalog: Catalog, node: Node) -> Bool {
+pub spec fn is_sound(catalog: Catalog, traced: Set<Text>, node: Node) -> Bool {
   dimension_of(catalog, node) is not none
-    and net_temperatures(catalog, node) is none | some(0 | 1)
+    and net_temperatures(catalog, traced, node) is none | some(0 | 1)
     and match node.shape {
       :number(_) | :measured(_, _) | :name(_) => true
-      :negate(operand) | :call(_, operand) => is_sound(catalog, operand)
-      :binary(_, left, right) => is_sound(catalog, left) and is_sound(catalog, right)
+      :negate(operand) | :call(_, operand) => is_sound(catalog, traced, operand)
+      :binary(_, left, right) =>
+        is_sound(catalog, traced, left) and is_sound(catalog, traced, right)
     }
 }
 
 // The sum or difference whose sides are sound but unlike, if that's the formula's first mistake.
-pub spec fn unlike_sum(catalog: Catalog, node: Node) -> Node? {
+pub spec fn unlike_sum(catalog: Catalog, traced: Set<Text>, node: Node) -> Node? {
   match node.shape {
     :number(_) | :measured(_, _) | :name(_) => none
     :call(name, _) if Function.from_name(name) is none => none
-    :negate(operand) | :call(_, operand) => unlike_sum(catalog, operand)
-    :binary(_, left, _) if not is_sound(catalog, left) => unlike_sum(catalog, left)
-    :binary(_, _, right) if not is_sound(catalog, right) => unlike_sum(catalog, right)
+    :negate(operand) | :call(_, operand) => unlike_sum(catalog, traced, operand)
+    :binary(_, left, _) if not is_sound(catalog, traced, left) => unlike_sum(catalog, traced, left)
+    :binary(_, _, right) if not is_sound(catalog, traced, right) =>
+      unlike_sum(catalog, traced, right)
     :binary(:add | :subtract, left, right) => if dimension_of(catalog, left)
         != dimension_of(catalog, right) {
       node

@@ -72,6 +72,23 @@ fn Uses.add_names(edit self, node: Node, are_units: Bool) {
   }
 }
 
+// Returns these definitions and all that they're built on, each once, and after its own parts.
+// `parts_of` returns none for one that's to be left out. This doesn't recurse, since definitions
+// can be thousands deep.
+pub fn parts_first(names: [Text], parts_of: fn(Str) -> List<Text>?) -> List<Text> {
+  var ordered = List<Text>(), seen = Set<Text>(), waiting = names.map(name => (name, false))
+  while waiting.pop() is some((name, are_parts_done)) {
+    if are_parts_done {
+      ordered.push(name)
+    } else if seen.add(name) and parts_of(name) is some(parts) {
+      waiting.push((name, true))
+      for it in parts { waiting.push((it, false)) }
+    }
+  }
+
+  ordered
+}
+
 pub fn in_use() -> error.Error {
   error.conflict("A run or another definition uses this.", code: "in_use")
 }
