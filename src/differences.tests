@@ -88,6 +88,16 @@ test "whatever else could be either is settled by the lead's unit" with scenario
   })
 }
 
+test "a lead who adds two temperatures is told how to write degrees to add" with scenarios {
+  with_run(tunnel => {
+    refused = post_formula(tunnel.lead, "x", "air + 110.4 [K]")
+    expect refused.status() == 422 and refused.text_at("error") == "temperature_mixup"
+    expect refused.text_at("message").contains("delta_K")
+    expect refused.text_at("message").contains("a + (b - a)/2")
+    expect tunnel.shown("air + 110.4 [delta_K]") == "403.55 K"
+  })
+}
+
 // Differences, and parts that have no temperature in their dimension.
 table Piece | text: Str                | length: F64 | degrees: F64 {
   rise      | "rise"                   | 0.0         | 1.0

@@ -150,7 +150,8 @@ fn kind_of_sum(sum: Node, operator: Operator, left: Inferred, right: Inferred) -
   if sum_rule(operator is :add, try left.kind, try right.kind) is some(kind) { return kind }
 
   problem = if operator is :add {
-    "adds two temperatures. For their mean, write a + (b - a)/2"
+    "adds two temperatures. Write degrees to add as a difference, such as delta_K. "
+      + "For a mean, write a + (b - a)/2"
   } else {
     "subtracts a temperature from a temperature difference"
   }
