@@ -1,0 +1,80 @@
+// Tests that no reading or conversion gains or loses an angle.
+import json
+import server/scenarios { Reply, TestClient, kill, start }
+import ./scenes { define_fields, enter_run, open_tunnel, post_formula, value_in, with_server }
+
+fn define_unit(lead: TestClient, name: Str, factor: F64, base: Str) {
+  body = json.object().put("name", name).put("factor", factor).put("base", base).finish()
+  expect lead.post("/facilities/north/units", body).status() == 201
+}
+
+// Returns a 422's code and part, as in "angle_mixup: Hz", or else "accepted".
+fn verdict(reply: Reply) -> Text {
+  if reply.status() is 200 | 201 { return "accepted" }
+  expect reply.status() == 422
+  "{reply.text_at("error")}: {reply.text_at("part")}"
+}
+
+fn convert(client: TestClient, value: F64, from: Str, to: Str) -> Reply {
+  client.post(
+    "/convert",
+    json.object().put("value", value).put("from", from).put("to", to).finish(),
+  )
+}
+
+test "a conversion that gains or loses an angle is refused" with scenarios {
+  with_server(() => {
+    lead = open_tunnel()
+    expect verdict(convert(lead, 50.0, "Hz", "rad/s")) == "angle_mixup: rad/s"
+    expect verdict(convert(lead, 50.0, "rad/s", "1/s")) == "angle_mixup: 1/s"
+    expect verdict(convert(lead, 5.0, "percent", "deg")) == "angle_mixup: deg"
+    expect convert(lead, 180.0, "deg/s", "rad/s").json_at("value") == "3.14159265359"
+    expect convert(lead, 0.1, "1/deg", "1/rad").json_at("value") == "5.72957795131"
+    expect convert(lead, 3000.0, "1/min", "Hz").json_at("value") == "50"
+  })
+}
+
+test "a wrong dimension or a temperature mixup is reported before an angle" with scenarios {
+  with_server(() => {
+    lead = open_tunnel()
+    expect verdict(convert(lead, 1.0, "deg", "m")) == "wrong_dimension: m"
+    expect verdict(convert(lead, 1.0, "K*rad", "degC")) == "temperature_mixup: degC"
+    expect verdict(enter_run(lead, "north", "a", "omega=1 m")) == "wrong_dimension: m"
+    expect verdict(enter_run(lead, "north", "a", "air=1 K*rad")) == "temperature_mixup: K*rad"
+  })
+}
+
+test "hertz aren't taken for radians a second, nor a lead's rpm for hertz" with scenarios {
+  with_server(() => {
+    lead = open_tunnel()
+    define_unit(lead, "rpm", 360.0, "deg/min")
+    expect value_in(enter_run(lead, "north", "a", "omega=3000 rpm"), "omega")
+      == "314.159265359 rad/s"
+
+    refused = enter_run(lead, "north", "b", "speed=50 m/s, omega=50 Hz")
+    expect verdict(refused) == "angle_mixup: Hz" and refused.text_at("field") == "readings.omega"
+    expect lead.get("/facilities/north/runs").int_at("runs.size") == 1
+
+    expect verdict(convert(lead, 3000.0, "rpm", "Hz")) == "angle_mixup: Hz"
+    kill()
+    start([])
+    expect verdict(convert(lead, 3000.0, "rpm", "Hz")) == "angle_mixup: Hz"
+  })
+}
+
+test "to formulas and combinations, an angle is a pure number of radians" with scenarios {
+  with_server(() => {
+    lead = open_tunnel()
+    define_unit(lead, "rpm", 360.0, "deg/min")
+    expect post_formula(lead, "reduced", "omega*chord/(2*speed)").status() == 201
+    expect post_formula(lead, "rate", "omega + 0 [Hz]", "Hz").status() == 201
+    id = enter_run(lead, "north", "a", "omega=3000 rpm, chord=0.2 m, speed=50 m/s").text_at("id")
+    shown = lead.get("/runs/{id}")
+    expect value_in(shown, "reduced") == "0.628318530718 1"
+    expect value_in(shown, "rate") == "314.159265359 Hz"
+
+    offered = lead.post("/groups", `{"fields":["speed","chord","omega"]}`)
+    expect offered.int_at("groups.size") == 1
+    expect offered.json_at("groups.0.exponents") == `{"speed":"-1","chord":"1","omega":"1"}`
+  })
+}
