@@ -2,6 +2,7 @@
 import json
 import server/scenarios { Reply, TestClient, kill, start }
 import ./scenes { define_fields, enter_run, open_tunnel, post_formula, value_in, with_server }
+import ./standard_units
 
 fn define_unit(lead: TestClient, name: Str, factor: F64, base: Str) {
   body = json.object().put("name", name).put("factor", factor).put("base", base).finish()
@@ -76,5 +77,67 @@ test "to formulas and combinations, an angle is a pure number of radians" with s
     offered = lead.post("/groups", `{"fields":["speed","chord","omega"]}`)
     expect offered.int_at("groups.size") == 1
     expect offered.json_at("groups.0.exponents") == `{"speed":"-1","chord":"1","omega":"1"}`
+  })
+}
+
+test "of the standard units, only rad and deg have an angle" with scenarios {
+  with_server(() => {
+    lead = open_tunnel()
+    for name in standard_units.all.keys() {
+      // This cancels a unit's dimension with SI units, and leaves any angle that it has.
+      unit = if name is "degC" | "degF" { "delta_{name}" } else { name }
+      in_si = standard_units.all[name].measure.si_unit_text()
+      left = if name is "rad" | "deg" { "rad" } else { "1" }
+      expect verdict(convert(lead, 1.0, "{unit}/({in_si})", left)) == "accepted"
+    }
+  })
+}
+
+// A unit that's a pure number, and its power of angle. Floats hold those exactly.
+data Known { text: Text, angle: F64 }
+
+type Form = alias | product | quotient | root | inverse
+
+// A unit that's made from one or two earlier ones, which `left` and `right` pick.
+data NewUnit { form: Form, left: u8, right: u8, is_defined: Bool }
+type NewUnits = List<NewUnit> where it.size <= 5
+
+fn NewUnit.made_from(self, earlier: [Known]) -> Known {
+  (a, b) = (earlier[Int(@left) % earlier.size], earlier[Int(@right) % earlier.size])
+  match @form {
+    :alias => a
+    :product => Known { text: "{a.text}*{b.text}", angle: a.angle + b.angle }
+    :quotient => Known { text: "{a.text}/({b.text})", angle: a.angle - b.angle }
+    :root => Known { text: "({a.text})^(1/2)", angle: a.angle / 2.0 }
+    :inverse => Known { text: "({a.text})^-1", angle: -a.angle }
+  }
+}
+
+test "a reading or a conversion is accepted just if it neither gains nor loses an angle" (
+  drawn: NewUnits,
+) with scenarios {
+  set_time_limit(5m)
+  with_server(() => {
+    lead = open_tunnel()
+    var units: List<Known> = [
+      Known { text: "deg", angle: 1.0 },
+      Known { text: "rad*Hz*s", angle: 1.0 },
+      Known { text: "percent", angle: 0.0 },
+    ]
+
+    for i, it in drawn {
+      made = it.made_from(units)
+      if it.is_defined { define_unit(lead, "u{i}", 2.0, made.text) }
+      units.push(if it.is_defined { Known { ..made, text: "u{i}" } } else { made })
+    }
+
+    last = units.last() else panic("there are some")
+    define_fields(lead, "north", [("x", last.text)])
+    for other in units {
+      is_alike = other.angle == last.angle
+      expected = if is_alike { "accepted" } else { "angle_mixup: {other.text}" }
+      expect verdict(convert(lead, 1.0, last.text, other.text)) == expected
+      expect verdict(enter_run(lead, "north", "a", "omega=1 deg/s, x=1 {other.text}")) == expected
+    }
   })
 }
