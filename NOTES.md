@@ -20,9 +20,6 @@
 - **Do the degrees in a field or a constant in `delta_K/m` or `delta_K^2` come from differences?**
   That isn't assumed, since those are the same units as `K/m` and `K^2`. So a gradient that's entered
   as a field, times a length, is settled by the lead's `unit`.
-- **Is an angle a pure number?** Yes, as the spec has only four dimensions. So 50 Hz is accepted as
-  50 rad/s, and not 314, and `percent` is accepted for an angle. The alternative is to tell angles
-  apart, as temperatures are.
 - **How much may a facility store?** Its quota counts runs, and not their size. 100,000 runs of 500
   readings need about 14 GB. Once memory is three quarters full, every facility's new runs get 507.
   A quota of readings would keep one from crowding out the rest, but needs the center's real sizes.
@@ -40,6 +37,7 @@
    whatever units they were entered in.
 7. Only leads define things, only a facility's own people change its runs, and someone with no role
    sees nothing.
+8. My reading or conversion is never accepted in a unit that has gained or lost an angle.
 
 ## Other rules
 
@@ -83,7 +81,8 @@ Values
   an exponent that's within its noise of a whole number is that number. Each reading and constant
   counts as good to 14 digits, and a temperature to 1e-12 K at best. A small difference of large
   readings has fewer good digits than are shown.
-- An angle is a pure number, in radians.
+- Angles are checked last, so a request that has any other mistake is refused for that. A run that an
+  earlier release saved keeps its values, even if a reading's unit has gained or lost an angle.
 - A formula with no `unit` is shown in SI units. `GET /runs/:id` shows every formula that the run has
   the fields for, even one that was defined later.
 - A formula is listed as `undefined` for a run if any step divides by zero, takes a root of a
@@ -106,4 +105,5 @@ Limits
   out, it has up to 1,000 steps, as do all of a search's expressions together.
 - A request names up to 32 fields to combine, or 32 expressions to search by.
 - An exponent's numerator and denominator are each up to 1,000,000,000. Past that, or if finding
-  the combinations needs numbers that are too large, the request is refused.
+  the combinations needs numbers that are too large, the request is refused. A power of angle has
+  that limit only in a reading or a conversion.

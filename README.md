@@ -94,6 +94,15 @@ whose degrees all come from differences, such as `sqrt(rise^2 + drift^2)`, is a 
 If a formula's result could still be either, as with `p/(density*R)` or `air + speed^2/(2*cp)`, its
 `unit` has to say which. **Nothing checks that choice,** and the wrong one shows wrong values.
 
+**Angles** are in `rad` or `deg`, which have a power of angle of 1. Every other standard unit has 0,
+a new unit has its base's, and in a compound unit they combine as exponents do. A conversion, or a
+reading for a field, gets `angle_mixup` unless both units have the same power. So `Hz` isn't accepted
+for `rad/s`, and `rpm` should be defined as 360 of `deg/min`.
+
+An angle is still no dimension. Formulas, their `unit`, combinations and searches take it as a pure
+number of radians, **and don't check it.** A formula `omega` in `Hz` shows 314 for 3000 rpm, and
+`omega/(360 [deg])` shows 50.
+
 ## What's proved, and what's tested
 
 The proofs are about calls that return, and trust the libraries, such as the store. Those about a
@@ -128,6 +137,12 @@ formula or a unit start from what the parser made of its text.
   dimension, and one isn't a temperature while the other is a difference. On its way to SI units a
   temperature is shifted and then scaled. A difference is only scaled, both there and back.
 - Only tested: each unit's size and zero, shifting a temperature back to show it, and rounding.
+
+**Angles**
+- Proved of the functions that convert a value and make a new run: they accept a unit only if the
+  power of angle that was worked out for it is that of the other unit, or of the field's.
+- Only tested: working out those powers, the refusal's `error` code, and that units with the same
+  power are accepted. Drawn units are tried on both routes, in src/angles.tests.
 
 **Combinations**
 - Proved: in each one, length, mass, time and temperature all have an exponent of exactly zero. Each

@@ -69,10 +69,11 @@ test "to formulas and combinations, an angle is a pure number of radians" with s
     define_unit(lead, "rpm", 360.0, "deg/min")
     expect post_formula(lead, "reduced", "omega*chord/(2*speed)").status() == 201
     expect post_formula(lead, "rate", "omega + 0 [Hz]", "Hz").status() == 201
+    expect post_formula(lead, "turns", "omega/(360 [deg])", "Hz").status() == 201
     id = enter_run(lead, "north", "a", "omega=3000 rpm, chord=0.2 m, speed=50 m/s").text_at("id")
     shown = lead.get("/runs/{id}")
     expect value_in(shown, "reduced") == "0.628318530718 1"
-    expect value_in(shown, "rate") == "314.159265359 Hz"
+    expect value_in(shown, "rate") == "314.159265359 Hz" and value_in(shown, "turns") == "50 Hz"
 
     offered = lead.post("/groups", `{"fields":["speed","chord","omega"]}`)
     expect offered.int_at("groups.size") == 1
@@ -139,5 +140,16 @@ test "a reading or a conversion is accepted just if it neither gains nor loses a
       expect verdict(convert(lead, 1.0, last.text, other.text)) == expected
       expect verdict(enter_run(lead, "north", "a", "omega=1 deg/s, x=1 {other.text}")) == expected
     }
+  })
+}
+
+test "a power of angle is never rounded" with scenarios {
+  with_server(() => {
+    (lead, huge) = (open_tunnel(), "(rad^100000)^100000")
+    expect verdict(convert(lead, 1.0, "rad^(1/3)", "rad^0.333333333"))
+      == "angle_mixup: rad^0.333333333"
+    define_unit(lead, "huge", 1.0, huge)
+    expect verdict(convert(lead, 1.0, "huge", "huge*rad")) == "exponent_too_large: huge*rad"
+    expect post_formula(lead, "x", "2 [huge]", huge).status() == 201
   })
 }

@@ -10,6 +10,7 @@ pub type Code =
   | unlike_dimensions
   | wrong_dimension
   | temperature_mixup
+  | angle_mixup
   | below_absolute_zero
   | inexact_exponent
   | exponent_too_large

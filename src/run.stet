@@ -1,4 +1,5 @@
 // A run: one set of readings from a tunnel.
+import ./angle
 import ./catalog { Catalog, Quantity }
 import ./consistency
 import ./measure
@@ -31,6 +32,36 @@ pub fn Run.fits(self, catalog: Catalog) -> Bool {
 
   @units.all(name => catalog.units.has(name))
     and @readings.all((name, it) => catalog.quantities.get(name) is some(field) and it.fits(field))
+}
+
+// The powers of angle for a run's units, and those of its fields.
+fn Run.angles(self, catalog: Catalog) -> angle.Powers {
+  var names = @units
+  for name, _ in @readings { names.extend(catalog.quantity(name).uses.units) }
+  angle.powers(catalog, names)
+}
+
+// Whether each reading's unit has the same power of angle as its field's. This isn't part of
+// `fits`, since a run that an earlier release saved may not.
+pub spec fn Run.keeps_angles(self, catalog: Catalog) -> Bool {
+  @angles(catalog) returns powers and every name, it in @readings {
+    catalog.quantities.row(name) is some(field)
+      and Source.of(it.unit) is some(entered_in)
+      and powers.are_same(entered_in, field.unit_text)
+  }
+}
+
+// This takes a whole run, so that a unit which many of its readings are built on is worked out
+// once.
+pub fn Run.check_angles(self, catalog: Catalog) {
+  claim if succeeds { @keeps_angles(catalog) }
+
+  powers = @angles(catalog)
+  for name, it in @readings {
+    powers.check_same(it.unit, catalog.quantity(name).unit_text) catch failure {
+      fail refusal.in_field(failure, "readings.{name}")
+    }
+  }
 }
 
 // Checks and converts what a technician entered for a field.

@@ -79,6 +79,7 @@ fn NewRun.to_run(
   entered_at: Moment,
 ) -> Run {
   claim if succeeds { result.facility == facility and result.fits(catalog) }
+  claim if succeeds { result.keeps_angles(catalog) }
   claim if succeeds { consistency.lists_names_of_run(result) }
   claim if succeeds {
     every name, entered in @readings {
@@ -106,7 +107,9 @@ fn NewRun.to_run(
     used.add_unit(syntax.parse(entered.unit))
   }
 
-  Run { facility, label: @label, entered_by, entered_at, readings, units: used.units }
+  made = Run { facility, label: @label, entered_by, entered_at, readings, units: used.units }
+  made.check_angles(catalog)
+  made
 }
 
 fn enter(caller: SignedIn<Text>, request: Request, facility: Str, new: NewRun) -> Response {

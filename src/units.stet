@@ -4,7 +4,8 @@ import json { Json }
 import server/http { Created, Request, Response, SignedIn }
 import server/verbs { Verbs }
 import ./access
-import ./catalog { DefinedUnit }
+import ./angle
+import ./catalog { Catalog, DefinedUnit }
 import ./dimension { DimensionJson }
 import ./measure { Kind }
 import ./names { Description, Name }
@@ -80,12 +81,20 @@ fn delete(caller: SignedIn<Text>, request: Request, name: Str) -> Response {
 data Conversion is Json { value: F64, from: Source, to: Source }
 data Converted is Json { value: F64, unit: Text }
 
+fn Conversion.angles(self, catalog: Catalog) -> angle.Powers {
+  var used = uses.of_unit(syntax.parse(@from))
+  used.add_unit(syntax.parse(@to))
+  angle.powers(catalog, used.units)
+}
+
+fn Conversion.converted(self, catalog: Catalog) -> Converted {
+  claim if succeeds { @angles(catalog).are_same(@to, @from) }
+
+  value = catalog.parse_unit(@from).amount(@value).in_unit(catalog.parse_unit(@to), @to)
+  @angles(catalog).check_same(@to, @from)
+  Converted { value, unit: @to }
+}
+
 fn convert(caller: SignedIn<Text>, request: Request, asked: Conversion) -> Converted {
-  access.read(caller, request, state => {
-    amount = state.catalog.parse_unit(asked.from).amount(asked.value)
-    Converted {
-      value: amount.in_unit(state.catalog.parse_unit(asked.to), asked.to),
-      unit: asked.to,
-    }
-  })
+  access.read(caller, request, state => asked.converted(state.catalog))
 }
