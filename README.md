@@ -177,5 +177,6 @@ formula or a unit start from what the parser made of its text.
   such a person nothing. That test and the one of each role try every route, including new ones.
   Which account names are taken isn't hidden, since anyone can try to join.
 
-test/run.stet sends the built server its largest requests. `slow/full_facility.py tmp/main` fills a
-facility with 100,000 runs. A usual search of those took 0.05 s, and the longest allowed took 1.5 s.
+test/run.stet sends the built server its largest requests, and test/upgrade.stet starts it on data
+that an earlier release wrote. `slow/full_facility.py tmp/main` fills a facility with 100,000 runs. A
+usual search of those took 0.05 s, and the longest allowed took 1.5 s.
