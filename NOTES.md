@@ -2,17 +2,6 @@
 
 ## Open questions about the spec
 
-- **Are units, fields and formulas a facility's own, or the center's?** They're the center's. Any
-  lead may add one, and every facility then uses it under the same name, which is what makes runs
-  comparable. Two leads who give one thing two names won't find each other's runs.
-- **Who may see a facility's runs?** Everyone who has a role at any facility, since researchers have
-  to search the others. There are no confidential runs.
-- **Is a facility one tunnel?** Yes. A site with two tunnels is two facilities.
-- **What is "similar"?** Every combination is within a relative tolerance of its value in a run that
-  the researcher picks. So from a run at 0 degrees, no tolerance finds one at 0.001 degrees. An
-  absolute tolerance would.
-- **Can a definition be corrected?** Only by deleting it while nothing uses it. An edit would
-  silently change the meaning of runs that are already saved.
 - **What is a saved formula that's in degC, but made of differences, to a new formula?** A
   difference, or the new one would be wrong too. It still shows its own old values, so look for any
   in `GET /formulas` and replace them. A saved formula with a sum that would now be refused isn't
@@ -20,9 +9,6 @@
 - **Do the degrees in a field or a constant in `delta_K/m` or `delta_K^2` come from differences?**
   That isn't assumed, since those are the same units as `K/m` and `K^2`. So a gradient that's entered
   as a field, times a length, is settled by the lead's `unit`.
-- **How much may a facility store?** Its quota counts runs, and not their size. 100,000 runs of 500
-  readings need about 14 GB. Once memory is three quarters full, every facility's new runs get 507.
-  A quota of readings would keep one from crowding out the rest, but needs the center's real sizes.
 
 ## Rules that must always hold
 
@@ -42,12 +28,19 @@
 ## Other rules
 
 People
+- A facility is one tunnel, so a site with two tunnels is two facilities.
+- Any role reads every facility's runs. There are no confidential runs.
 - An administrator may read everything and appoint people anywhere, but needs a role to define
   things or enter runs. A lead may appoint or dismiss any of their facility's people, even a lead.
 - Nobody can join under an email address, since nothing here could confirm that it's theirs. Any
   name with an @ after its first character counts as one.
 - A person has one role at a facility, and may have roles at several.
 - Accounts and facilities are never removed. A run is corrected by deleting it and entering it again.
+
+Definitions
+- Units, fields and formulas belong to the whole center. Any lead may add one, and every facility
+  then uses it under the same name.
+- A definition is never edited. It's corrected by deleting it while nothing uses it.
 
 Names
 - A name is a letter and up to 63 more ASCII letters, digits or underscores, and case matters.
@@ -94,13 +87,13 @@ Combinations and searches
   be made from those listed before it, and that field is above the line, and in no other.
 - A search takes any unitless expressions. A run's `deviation` is the largest of
   |value / reference - 1| over them, rounded to nine places, and matches if it's at most the
-  tolerance. Only 0 matches a reference of 0.
+  tolerance. Tolerance is only relative, so only 0 matches a reference of 0.
 - Matches come closest first, and then oldest first. Other facilities' runs that have no value for
   an expression are counted as `not_comparable`.
 
 Limits
 - A facility has up to 500 units, 500 fields and formulas together, and 100,000 runs. A run has up
-  to 500 readings, and a request's body is up to 64 KiB.
+  to 500 readings, and a request's body is up to 64 KiB. The quota counts runs, and not their size.
 - An expression has up to 1,000 characters and 64 levels. With the formulas that it names written
   out, it has up to 1,000 steps, as do all of a search's expressions together.
 - A request names up to 32 fields to combine, or 32 expressions to search by.

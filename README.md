@@ -12,6 +12,10 @@ other facilities for runs with similar values.
 
 It listens on `HOST`:`PORT` (127.0.0.1:8080), and keeps its data in the folder `DATA` (data).
 
+Every run is also kept in memory, where **a reading takes about 300 bytes.** So a facility's 100,000
+runs need about 150 MB with 5 readings each, and 15 GB with 500. Once memory is three quarters full,
+every facility's new runs get 507.
+
 ## A tour
 
 ```sh
