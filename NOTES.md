@@ -2,13 +2,9 @@
 
 ## Open questions about the spec
 
-- **What is a saved formula that's in degC, but made of differences, to a new formula?** A
-  difference, or the new one would be wrong too. It still shows its own old values, so look for any
-  in `GET /formulas` and replace them. A saved formula with a sum that would now be refused isn't
-  looked into, and counts as just what its unit says.
-- **Do the degrees in a field or a constant in `delta_K/m` or `delta_K^2` come from differences?**
-  That isn't assumed, since those are the same units as `K/m` and `K^2`. So a gradient that's entered
-  as a field, times a length, is settled by the lead's `unit`.
+- **What should a match do with a window that's narrower than a value's noise?** It can't tell
+  whether a run is inside, as with `within` 1e-15 on a Mach of 0.8. It takes any run that may be, so
+  that none is missed for the units it was entered in. Refusing such a window is the other choice.
 
 ## Rules that must always hold
 
@@ -24,6 +20,9 @@
 7. Only leads define things, only a facility's own people change its runs, and someone with no role
    sees nothing.
 8. My reading or conversion is never accepted in a unit that has gained or lost an angle.
+9. A match finds every searched run that's inside all of my windows, and no other, whatever units
+   the runs, targets and windows were given in.
+10. Extra columns never change which runs match, or their order.
 
 ## Other rules
 
@@ -63,6 +62,12 @@ Temperatures
 - A negated temperature plus a temperature, in either order, is a difference. Any other negated
   temperature, product or power that comes out in degrees could be either, and so could a sum that
   has one, such as `-air + rise + wall`.
+- A formula that an earlier release saved in degC, but that's made of differences, is a difference
+  to whatever names it. It still shows its own old values. A saved formula with a sum that would now
+  be refused isn't looked into, and counts as just what its unit says.
+- The degrees in a field or a constant in `delta_K/m` or `delta_K^2` aren't taken to come from
+  differences, since those are the same units as `K/m` and `K^2`. So a gradient that's entered as a
+  field, times a length, is settled by its `unit`.
 
 Values
 - Values are 64-bit floats, kept in SI units to 15 digits and shown to 12. A run also keeps each
@@ -70,7 +75,7 @@ Values
   float, such as 1e-400, is read as 0, but one in a formula is refused.
 - A cold temperature that's within a float's noise of a shorter number is kept as that number, so
   -268.95 degC and 4.2 K are the same.
-- In a formula or a search, a sum, logarithm, sine or cosine that's within its noise of 0 is 0, and
+- In any expression, a sum, logarithm, sine or cosine that's within its noise of 0 is 0, and
   an exponent that's within its noise of a whole number is that number. Each reading and constant
   counts as good to 14 digits, and a temperature to 1e-12 K at best. A small difference of large
   readings has fewer good digits than are shown.
@@ -91,12 +96,33 @@ Combinations and searches
 - Matches come closest first, and then oldest first. Other facilities' runs that have no value for
   an expression are counted as `not_comparable`.
 
+Matches
+- A condition's or a column's expression and unit are checked as a formula's are. With no unit, a
+  field's or a formula's name on its own, even in parentheses, is in its own unit. So a formula
+  that's saved in degC but made of differences gets `temperature_mixup`, until it's given a unit for
+  differences.
+- For a field's name on its own, the unit has to have the field's power of angle.
+- `within` on a temperature scale is a difference in that scale's degrees. A `tolerance` is a share
+  of the target's size, counted from absolute zero, and gets `zero_target` on a target of 0.
+- A target that's taken from `run` is used with all of its digits, and not as it's shown.
+- A run's `distance` is the largest of |value - target| / within, rounded to nine places, and it
+  matches if that's at most 1. A value that's within its noise of the target is at 0, and otherwise
+  one that's within its noise of the window's edge is at 1. In a window of under about a millionth
+  of its target, noise can reach the last places of other distances, and so the order of ties.
+- The runs searched are those of `facilities`, or else the other facilities' if there's a `run`, or
+  else everyone's. `run` itself is never searched or counted.
+- A target or a window that a float can't hold, in its unit or in SI units, gets `out_of_range`. A
+  run's value that a float can't hold in the unit asked for is still compared, and is shown as null.
+- An unknown run or facility is refused before any condition is looked at.
+
 Limits
 - A facility has up to 500 units, 500 fields and formulas together, and 100,000 runs. A run has up
   to 500 readings, and a request's body is up to 64 KiB. The quota counts runs, and not their size.
 - An expression has up to 1,000 characters and 64 levels. With the formulas that it names written
-  out, it has up to 1,000 steps, as do all of a search's expressions together.
-- A request names up to 32 fields to combine, or 32 expressions to search by.
+  out, it has up to 1,000 steps, as do all of a search's expressions together, and all of a match's
+  conditions and columns.
+- A request names up to 32 fields to combine, 32 expressions to search by, or 32 conditions and 32
+  columns to match by and show.
 - An exponent's numerator and denominator are each up to 1,000,000,000. Past that, or if finding
   the combinations needs numbers that are too large, the request is refused. A power of angle has
-  that limit only in a reading or a conversion.
+  that limit only where it's checked.
