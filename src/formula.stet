@@ -6,11 +6,11 @@ import ./dimension { Dimension }
 import ./fraction
 import ./measure { Kind, Measure }
 import ./names { Description }
-import ./program
+import ./program { Program }
 import ./refusal
 import ./syntax { Node, Operator, Source }
 import ./textbook { dimension_of, net_temperatures, temperatures_in }
-import ./unit
+import ./unit { Unit }
 import ./uses
 
 const degrees = dimension.temperature
@@ -246,6 +246,23 @@ pub fn define(
   }
 
   root = syntax.parse(expression)
+  checked = check_in_unit(catalog, root, declared)
+  var used = uses.of_unit(syntax.parse(checked.unit_text))
+  used.add_formula(root)
+  Quantity {
+    facility,
+    description,
+    unit_text: checked.unit_text,
+    unit: checked.unit,
+    formula: Formula { expression, program: checked.program },
+    uses: used,
+  }
+}
+
+// An expression that makes sense in its unit.
+pub data Checked { unit_text: Source, unit: Unit, program: Program }
+
+pub fn check_in_unit(catalog: Catalog, root: Node, declared: Source?) -> Checked {
   inferred = infer(catalog, trace_differences(catalog, root), root)
   unit_text = declared else default_unit(inferred, root)
   shown_in = catalog.parse_unit(unit_text)
@@ -262,16 +279,7 @@ pub fn define(
 
   var compiled = program.compile(catalog, root)
   if kind is :temperature { compiled.steps.push(:check_temperature) }
-  var used = uses.of_unit(syntax.parse(unit_text))
-  used.add_formula(root)
-  Quantity {
-    facility,
-    description,
-    unit_text,
-    unit: shown_in,
-    formula: Formula { expression, program: compiled },
-    uses: used,
-  }
+  Checked { unit_text, unit: shown_in, program: compiled }
 }
 
 fn default_unit(inferred: Inferred, root: Node) -> Source {

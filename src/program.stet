@@ -1,8 +1,9 @@
 // A formula as steps for a stack machine, which works out its value for a run in SI units.
+import error
 import ./catalog { Catalog }
 import ./estimate { Estimate }
 import ./formula { Function }
-import ./refusal
+import ./refusal { Part }
 import ./run { Reading }
 import ./syntax { Node, Operator }
 
@@ -77,7 +78,10 @@ pub fn Program.has_fields_in(self, readings: Map<Text, Reading>) -> Bool {
 }
 
 // Returns none if a field is missing, or if any step has no finite value, as in a division by zero.
-pub fn Program.value(self, readings: Map<Text, Reading>) -> F64? {
+pub fn Program.value(self, readings: Map<Text, Reading>) -> F64? { @estimate(readings)?.value }
+
+// Returns the value along with its noise.
+pub fn Program.estimate(self, readings: Map<Text, Reading>) -> Estimate? {
   var stack = List<Estimate>()
   for step in @steps {
     result = match step {
@@ -100,7 +104,18 @@ pub fn Program.value(self, readings: Map<Text, Reading>) -> F64? {
     stack.push(result)
   }
 
-  pop(edit stack).value
+  pop(edit stack)
+}
+
+// The refusal for a run that has to have a value, and has none. `written` is the whole expression.
+pub fn Program.no_value(self, readings: Map<Text, Reading>, written: Part) -> error.Error {
+  problem = if @has_fields_in(readings) {
+    "has no value in this run"
+  } else {
+    "needs a field that this run lacks"
+  }
+
+  refusal.new(:no_value, "`{written.text}` {problem}.", written)
 }
 
 fn pop(edit stack: List<Estimate>) -> Estimate {

@@ -2,7 +2,6 @@
 import ./catalog { Catalog }
 import ./formula
 import ./program { Program }
-import ./refusal
 import ./run { Run }
 import ./state { State }
 import ./syntax { Source }
@@ -26,17 +25,9 @@ pub fn target(catalog: Catalog, group: Source, reference: Run) -> Target {
   root = syntax.parse(group)
   formula.check_pure(formula.infer(catalog, formula.trace_differences(catalog, root), root), root)
   compiled = program.compile(catalog, root)
-  if compiled.value(reference.readings) is some(value) {
-    return Target { program: compiled, value }
-  }
-
-  problem = if compiled.has_fields_in(reference.readings) {
-    "has no value in this run"
-  } else {
-    "needs a field that this run lacks"
-  }
-
-  fail refusal.new(:no_value, "`{root.part.text}` {problem}.", root.part)
+  value =
+    compiled.value(reference.readings) else fail compiled.no_value(reference.readings, root.part)
+  Target { program: compiled, value }
 }
 
 // Whether a run has a value for every group, and none is further than `limit` from its target.
