@@ -1,6 +1,7 @@
 // A catalog for the tests of formulas, combinations and searches.
 import ./catalog { Catalog }
 import ./formula
+import ./run { Run }
 import ./syntax { Source }
 
 pub fn add_unit(edit sample: Catalog, name: Str, factor: F64, base: Source, offset: F64 = 0.0) {
@@ -37,4 +38,10 @@ pub fn aerodynamics() -> Catalog {
   }
 
   sample
+}
+
+// Takes each reading's field, value and unit.
+pub fn run_with(sample: Catalog, entered: [(Str, F64, Source)], facility: Str = "north") -> Run {
+  readings = Map.of(entered, ((name, value, unit)) => (Text(name), run.reading(sample, name, value, unit)))
+  Run { facility, label: "a", entered_by: "ann", entered_at: Moment.epoch(), readings }
 }
