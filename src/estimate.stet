@@ -41,12 +41,18 @@ fn nonzero(value: F64, share: F64) -> Estimate? {
 
 pub fn Estimate.negated(self) -> Estimate { Estimate { ..self, value: -@value } }
 
-// The caller has to check that the result is finite.
+pub fn Estimate.abs(self) -> Estimate { Estimate { ..self, value: @value.abs() } }
+
+// The caller has to check that the result is finite, here and in `apply`.
+pub fn Estimate.minus(self, other: Estimate) -> Estimate {
+  zero_within(@value - other.value, @error + other.error)
+}
+
 pub fn apply(operator: Operator, left: Estimate, right: Estimate) -> Estimate? {
   (a, b) = (left.value, right.value)
   match operator {
     :add => zero_within(a + b, left.error + right.error)
-    :subtract => zero_within(a - b, left.error + right.error)
+    :subtract => left.minus(right)
     :multiply if a == 0.0 or b == 0.0 => zero
     :multiply => nonzero(a * b, left.share() + right.share())
     :divide if a == 0.0 and b != 0.0 => zero
@@ -72,7 +78,7 @@ pub fn call(function: Function, argument: Estimate) -> Estimate? {
   x = argument.value
   match function {
     :sqrt => if x == 0.0 { zero } else { nonzero(x.sqrt(), argument.share() / 2.0) }
-    :abs => Estimate { ..argument, value: x.abs() }
+    :abs => argument.abs()
     :ln => if x > 0.0 { zero_within(x.ln(), argument.share()) } else { none }
     :exp => nonzero(x.exp(), argument.error)
     :sin => wave(x.sin(), argument)

@@ -18,6 +18,7 @@ pub type Code =
   | ambiguous_temperature
   | too_complex
   | no_value
+  | zero_target
 
 // A piece of an expression, which begins `start` characters into it.
 pub data Part { text: Text, start: Size }

@@ -42,6 +42,7 @@ pub fn aerodynamics() -> Catalog {
 
 // Takes each reading's field, value and unit.
 pub fn run_with(sample: Catalog, entered: [(Str, F64, Source)], facility: Str = "north") -> Run {
-  readings = Map.of(entered, ((name, value, unit)) => (Text(name), run.reading(sample, name, value, unit)))
+  readings =
+    Map.of(entered, ((name, value, unit)) => (Text(name), run.reading(sample, name, value, unit)))
   Run { facility, label: "a", entered_by: "ann", entered_at: Moment.epoch(), readings }
 }

@@ -106,7 +106,7 @@ pub fn Unit.from_si(self, si: F64) -> F64? {
   shifted + 0.0
 }
 
-fn out_of_range() -> error.Error {
+pub fn out_of_range() -> error.Error {
   refusal.new(:out_of_range, "That value is too large or too small.")
 }
 
@@ -126,6 +126,15 @@ pub fn Unit.scaled(self, factor: F64, offset: F64 = 0.0) -> Unit {
   unit
 }
 
+// The unit of a gap between two values in this one. On a temperature scale, that's a difference.
+pub fn Unit.for_gaps(self) -> Unit {
+  if @measure.kind is :temperature {
+    Unit { measure: measure.difference, size: @size }
+  } else {
+    self
+  }
+}
+
 // Each temperature scale has a unit for differences, whose name is the scale's with this in front.
 pub const difference_prefix = "delta_"
 
@@ -134,7 +143,7 @@ pub fn named(name: Str, find: fn(Str) -> Unit?) -> Unit? {
   scale_name = name.strip_prefix(difference_prefix) else return find(name)
   scale = try find(scale_name)
   if scale.measure.kind is not :temperature { return none }
-  Unit { measure: measure.difference, size: scale.size }
+  scale.for_gaps()
 }
 
 // Works out a unit such as `J/(kg*K)`. Only a scale's name on its own is a temperature.

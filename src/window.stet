@@ -1,0 +1,62 @@
+// The values that one of a match's conditions accepts, and how far a run is from the middle of
+// them.
+import ./column { Column }
+import ./estimate { Estimate }
+import ./refusal
+import ./run { Run }
+import ./unit
+
+pub type Positive = F64 where it > 0.0, "must be more than 0"
+
+// How far either side of the target a window goes: in its unit, or as a share of the target's size.
+pub type Width = within(Positive) | tolerance(Positive)
+
+// `target` and `within` are in SI units, so a temperature counts from absolute zero.
+pub data Window { column: Column, target: Estimate, within: Estimate }
+
+// Returns a target that's given in the column's unit.
+pub fn given_target(column: Column, value: F64) -> Estimate {
+  estimate.of_reading(column.unit.amount(value))
+}
+
+pub fn target_in(column: Column, reference: Run) -> Estimate {
+  column.program.estimate(reference.readings)
+    else fail column.program.no_value(reference.readings, column.written)
+}
+
+pub fn around(column: Column, target: Estimate, width: Width) -> Window {
+  within = match width {
+    :within(gap) => estimate.of_constant(column.unit.for_gaps().amount(gap).si)
+    :tolerance(share) => share_of(target, share)
+  }
+
+  Window { column, target, within }
+}
+
+fn share_of(target: Estimate, share: Positive) -> Estimate {
+  if target.value == 0.0 {
+    message = "A `tolerance` leaves no window around a target of 0. Use `within`."
+    fail refusal.new(:zero_target, message)
+  }
+
+  estimate.apply(:multiply, target.abs(), estimate.of_constant(share)) else fail unit.out_of_range()
+}
+
+// Returns the target and `within` in the column's unit.
+pub fn Window.shown(self) -> (F64, F64) {
+  target = @column.unit.from_si(@target.value) else fail unit.out_of_range()
+  within = @column.unit.for_gaps().from_si(@within.value) else fail unit.out_of_range()
+  (target, within)
+}
+
+// Returns |value - target| / within to nine places, or none if the run has no value.
+pub fn Window.distance(self, run: Run) -> F64? {
+  gap = (try @column.program.estimate(run.readings)).minus(@target).abs()
+  if gap.value == 0.0 { return 0.0 }
+  if not gap.value.is_finite() { return F64.infinity() }
+
+  // In a narrow window, noise reaches the ninth place. Rounding alone would then leave it to the
+  // units whether a run on the edge is inside.
+  if gap.minus(@within).value == 0.0 { return 1.0 }
+  (gap.value / @within.value * 1e9).round() / 1e9
+}
