@@ -75,6 +75,7 @@ Anyone can join, but sees nothing until they have a role at a facility: `lead`, 
 | `POST /convert` | `value`, `from`, `to` | any role |
 | `POST /groups` | `fields`, which may name formulas too | any role |
 | `POST /search` | `run`, `groups`, `tolerance?` (0.05), `skip?`, `limit?` | any role |
+| `POST /match` | `conditions`, `run?`, `facilities?`, `skip?`, `limit?` | any role |
 
 The lists of units, fields, formulas and runs come in pages: pass `?limit=` (50, and at most 200),
 and a page's `next` as `?from=`. A write that's repeated with the same `Idempotency-Key` header is

@@ -12,6 +12,7 @@ import ./access
 import ./accounts
 import ./comparisons
 import ./facilities
+import ./matches
 import ./quantities
 import ./refusal
 import ./runs
@@ -28,6 +29,7 @@ fn add_routes(edit router: http.Router<Text>) {
   quantities.add_routes(edit router)
   runs.add_routes(edit router)
   comparisons.add_routes(edit router)
+  matches.add_routes(edit router)
   router.health("/healthz", () => true)
 }
 

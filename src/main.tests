@@ -28,6 +28,10 @@ fn set_up_facility(name: Str) -> Customer {
   id = enter_run(technician, name, "{name} run", "span=2 arm, chord=1 m").text_at("id")
   similar = json.object().put("run", id).put("groups", [Text("aspect")]).finish()
   expect researcher.post("/search", similar).status() == 200
+  near = `{"conditions":[{"expression":"span","unit":"ft","target":2,"within":1},`
+    + `{"expression":"aspect","unit":"1","target":0.6,"tolerance":0.1}],`
+    + `"run":"ID","facilities":["NAME","center"],"skip":0,"limit":9}`
+  expect researcher.post("/match", near.replace("ID", id).replace("NAME", name)).status() == 200
   expect researcher.post("/groups", json.object().put("fields", [Text("span")]).finish()).status()
     == 200
   expect researcher.post("/convert", `{"value":1,"from":"ft","to":"m"}`).status() == 200
@@ -48,10 +52,13 @@ fn set_up_facility(name: Str) -> Customer {
     staff_only: ["POST /facilities"],
     refused: [
       (sign_up("{name}_stranger"), "/* except /logout /login /join /healthz"),
-      (researcher, "POST PUT DELETE /* except /logout /login /join /convert /groups /search"),
+      (
+        researcher,
+        "POST PUT DELETE /* except /logout /login /join /convert /groups /search /match",
+      ),
       (
         technician,
-        "POST PUT DELETE /* except /logout /login /join /convert /groups /search /runs/* /facilities/:facility/runs",
+        "POST PUT DELETE /* except /logout /login /join /convert /groups /search /match /runs/* /facilities/:facility/runs",
       ),
     ],
   }
@@ -67,6 +74,7 @@ test "facilities read each other's data, and change only their own" with scenari
     // Everyone who has a role reads everything.
     :shared("GET /*"),
     :shared("POST /search"),
+    :shared("POST /match"),
     :shared("POST /groups"),
     :shared("POST /convert"),
     // A person may work at several facilities.

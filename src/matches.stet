@@ -1,0 +1,142 @@
+// The route that matches runs by a window for each quantity. It saves nothing.
+import error
+import json { Json }
+import server/http { Request, SignedIn }
+import server/verbs { Verbs }
+import ./access
+import ./catalog { Catalog }
+import ./column { Column }
+import ./matching { Match, Scope, Tally }
+import ./paging { PageSize }
+import ./program
+import ./refusal
+import ./run { Run }
+import ./state { State }
+import ./syntax { Source }
+import ./window { Positive, Width, Window }
+
+pub fn add_routes(edit router: http.Router<Text>) { router.read("POST /match", find_matches) }
+
+data Condition is Json {
+  expression: Source,
+  unit: Source?,
+  target: F64?,
+  within: Positive?,
+  tolerance: Positive?,
+} where (within is none) != (tolerance is none), "must have exactly one of within and tolerance"
+
+type Conditions = List<Condition> where 1 <= it.size <= 32, "must have 1 to 32 conditions"
+type Facilities = List<Text> where it.size >= 1, "must have at least one name"
+
+data Query is Json {
+  conditions: Conditions,
+  run: Text?,
+  facilities: Facilities?,
+  skip: Size = 0,
+  limit: PageSize = 50,
+}
+  where run is not none or conditions.all(it => it.target is not none),
+    "must have a run, or a target in each condition"
+
+data ConditionJson is Json { unit: Text, target: F64, within: F64, inside: Int, no_value: Int }
+
+// `values` are in the order of the conditions.
+data MatchJson is Json { id: Text, facility: Text, label: Text, distance: F64, values: List<F64?> }
+
+data Results is Json {
+  total: Int,
+  not_comparable: Int,
+  conditions: List<ConditionJson>,
+  matches: List<MatchJson>,
+}
+
+fn Condition.width(self) -> Width {
+  if @within is some(gap) { return :within(gap) }
+  :tolerance(@tolerance else panic("it has one of the two"))
+}
+
+fn Condition.to_window(self, catalog: Catalog, reference: Run?) -> Window {
+  checked = column.check(catalog, @expression, @unit)
+  target = match @target {
+    some(value) => window.given_target(checked, value)
+    none => window.target_in(checked, reference else panic("a query with no run has every target"))
+  }
+
+  made = window.around(checked, target, @width())
+  _ = made.shown()  // The reply has to be able to show it.
+  made
+}
+
+fn Query.windows(self, catalog: Catalog, reference: Run?) -> List<Window> {
+  var windows = List<Window>()
+  for i, it in @conditions {
+    made = it.to_window(catalog, reference) catch failure {
+      fail refusal.in_field(failure, "conditions[{i}]")
+    }
+
+    windows.push(made)
+  }
+
+  windows
+}
+
+fn Query.reference(self, state: State) -> Run? { error.found(state.runs.get(try @run)) }
+
+fn Query.scope(self, state: State) -> Scope {
+  if @facilities is some(names) and not names.all(name => state.facilities.has(name)) {
+    fail error.not_found()
+  }
+
+  Scope { reference: @run, facilities: @facilities.map(names => Set.of(names)) }
+}
+
+// Checks what's shared among a request's expressions.
+fn check_together(catalog: Catalog, compared: [Column]) {
+  program.check_length(compared.sum(it => it.step_count()))
+  powers = column.angles(catalog, compared)
+  for i, it in compared {
+    it.check_angle(powers) catch failure { fail refusal.in_field(failure, "conditions[{i}]") }
+  }
+}
+
+fn condition_json(asked: Window, tally: Tally) -> ConditionJson {
+  (target, within) = asked.shown()
+  ConditionJson {
+    unit: asked.column.unit_text,
+    target,
+    within,
+    inside: tally.inside,
+    no_value: tally.no_value,
+  }
+}
+
+fn match_json(state: State, found: Match, compared: [Column]) -> MatchJson {
+  matched = state.runs.get(found.id) else panic("the run was just found")
+  MatchJson {
+    id: found.id,
+    facility: matched.facility,
+    label: matched.label,
+    distance: found.distance,
+    values: compared.map(it => it.shown(matched)),
+  }
+}
+
+fn Query.answer(self, state: State) -> Results {
+  (reference, scope) = (@reference(state), @scope(state))
+  windows = @windows(state.catalog, reference)
+  compared = windows.map(it => it.column)
+  check_together(state.catalog, compared)
+
+  found = matching.find(state, scope, windows)
+  page = found.matches[min(@skip, found.matches.size)..].first_items(@limit)
+  Results {
+    total: found.matches.size,
+    not_comparable: found.not_comparable,
+    conditions: List.filled_by(windows.size, i => condition_json(windows[i], found.tallies[i])),
+    matches: page.map(it => match_json(state, it, compared)),
+  }
+}
+
+fn find_matches(caller: SignedIn<Text>, request: Request, asked: Query) -> Results {
+  access.read(caller, request, state => asked.answer(state))
+}
