@@ -2,8 +2,8 @@
 
 An HTTP service for an aeronautics center. Facility leads define units, measured fields and
 formulas, and the service works out and checks their dimensions. Technicians enter runs in any
-compatible unit. Researchers ask which combinations of some fields are unitless, and search the
-other facilities for runs with similar values.
+compatible unit. Researchers ask which combinations of some fields are unitless, search the
+other facilities for runs with similar values, and match runs by a window for each quantity.
 
 ## Running it
 
@@ -50,6 +50,11 @@ api GET /runs/$RUN
 # This suggests speed*chord/nu, and the search finds "half size", which is 0.7% away.
 api POST /groups '{"fields":["nu","speed","chord"]}'
 api POST /search "{\"run\":\"$RUN\",\"groups\":[\"speed*chord/nu\"],\"tolerance\":0.02}"
+
+# This needs no run to start from. It finds "half size", and shows its transit time.
+api POST /match '{"conditions":[
+  {"expression":"speed*chord/nu", "target":2e6, "tolerance":0.05},
+  {"expression":"chord", "unit":"in", "target":12, "within":1}], "show":[{"expression":"transit"}]}'
 ```
 
 ## Routes
@@ -75,7 +80,7 @@ Anyone can join, but sees nothing until they have a role at a facility: `lead`, 
 | `POST /convert` | `value`, `from`, `to` | any role |
 | `POST /groups` | `fields`, which may name formulas too | any role |
 | `POST /search` | `run`, `groups`, `tolerance?` (0.05), `skip?`, `limit?` | any role |
-| `POST /match` | `conditions`, `run?`, `facilities?`, `skip?`, `limit?` | any role |
+| `POST /match` | `conditions`, `run?`, `facilities?`, `show?`, `skip?`, `limit?` | any role |
 
 The lists of units, fields, formulas and runs come in pages: pass `?limit=` (50, and at most 200),
 and a page's `next` as `?from=`. A write that's repeated with the same `Idempotency-Key` header is
@@ -107,6 +112,32 @@ for `rad/s`, and `rpm` should be defined as 360 of `deg/min`.
 An angle is still no dimension. Formulas, their `unit`, combinations and searches take it as a pure
 number of radians, **and don't check it.** A formula `omega` in `Hz` shows 314 for 3000 rpm, and
 `omega/(360 [deg])` shows 50.
+
+## Matching runs
+
+`POST /match` takes 1 to 32 **`conditions`,** and finds the runs that are inside all of them.
+
+| In a condition | |
+|-|-|
+| `expression` | Of any dimension. It and its unit are checked as a formula's are. |
+| `unit?` | By default, a name on its own is in its own unit, and anything else is in SI units. For a field's name, it needs the field's power of angle. |
+| `target?` | In that unit. By default, it's the value in `run`. |
+| `within` | How far either side of the target to go, in that unit. For `degF`, that's in `delta_degF`. |
+| or `tolerance` | The same, as a share of the target's size. A temperature counts from absolute zero, and a target of 0 gets `zero_target`. |
+
+It searches the runs of `facilities`. Without that, it searches the other facilities' if there's a
+`run`, and otherwise everyone's. `run` itself is left out. **`show`** lists up to 32 extra columns,
+each with an `expression` and a `unit?`. A 422 names its item, as `conditions[2]` or `show[0]`.
+
+| In the reply | |
+|-|-|
+| `total`, `not_comparable` | How many runs match, and how many have no value for some condition |
+| `conditions` | Each one's `unit`, `target` and `within`, how many runs are `inside` that one window, and how many have `no_value` |
+| `columns` | Each one's `unit`, and as `reference` its value in `run`, or null |
+| `matches` | Each one's `id`, `facility`, `label`, `distance`, `values` for the conditions, and `shown` for the columns, with null for no value |
+
+A `distance` is 0 at the targets and 1 at a window's edge. Matches come closest first, and then
+oldest first.
 
 ## What's proved, and what's tested
 

@@ -30,6 +30,7 @@ fn set_up_facility(name: Str) -> Customer {
   expect researcher.post("/search", similar).status() == 200
   near = `{"conditions":[{"expression":"span","unit":"ft","target":2,"within":1},`
     + `{"expression":"aspect","unit":"1","target":0.6,"tolerance":0.1}],`
+    + `"show":[{"expression":"chord","unit":"ft"}],`
     + `"run":"ID","facilities":["NAME","center"],"skip":0,"limit":9}`
   expect researcher.post("/match", near.replace("ID", id).replace("NAME", name)).status() == 200
   expect researcher.post("/groups", json.object().put("fields", [Text("span")]).finish()).status()

@@ -4,6 +4,7 @@ import json { Json }
 import server/http { Request, SignedIn }
 import server/verbs { Verbs }
 import ./access
+import ./angle
 import ./catalog { Catalog }
 import ./column { Column }
 import ./matching { Match, Scope, Tally }
@@ -25,13 +26,17 @@ data Condition is Json {
   tolerance: Positive?,
 } where (within is none) != (tolerance is none), "must have exactly one of within and tolerance"
 
+data Extra is Json { expression: Source, unit: Source? }
+
 type Conditions = List<Condition> where 1 <= it.size <= 32, "must have 1 to 32 conditions"
+type Extras = List<Extra> where it.size <= 32, "can have at most 32 columns"
 type Facilities = List<Text> where it.size >= 1, "must have at least one name"
 
 data Query is Json {
   conditions: Conditions,
   run: Text?,
   facilities: Facilities?,
+  show: Extras = [],
   skip: Size = 0,
   limit: PageSize = 50,
 }
@@ -40,13 +45,25 @@ data Query is Json {
 
 data ConditionJson is Json { unit: Text, target: F64, within: F64, inside: Int, no_value: Int }
 
-// `values` are in the order of the conditions.
-data MatchJson is Json { id: Text, facility: Text, label: Text, distance: F64, values: List<F64?> }
+data ColumnJson { unit: Text, reference: F64? }
+
+ColumnJson is Json { writes_null = true }
+
+// `values` are in the order of the conditions, and `shown` in that of the extra columns.
+data MatchJson is Json {
+  id: Text,
+  facility: Text,
+  label: Text,
+  distance: F64,
+  values: List<F64?>,
+  shown: List<F64?>,
+}
 
 data Results is Json {
   total: Int,
   not_comparable: Int,
   conditions: List<ConditionJson>,
+  columns: List<ColumnJson>,
   matches: List<MatchJson>,
 }
 
@@ -80,6 +97,19 @@ fn Query.windows(self, catalog: Catalog, reference: Run?) -> List<Window> {
   windows
 }
 
+fn Query.extra_columns(self, catalog: Catalog) -> List<Column> {
+  var columns = List<Column>()
+  for i, it in @show {
+    checked = column.check(catalog, it.expression, it.unit) catch failure {
+      fail refusal.in_field(failure, "show[{i}]")
+    }
+
+    columns.push(checked)
+  }
+
+  columns
+}
+
 fn Query.reference(self, state: State) -> Run? { error.found(state.runs.get(try @run)) }
 
 fn Query.scope(self, state: State) -> Scope {
@@ -90,12 +120,18 @@ fn Query.scope(self, state: State) -> Scope {
   Scope { reference: @run, facilities: @facilities.map(names => Set.of(names)) }
 }
 
-// Checks what's shared among a request's expressions.
-fn check_together(catalog: Catalog, compared: [Column]) {
-  program.check_length(compared.sum(it => it.step_count()))
-  powers = column.angles(catalog, compared)
-  for i, it in compared {
-    it.check_angle(powers) catch failure { fail refusal.in_field(failure, "conditions[{i}]") }
+// Checks the limit that a request's expressions share, and then their angles.
+fn check_together(catalog: Catalog, compared: [Column], extra: [Column]) {
+  columns = compared + extra
+  program.check_length(columns.sum(it => it.step_count()))
+  powers = column.angles(catalog, columns)
+  check_angles(powers, compared, "conditions")
+  check_angles(powers, extra, "show")
+}
+
+fn check_angles(powers: angle.Powers, columns: [Column], list: Str) {
+  for i, it in columns {
+    it.check_angle(powers) catch failure { fail refusal.in_field(failure, "{list}[{i}]") }
   }
 }
 
@@ -110,7 +146,14 @@ fn condition_json(asked: Window, tally: Tally) -> ConditionJson {
   }
 }
 
-fn match_json(state: State, found: Match, compared: [Column]) -> MatchJson {
+fn column_json(extra: Column, reference: Run?) -> ColumnJson {
+  ColumnJson {
+    unit: extra.unit_text,
+    reference: if reference is some(run) { extra.shown(run) } else { none },
+  }
+}
+
+fn match_json(state: State, found: Match, compared: [Column], extra: [Column]) -> MatchJson {
   matched = state.runs.get(found.id) else panic("the run was just found")
   MatchJson {
     id: found.id,
@@ -118,14 +161,15 @@ fn match_json(state: State, found: Match, compared: [Column]) -> MatchJson {
     label: matched.label,
     distance: found.distance,
     values: compared.map(it => it.shown(matched)),
+    shown: extra.map(it => it.shown(matched)),
   }
 }
 
 fn Query.answer(self, state: State) -> Results {
   (reference, scope) = (@reference(state), @scope(state))
   windows = @windows(state.catalog, reference)
-  compared = windows.map(it => it.column)
-  check_together(state.catalog, compared)
+  (compared, extra) = (windows.map(it => it.column), @extra_columns(state.catalog))
+  check_together(state.catalog, compared, extra)
 
   found = matching.find(state, scope, windows)
   page = found.matches[min(@skip, found.matches.size)..].first_items(@limit)
@@ -133,7 +177,8 @@ fn Query.answer(self, state: State) -> Results {
     total: found.matches.size,
     not_comparable: found.not_comparable,
     conditions: List.filled_by(windows.size, i => condition_json(windows[i], found.tallies[i])),
-    matches: page.map(it => match_json(state, it, compared)),
+    columns: extra.map(it => column_json(it, reference)),
+    matches: page.map(it => match_json(state, it, compared, extra)),
   }
 }
 

@@ -202,6 +202,61 @@ test "a condition that makes no sense is refused, and named" with scenarios {
   })
 }
 
+const drag_and_more =
+  `"show":[{"expression":"Cd"}, {"expression":"air","unit":"degF"}, {"expression":"chord/speed"}]`
+
+test "extra columns are shown for the same matches, with null where there's no value"
+    with scenarios {
+  with_server(() => {
+    center = open_center()
+    (plain, reply) = (center.ask("ref", cruise), center.ask("ref", cruise, drag_and_more))
+    expect listed(reply) == "a at 0.4, b at 1"
+    for member in ["total", "not_comparable", "conditions", "matches.0.values"] {
+      expect reply.json_at(member) == plain.json_at(member)
+    }
+
+    expect each_of(reply, "matches", "shown") == "[0.022,77,0.0012192] [null,59,0.00126]"
+    expect each_of(reply, "columns", "unit") == "1 degF s"
+    expect each_of(reply, "columns", "reference") == "0.02 68 0.0012"
+    expect plain.json_at("columns") == "[]" and each_of(plain, "matches", "shown") == "[] []"
+
+    expect each_of(center.ask("b", cruise, drag_and_more), "columns", "reference")
+      == "null 59 0.00126"
+    no_run = center.ask(none, `{"expression":"Mach","target":0.8,"within":1}`, drag_and_more)
+    expect each_of(no_run, "columns", "reference") == "null null null"
+  })
+}
+
+test "a column that makes no sense is refused, and named" with scenarios {
+  with_server(() => {
+    center = open_center()
+    unlike = center.ask("ref", cruise, `"show":[{"expression":"2*(speed + chord)"}]`)
+    expect refused(unlike) == "422 unlike_dimensions in show[0]"
+    expect unlike.text_at("part") == "speed + chord" and unlike.int_at("start") == 3
+
+    lost_angle = `"show":[{"expression":"Cd"}, {"expression":"alpha","unit":"1"}]`
+    expect refused(center.ask("ref", cruise, lost_angle)) == "422 angle_mixup in show[1]"
+
+    drag = `{"expression":"Cd"}`
+    expect center.ask("ref", cruise, "\"show\":[{"{drag},".repeat(31)}{drag}]").status() == 200
+    expect center.ask("ref", cruise, "\"show\":[{"{drag},".repeat(32)}{drag}]").status() == 400
+  })
+}
+
+test "conditions and columns share the limit of 1,000 steps" with scenarios {
+  with_server(() => {
+    center = open_center()
+    expect post_formula(center.lead, "long", "1+".repeat(499) + "1").status() == 201  // 999 steps
+    (long, air) = (`{"expression":"long","within":1}`, `{"expression":"air","within":1}`)
+    show_air = `"show":[{"expression":"air"}]`
+    expect center.ask("ref", long, show_air).status() == 200
+    expect center.ask("ref", "{long}, {air}").status() == 200
+    expect center.ask("ref", "{long}, {air}", show_air).text_at("error") == "too_complex"
+    expect refused(center.ask("ref", air, `"show":[{"expression":"long + 1"}]`))
+      == "422 too_complex in show[0]"
+  })
+}
+
 test "a badly formed request gets 400" with scenarios {
   with_server(() => {
     center = open_center()
