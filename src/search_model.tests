@@ -1,4 +1,4 @@
-// Compares the server's searches with exact arithmetic, on drawn runs in drawn units.
+// Compares the server's searches and matches with exact arithmetic, on drawn runs in drawn units.
 import json { Json }
 import server/scenarios { TestClient }
 import ./scenes { define_fields, enter_run, open_facility, post_formula, with_server }
@@ -181,17 +181,22 @@ fn expect_search(
   }
 }
 
+// Returns their ids.
+fn enter_runs(leads: [TestClient], runs: Runs) -> List<Text> {
+  var entered = List<Text>()
+  for age, run in runs {
+    entered.push(
+      enter_run(leads[Int(run.facility)], run.facility.name, "{age}", run.readings()).text_at("id")
+    )
+  }
+
+  entered
+}
+
 fn expect_searches(runs: Runs, groups: Groups, tolerance: Quarters) {
   with_server(() => {
     leads = open_center()
-    var entered = List<Text>()
-    for age, run in runs {
-      entered.push(
-        enter_run(leads[Int(run.facility)], run.facility.name, "{age}", run.readings())
-          .text_at("id")
-      )
-    }
-
+    entered = enter_runs(leads, runs)
     for i, reference in runs {
       expect_search(leads[2], entered[i], reference, runs, groups, tolerance)
       for group in Group.all {
@@ -223,4 +228,152 @@ test "each of a search's groups can rule a run out" with scenarios {
     Drawn { ..same, air: 0, rise: -1 },
   ]
   expect_searches(runs, [:strouhal, :ratio, :efficiency], tolerance: 1)
+}
+
+// What a match can go by: a group, or else a temperature or a difference on one of `scales`.
+type ScaleIndex = Int where 0 <= it <= 3
+type Quantity = group(Group) | outlet(ScaleIndex) | excess(ScaleIndex)
+
+// Degrees are in steps of 50 K, as in Drawn.
+fn Quantity.value(self, run: Drawn) -> Ratio? {
+  match self {
+    :group(group) => run.value(group)
+    :outlet(_) => if run.air + (try run.rise) < 0 { none } else { ratio(run.air + try run.rise, 1) }
+    :excess(_) => ratio(run.wall - run.air, 1)
+  }
+}
+
+// Returns the expression, and a Scale whose SI unit is one step.
+fn Quantity.written(self) -> (Text, Scale) {
+  match self {
+    :group(group) => (group.expression, Scale { name: "percent", size: 0.01 })
+    :outlet(i) =>
+      ("outlet", Scale { ..scales[i], size: scales[i].size / 50.0, zero: scales[i].zero / 50.0 })
+    :excess(i) =>
+      ("wall - air", Scale { name: "delta_{scales[i].name}", size: scales[i].size / 50.0 })
+  }
+}
+
+// Returns a number of steps in a unit, as a person would type it.
+fn Scale.typed(self, steps: F64) -> F64 {
+  ((steps - @zero) / @size).to_fixed(6).to_float() else panic("it's a number")
+}
+
+// The window's width is in quarters of a step, or else in quarters of the target.
+type Width = Int where 1 <= it <= 24
+data Wanted { quantity: Quantity, target: Warmth?, width: Width, is_relative: Bool }
+
+data Column is Json { expression: Text, unit: Text }
+data Condition is Json { expression: Text, unit: Text, target: F64?, within: F64?, tolerance: F64? }
+
+fn Wanted.to_condition(self) -> Condition {
+  ((expression, scale), width) = (@quantity.written(), F64(@width) / 4.0)
+  Condition {
+    expression,
+    unit: scale.name,
+    target: @target.map(steps => scale.typed(F64(steps))),
+    within: if @is_relative { none } else { Scale { ..scale, zero: 0.0 }.typed(width) },
+    tolerance: if @is_relative { width } else { none },
+  }
+}
+
+fn Wanted.middle(self, reference: Drawn) -> Ratio? {
+  if @target is some(steps) { ratio(steps, 1) } else { @quantity.value(reference) }
+}
+
+// Returns |value - target| / within in billionths.
+fn Wanted.distance(self, run: Drawn, reference: Drawn) -> Int? {
+  (value, target) = (try @quantity.value(run), try @middle(reference))
+  gap = 4 * (value.top * target.bottom - target.top * value.bottom).abs()
+  within = (@width * value.bottom * if @is_relative { target.top } else { target.bottom }).abs()
+  (2 * gap * 1_000_000_000 + within) / (2 * within)
+}
+
+data Counts is Json { inside: Int, no_value: Int }
+data Matched is Json { label: Text, distance: F64, values: List<F64?>, shown: List<F64?> }
+
+data Matches is Json {
+  total: Int,
+  not_comparable: Int,
+  conditions: List<Counts>,
+  matches: List<Matched>,
+}
+
+fn expect_shown(shown: [F64?], run: Drawn, quantities: [Quantity]) {
+  expect shown.size == quantities.size
+  for i, quantity in quantities {
+    expect shown[i].map(value => value.to_fixed(6)) == quantity.value(run)
+      .map(exact => (quantity.written().1.typed(exact.to_float()) + 0.0).to_fixed(6))
+  }
+}
+
+type Windows = List<Wanted> where 1 <= it.size <= 3
+type Extras = List<Quantity> where it.size <= 3
+
+fn expect_match(
+  client: TestClient,
+  id: Str,
+  reference: Drawn,
+  runs: Runs,
+  wanted: Windows,
+  extras: Extras,
+) {
+  columns = extras.map(it => Column { expression: it.written().0, unit: it.written().1.name })
+  body = json.object()
+    .put("run", id)
+    .put("conditions", wanted.map(it => it.to_condition()))
+    .put("show", columns)
+  reply = client.post("/match", body.finish())
+  for i, it in wanted {
+    target = it.middle(reference)
+    if target is some(middle) and not (it.is_relative and middle.top == 0) { continue }
+    expect reply.text_at("error") == if target is none { "no_value" } else { "zero_target" }
+    expect reply.text_at("field") == "conditions[{i}]"
+    return
+  }
+
+  var expected = List<(Int, Int)>(), not_comparable = 0
+  for age, run in runs {
+    if run.facility == reference.facility { continue }
+    distances = wanted.filter_map(it => it.distance(run, reference))
+    if distances.size < wanted.size {
+      not_comparable += 1
+    } else if distances.max() is some(distance) and distance <= 1_000_000_000 {
+      expected.push((distance, age))
+    }
+  }
+
+  (results, searched) =
+    (json.decode<Matches>(reply.body), runs.filter(run => run.facility != reference.facility))
+  expect results.total == expected.size and results.not_comparable == not_comparable
+  expect results.conditions == wanted.map(it => Counts {
+    inside: searched.count(
+      run => it.distance(run, reference) is some(far) and far <= 1_000_000_000
+    ),
+    no_value: searched.count(run => it.quantity.value(run) is none),
+  })
+
+  expect results.matches.map(it => (it.distance, it.label))
+    == expected.sorted().map(((distance, age)) => (F64(distance) / 1e9, "{age}"))
+  for i, (_, age) in expected.sorted() {
+    expect_shown(results.matches[i].values, runs[age], wanted.map(it => it.quantity))
+    expect_shown(results.matches[i].shown, runs[age], extras)
+  }
+}
+
+test "a match agrees with exact arithmetic, in any units and with any extra columns" (
+  runs: Runs,
+  wanted: Windows,
+  extras: Extras,
+) with scenarios {
+  with_server(() => {
+    leads = open_center()
+    entered = enter_runs(leads, runs)
+    for i, reference in runs {
+      expect_match(leads[2], entered[i], reference, runs, wanted, extras)
+      for it in wanted {
+        expect_match(leads[2], entered[i], reference, runs, [it], [])
+      }
+    }
+  })
 }
