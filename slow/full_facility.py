@@ -76,6 +76,14 @@ with tempfile.TemporaryDirectory() as folder:
 
         assert timed("usual search", lambda: search("density*speed*chord/viscosity")) == 101
         assert timed("longest search", lambda: search("f0", "f1")) == RUNS
+
+        def match(*expressions):
+            conditions = [{"expression": it, "tolerance": 0.05} for it in expressions]
+            body = {"run": reference, "conditions": conditions, "show": [{"expression": "air"}] * 32}
+            return call("POST", "/match", body | {"limit": 200})["total"]
+
+        assert timed("usual match", lambda: match("density*speed*chord/viscosity", "air")) == 101
+        assert timed("longest match", lambda: match(*["+".join(["(air/air)^1.1"] * 5)] * 32)) == RUNS
         timed("a run with 500 formulas", lambda: call("GET", f"/runs/{reference}"))
         timed("a page of runs", lambda: call("GET", "/facilities/south/runs?limit=200"))
         with open(f"/proc/{server.pid}/status") as status:

@@ -6,6 +6,8 @@ import settings
 import web
 
 data Value is Json { value: F64, unit: Text }
+data Column is Json { expression: Text, unit: Text }
+data Condition is Json { expression: Text, unit: Text, within: F64 }
 
 fn start() -> exec.Child {
   program = settings.program("PROGRAM") else panic("PROGRAM isn't set")
@@ -81,6 +83,18 @@ fn main() {
   groups = offered.at("groups").items().map(group => group.at("expression").text())
   found = post(api, "/search", json.object().put("run", id).put("groups", groups).finish())
   if groups.size != 31 or found.at("total").int() != 1 { panic("the other run wasn't found") }
+
+  // The most conditions and columns, with 1,000 steps among them.
+  conditions =
+    List.filled_by(32, i => Condition { expression: field_name(i), unit: "in", within: 1.0 })
+  columns = List.filled_by(32, i => {
+    more = if i == 0 { 34 } else { 14 }
+    Column { expression: "1*".repeat(more) + field_name(i), unit: "in" }
+  })
+
+  asked = json.object().put("run", id).put("conditions", conditions).put("show", columns)
+  matched = post(api, "/match", asked.finish()).at("matches").item(0)
+  if matched.at("shown").item(31).float() != 12.0 { panic("the other run wasn't shown") }
 
   if exec.stop(server, :term, 10s) is not :exited(0) { panic("the server didn't stop cleanly") }
 }

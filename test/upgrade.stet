@@ -30,6 +30,15 @@ fn add(api: web.Client, kind: Str, body: Str) -> Text {
   if reply.status == 201 { "accepted" } else { json.parse(reply.body).at("error").text() }
 }
 
+// Returns how many runs meet a condition, or else the code that it's refused with.
+fn count_matches(api: web.Client, condition: Str) -> Text {
+  asked = json.object().put("conditions", [json.decode<json.Tree>(condition)])
+  request = web.Request { method: "POST", body: :json(asked.finish()) }
+  :response(reply) = api.send("/match", request) else panic("there was no reply")
+  body = json.parse(reply.body)
+  if reply.status == 200 { "{body.at("total").int()}" } else { body.at("error").text() }
+}
+
 fn check(found: Str, expected: Str) {
   if found == expected { return }
   Log.line("expected {expected}, and got {found}")
@@ -51,6 +60,15 @@ fn main() {
     ("omega", "50 rad/s"),
   ] {
     check("{values.at(name).at("value").float()} {values.at(name).at("unit").text()}", expected)
+  }
+
+  for (condition, expected) in [
+    (`{"expression":"spread","target":-272.65,"within":0.1}`, "temperature_mixup"),
+    (`{"expression":"spread","unit":"delta_degF","target":0.9,"within":0.1}`, "1"),
+    (`{"expression":"mean","target":25.25,"within":0.1}`, "1"),
+    (`{"expression":"omega","unit":"rpm","target":477,"within":1}`, "1"),
+  ] {
+    check(count_matches(api, condition), expected)
   }
 
   for (unit, expected) in [("rpm", "accepted"), ("Hz", "angle_mixup")] {
