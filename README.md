@@ -194,6 +194,18 @@ formula or a unit start from what the parser made of its text.
   and the reply's counts and pages. The server's replies are compared with exact arithmetic, in
   src/search_model.tests.
 
+**Matches**
+- Proved: a match finds every searched run whose distance is at most 1 for each window, and no other
+  run, with the closest first. The reply has the page that was asked for. Two requests that differ
+  only in `show`, and are both answered, have the same `total` and the same runs in the same order.
+- Proved: a condition's or a column's unit has the dimension of its expression, and is a temperature
+  or a difference as that is, wherever that can be told. `within` is only scaled on its way to SI
+  units, even on a temperature scale.
+- Only tested: working out values, targets and distances, and so that the units make no difference.
+  So are reading the request, default units, angles, the order of ties, that no run is listed twice,
+  and the other counts. The server's replies are compared with exact arithmetic in
+  src/search_model.tests, as are the edges of narrow windows in src/window.tests.
+
 **Saved data**
 - Proved for every route, and also checked at each change: who may add or remove what, that no run
   or definition is edited, that a definition in use stays, and that a new row names only what
@@ -215,4 +227,4 @@ formula or a unit start from what the parser made of its text.
 
 test/run.stet sends the built server its largest requests, and test/upgrade.stet starts it on data
 that an earlier release wrote. `slow/full_facility.py tmp/main` fills a facility with 100,000 runs. A
-usual search of those took 0.05 s, and the longest allowed took 1.5 s.
+usual search or match of those took under 0.1 s, and the longest allowed took about 2 s.

@@ -6,6 +6,7 @@ import ./program { Program }
 import ./refusal { Part }
 import ./run { Run }
 import ./syntax { Node, Source }
+import ./textbook
 import ./unit { Unit }
 import ./uses { Uses }
 
@@ -20,6 +21,18 @@ pub data Column {
 
 // Checks all but the angles, which come last in a request.
 pub fn check(catalog: Catalog, expression: Source, declared: Source?) -> Column {
+  claim if succeeds {
+    textbook.dimension_of(catalog, syntax.parse(expression)) == result.unit.measure.dimension
+  }
+
+  // Its unit is a temperature or a difference as the expression is, wherever that can be told.
+  claim if succeeds
+      and syntax.parse(expression) returns root
+      and textbook.net_temperatures(catalog, formula.trace_differences(catalog, root), root)
+        is some(count) {
+    textbook.temperatures_in(result.unit.measure.kind) == count
+  }
+
   root = syntax.parse(expression)
   named = named_alone(catalog, root)
   checked = formula.check_in_unit(catalog, root, declared else named?.unit_text)

@@ -166,6 +166,15 @@ fn match_json(state: State, found: Match, compared: [Column], extra: [Column]) -
 }
 
 fn Query.answer(self, state: State) -> Results {
+  // The reply has the page that was asked for, of all the runs that were found.
+  claim if succeeds {
+    spec all =
+      matching.find(state, @scope(state), @windows(state.catalog, @reference(state))).matches
+    result.total == all.size
+      and result.matches.size == min(max(all.size - @skip, 0), @limit)
+      and every i, it in result.matches { it.id == all[@skip + i].id }
+  }
+
   (reference, scope) = (@reference(state), @scope(state))
   windows = @windows(state.catalog, reference)
   (compared, extra) = (windows.map(it => it.column), @extra_columns(state.catalog))
@@ -179,6 +188,14 @@ fn Query.answer(self, state: State) -> Results {
     conditions: List.filled_by(windows.size, i => condition_json(windows[i], found.tallies[i])),
     columns: extra.map(it => column_json(it, reference)),
     matches: page.map(it => match_json(state, it, compared, extra)),
+  }
+}
+
+pub proof fn columns_change_no_match(asked: Query, show: Extras, state: State) {
+  claim if asked.answer(state) returns a and Query { ..asked, show }.answer(state) returns b {
+    a.total == b.total
+      and a.matches.size == b.matches.size
+      and every i, it in a.matches { it.id == b.matches[i].id }
   }
 }
 

@@ -15,8 +15,38 @@ pub data Tally { inside: Int = 0, no_value: Int = 0 }
 // `not_comparable` counts the runs that have no value for some window.
 pub data Found { matches: List<Match>, not_comparable: Int, tallies: List<Tally> }
 
+spec fn is_searched(state: State, scope: Scope, id: Text, run: Run) -> Bool {
+  if scope.reference == id { return false }
+  if scope.facilities is some(names) { return names.has(run.facility) }
+  reference = scope.reference else return true
+  state.runs.row(reference)?.facility != run.facility
+}
+
+spec fn is_inside_all(run: Run, windows: [Window]) -> Bool {
+  opaque
+
+  every it in windows { it.distance(run) is some(distance) and distance <= 1.0 }
+}
+
 // Returns the matches with the closest first, and the oldest first among equals.
 pub fn find(state: State, scope: Scope, windows: [Window]) -> Found {
+  // It finds each searched run that's inside all of the windows, and no others.
+  claim every id: Text {
+    result.matches.any(it => it.id == id)
+      == (state.runs.row(id) is some(run)
+        and is_searched(state, scope, id, run)
+        and is_inside_all(run, windows))
+  }
+
+  // They're in the order of their distances, and each one's is that of its run.
+  claim every it in result.matches {
+    state.runs.row(it.id) is some(run) and largest(distances_of(run, windows)) == it.distance
+  }
+
+  claim every i in 1..result.matches.size {
+    result.matches[i - 1].distance <= result.matches[i].distance
+  }
+
   own_facility = if scope.reference is some(id) { state.runs.get(id)?.facility } else { none }
   var matches = List<Match>(), not_comparable = 0, tallies = List.filled(windows.size, Tally {})
   for row in state.runs.all() {
@@ -27,7 +57,7 @@ pub fn find(state: State, scope: Scope, windows: [Window]) -> Found {
     }
 
     if not is_wanted or scope.reference == row.key() { continue }
-    distances = windows.map(it => it.distance(candidate))
+    distances = distances_of(candidate, windows)
     add_to_tallies(edit tallies, distances)
     match largest(distances) {
       some(distance) => if distance <= 1.0 { matches.push(Match { id: row.key(), distance }) }
@@ -37,6 +67,12 @@ pub fn find(state: State, scope: Scope, windows: [Window]) -> Found {
 
   matches.sort_by(it => it.distance)
   Found { matches, not_comparable, tallies }
+}
+
+fn distances_of(candidate: Run, windows: [Window]) -> List<F64?> {
+  claim is_inside_all(candidate, windows) == (largest(result) is some(distance) and distance <= 1.0)
+
+  windows.map(it => it.distance(candidate))
 }
 
 fn add_to_tallies(edit tallies: [Tally], distances: [F64?]) {
@@ -51,6 +87,11 @@ fn add_to_tallies(edit tallies: [Tally], distances: [F64?]) {
 }
 
 fn largest(distances: [F64?]) -> F64? {
+  claim every limit: F64 {
+    (result is some(found) and found <= limit)
+      == (limit >= 0.0 and every it in distances { it is some(distance) and distance <= limit })
+  }
+
   var found = 0.0
   for it in distances { found = max(found, try it) }
   found

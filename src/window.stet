@@ -4,7 +4,7 @@ import ./column { Column }
 import ./estimate { Estimate }
 import ./refusal
 import ./run { Run }
-import ./unit
+import ./unit { Unit }
 
 pub type Positive = F64 where it > 0.0, "must be more than 0"
 
@@ -25,6 +25,11 @@ pub fn target_in(column: Column, reference: Run) -> Estimate {
 }
 
 pub fn around(column: Column, target: Estimate, width: Width) -> Window {
+  // `within` is only scaled, as a pure number would be, even on a temperature scale.
+  claim if succeeds and width is :within(gap) {
+    Unit { ..unit.one, size: column.unit.size }.amount(gap).si == result.within.value
+  }
+
   within = match width {
     :within(gap) => estimate.of_constant(column.unit.for_gaps().amount(gap).si)
     :tolerance(share) => share_of(target, share)
