@@ -2,9 +2,14 @@
 
 ## Open questions about the spec
 
-- **What should a match do with a window that's narrower than a value's noise?** It can't tell
-  whether a run is inside, as with `within` 1e-15 on a Mach of 0.8. It takes any run that may be, so
-  that none is missed for the units it was entered in. Refusing such a window is the other choice.
+- **Should a lead be able to set the password of someone who may do more than they may?** The ticket
+  allows it for any of the facility's people. But a lead can appoint anyone without asking, so they
+  could then log in as the administrator, or as another facility's lead, against rule 7. So that gets
+  403 `not_allowed`, and an administrator has to set it, or a lead who may do all that the person may.
+- **Should someone have to choose their own password once it's been set for them?** Nothing makes
+  them. Until they do, whoever set it can log in as them and enter runs under their name, even after
+  being dismissed, and with any role that the person is given later. A lead can also do this to
+  anyone who has no role, by appointing them first.
 
 ## Rules that must always hold
 
@@ -23,6 +28,8 @@
 9. A match finds every searched run that's inside all of my windows, and no other, whatever units
    the runs, targets and windows were given in.
 10. Extra columns never change which runs match, or their order.
+11. Once my password has been changed, neither the old one nor any session from before lets anyone
+    in, even after a restart.
 
 ## Other rules
 
@@ -35,6 +42,14 @@ People
   name with an @ after its first character counts as one.
 - A person has one role at a facility, and may have roles at several.
 - Accounts and facilities are never removed. A run is corrected by deleting it and entering it again.
+
+Passwords
+- A lead may set the password of another lead of their facility, and an administrator that of
+  another administrator who has a role there. A researcher's role elsewhere never stands in the way,
+  since it allows no changes.
+- A caller's own name is refused in upper or lower case. A 403 or a 404 comes before a 400 for the
+  new password.
+- A new password may be the same as the old one. The person's sessions still end.
 
 Definitions
 - Units, fields and formulas belong to the whole center. Any lead may add one, and every facility
@@ -109,6 +124,7 @@ Matches
   matches if that's at most 1. A value that's within its noise of the target is at 0, and otherwise
   one that's within its noise of the window's edge is at 1. In a window of under about a millionth
   of its target, noise can reach the last places of other distances, and so the order of ties.
+- A window that's narrower than a value's noise isn't refused. It takes any run that may be inside.
 - The runs searched are those of `facilities`, or else the other facilities' if there's a `run`, or
   else everyone's. `run` itself is never searched or counted.
 - A target or a window that a float can't hold, in its unit or in SI units, gets `out_of_range`. A
