@@ -66,6 +66,7 @@ Anyone can join, but sees nothing until they have a role at a facility: `lead`, 
 |-|-|-|
 | `POST /join`, `POST /login` | `name`, `password` | anyone |
 | `POST /logout` | | any account |
+| `POST /password` | `old_password`, `password` | any account |
 | `GET /healthz` | | anyone |
 | `POST /facilities` | `name`, `description?` | administrator |
 | `PUT`, `DELETE /facilities/:facility/people/:name` | `role`, for PUT | administrator, lead |
@@ -86,6 +87,15 @@ The lists of units, fields, formulas and runs come in pages: pass `?limit=` (50,
 and a page's `next` as `?from=`. A write that's repeated with the same `Idempotency-Key` header is
 saved once. A unit or a formula that makes no sense gets 422, with an `error` code, a `message`, and
 where there is one, the `part` at fault and its `start`, counted from 0.
+
+## Passwords
+
+`POST /password` changes the caller's own password, and replies as logging in does, with a new token.
+A wrong `old_password` gets 403 `bad_password`.
+
+The old password stops working at once, and all of that person's earlier sessions end. As at joining,
+a new password gets 400 `bad_password` if it has under 8 characters or over 4,096 bytes, is a
+well-known one, or is the person's name.
 
 ## Units and formulas
 

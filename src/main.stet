@@ -13,6 +13,7 @@ import ./accounts
 import ./comparisons
 import ./facilities
 import ./matches
+import ./passwords
 import ./quantities
 import ./refusal
 import ./runs
@@ -24,6 +25,7 @@ claim never uses saved_state.Database.read except [access.read]
 
 fn add_routes(edit router: http.Router<Text>) {
   accounts.add_routes(edit router)
+  passwords.add_routes(edit router)
   facilities.add_routes(edit router)
   units.add_routes(edit router)
   quantities.add_routes(edit router)

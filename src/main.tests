@@ -2,7 +2,7 @@
 import json
 import server/access_test { Customer }
 import server/request_search
-import server/scenarios { TestClient }
+import server/scenarios { TestClient, as_user }
 import server/two_worlds
 import ./scenes { define_fields, enter_run, hire, log_in, open_facility, sign_up, with_server }
 
@@ -47,22 +47,32 @@ fn set_up_facility(name: Str) -> Customer {
     expect lead.delete("/{kind}/{name}_{kind}").status() == 204
   }
 
+  // A new password ends a person's sessions, so it's for someone who does nothing else.
+  spare = renew_password(sign_up("{name}_spare"))
+
   Customer {
-    people: [lead, technician, researcher],
+    people: [lead, technician, researcher, spare],
     staff: [log_in("admin")],
     staff_only: ["POST /facilities"],
     refused: [
-      (sign_up("{name}_stranger"), "/* except /logout /login /join /healthz"),
+      (sign_up("{name}_stranger"), "/* except /logout /login /join /password /healthz"),
       (
         researcher,
-        "POST PUT DELETE /* except /logout /login /join /convert /groups /search /match",
+        "POST PUT DELETE /* except /logout /login /join /password /convert /groups /search /match",
       ),
       (
         technician,
-        "POST PUT DELETE /* except /logout /login /join /convert /groups /search /match /runs/* /facilities/:facility/runs",
+        "POST PUT DELETE /* except /logout /login /join /password /convert /groups /search /match /runs/* /facilities/:facility/runs",
       ),
     ],
   }
+}
+
+// The password stays the same, so that the request works when it's copied.
+fn renew_password(person: TestClient) -> TestClient {
+  password = "{person.name} password"
+  body = json.object().put("old_password", password).put("password", password)
+  as_user(person.name).with_login(person.post("/password", body.finish()))
 }
 
 fn define(lead: TestClient, path: Str, name: Str, key: Str, value: Str) {
@@ -121,7 +131,7 @@ test "someone with no role can't even tell what exists" with scenarios {
 test "no route tells someone with no role whether a facility and its data exist" with scenarios {
   set_time_limit(5m)
   two_worlds.run(with_server, worlds => {
-    (admin, stranger) = (log_in("admin"), sign_up("stranger"))
+    (admin, stranger) = (log_in("admin"), renew_password(sign_up("stranger")))
 
     // Each word here is tried in each input of each route, so there are as few as can be.
     _ = worlds.secretly(owner: admin, outsiders: [stranger], () => {
