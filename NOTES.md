@@ -47,8 +47,9 @@ Passwords
 - A lead may set the password of another lead of their facility, and an administrator that of
   another administrator who has a role there. A researcher's role elsewhere never stands in the way,
   since it allows no changes.
-- A caller's own name is refused in upper or lower case. A 403 or a 404 comes before a 400 for the
-  new password.
+- A caller's own name is refused in upper or lower case.
+- In setting someone's password, a 403 or a 404 comes before any 400. In changing one's own, a bad
+  new password gets its 400 before the old one is checked.
 - A new password may be the same as the old one. The person's sessions still end.
 
 Definitions

@@ -70,6 +70,7 @@ Anyone can join, but sees nothing until they have a role at a facility: `lead`, 
 | `GET /healthz` | | anyone |
 | `POST /facilities` | `name`, `description?` | administrator |
 | `PUT`, `DELETE /facilities/:facility/people/:name` | `role`, for PUT | administrator, lead |
+| `PUT /facilities/:facility/people/:name/password` | `password` | administrator, lead |
 | `POST /facilities/:facility/units` | `name`, `base`, `factor?`, `offset?`, `description?` | lead |
 | `POST /facilities/:facility/fields` | `name`, `unit`, `description?` | lead |
 | `POST /facilities/:facility/formulas` | `name`, `expression`, `unit?`, `description?` | lead |
@@ -90,10 +91,17 @@ where there is one, the `part` at fault and its `start`, counted from 0.
 
 ## Passwords
 
+`PUT /facilities/:facility/people/:name/password` sets a new password for one of that facility's
+people, and replies 204. A name that has no role there gets 404, and the caller's own gets 403.
+
+**Whoever sets a password can log in with it,** so the person should then choose their own. For the
+same reason, a lead gets 403 `not_allowed` for an administrator, and for anyone who may change
+something at another facility that the lead may not. An administrator can set theirs.
+
 `POST /password` changes the caller's own password, and replies as logging in does, with a new token.
 A wrong `old_password` gets 403 `bad_password`.
 
-The old password stops working at once, and all of that person's earlier sessions end. As at joining,
+Either way, the old password stops working at once, and all of that person's earlier sessions end. As at joining,
 a new password gets 400 `bad_password` if it has under 8 characters or over 4,096 bytes, is a
 well-known one, or is the person's name.
 

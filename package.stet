@@ -9,4 +9,6 @@ limits src/main.stet
   nobody may use saved_state.Tx.skip_proof
   // Every route reaches the State through src/access.stet, which asks for a role.
   only src/access may use saved_state.Database.read, saved_state.Database.write, saved_state.Database.state
+  // So does setting someone else's password, which lets the caller log in as them.
+  only src/access may use members.set_password, members.allowed_by_app
   nobody may use saved_state.Database.change, saved_state.Database.watch

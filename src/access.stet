@@ -2,6 +2,7 @@
 // allows changes only at its own facility.
 import error
 import server/http { Request, Response, SignedIn }
+import server/members { Member, PasswordHash }
 import server/saved_state { Tx }
 import ./state { admin_role, database, State }
 
@@ -14,25 +15,68 @@ table allows(role: Role, action: Action) -> Bool {
   _           | _          => false
 }
 
-// Returns whether the member that this change is for may do something at a facility. An
-// administrator may appoint people anywhere, and needs a role like anyone else for the rest.
-pub fn may(state: State, tx: Tx, facility: Str, action: Action) -> Bool {
+// Returns whether a member may do something at a facility. An administrator may appoint people
+// anywhere, and needs a role like anyone else for the rest.
+pub fn may(state: State, member: Str, account_role: Int, facility: Str, action: Action) -> Bool {
   // The store's rules ask this too, so they'd share a mistake in it.
-  spec held = state.roles.row((tx.user_id, facility))
+  spec held = state.roles.row((member, facility))
   claim result == match action {
-    :manage_people => held == :lead or tx.role >= admin_role
+    :manage_people => held == :lead or account_role >= admin_role
     :define => held == :lead
     :keep_runs => held == :lead or held == :technician
   }
 
-  if action is :manage_people and tx.role >= admin_role { return true }
-  state.roles.get((tx.user_id, facility)) is some(role) and allows(role, action)
+  if action is :manage_people and account_role >= admin_role { return true }
+  state.roles.get((member, facility)) is some(role) and allows(role, action)
 }
 
 // Fails unless the facility exists and the change's member may do this there.
 pub fn permit(state: State, tx: Tx, facility: Str, action: Action) {
-  if not may(state, tx, facility, action) { fail not_allowed() }
+  if not may(state, tx.user_id, tx.role, facility, action) { fail not_allowed() }
   if not state.facilities.has(facility) { fail error.not_found() }
+}
+
+// Returns the id of `named`, if `member` may set their password as one of a facility's people.
+// `named` is none if nobody has the name that was given.
+pub fn permit_new_password(
+  state: State,
+  member: Str,
+  account_role: Int,
+  facility: Str,
+  named: Member?,
+) -> Text {
+  if not may(state, member, account_role, facility, :manage_people) { fail not_allowed() }
+  person = error.found(named)
+  if person.id == member { fail not_allowed() }
+  if not state.roles.has((person.id, facility)) { fail error.not_found() }
+
+  // Whoever sets a password can log in with it, and a lead can appoint anyone without asking. An
+  // administrator gains nothing by that, since they can give themselves any role.
+  if account_role < admin_role and may_do_more(state, person, member, account_role) {
+    fail error.forbidden(
+      "They may do something that you may not, so ask an administrator.",
+      code: "not_allowed",
+    )
+  }
+
+  person.id
+}
+
+// Returns whether `person` may do anything, at any facility, that `member` may not.
+fn may_do_more(state: State, person: Member, member: Str, account_role: Int) -> Bool {
+  if person.role > account_role { return true }
+  state.roles.all().under(person.id).to_list().any((((_, facility), role)) => {
+    Action.all.any(
+      action => allows(role, action) and not may(state, member, account_role, facility, action)
+    )
+  })
+}
+
+// Sets the password of one of a facility's people, and ends their sessions. No other module may, as
+// package.stet says.
+pub fn set_password(state: State, edit tx: Tx, facility: Str, name: Str, hash: PasswordHash) {
+  id = permit_new_password(state, tx.user_id, tx.role, facility, tx.members.by_name(name))
+  members.set_password(edit tx, id, hash, members.allowed_by_app(), database)
 }
 
 spec fn is_stranger(state: State, member: Str, account_role: Int) -> Bool {

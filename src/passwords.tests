@@ -1,5 +1,5 @@
 import server/scenarios { Reply, TestClient, anonymous, as_user, kill, start }
-import ./scenes { log_in, with_server }
+import ./scenes { define_fields, enter_run, log_in, open_facility, with_server }
 
 const first = "first secret phrase"
 const blue = "blue kettle on the hill"
@@ -68,6 +68,11 @@ fn change(client: TestClient, old_password: Str, password: Str) -> Reply {
   client.post("/password", body.finish())
 }
 
+fn set(client: TestClient, name: Str, password: Str, facility: Str = "north") -> Reply {
+  path = "/facilities/{facility}/people/{name.percent_encode()}/password"
+  client.put(path, json.object().put("password", password).finish())
+}
+
 test "someone with no role changes their password, and a refusal changes nothing" with scenarios {
   with_people((People { pat, .. }) => {
     expect change(anonymous(), first, green).status() == 401
@@ -132,17 +137,139 @@ const tried_passwords: List<(Text, Text, Bool)> = [
   ("Hans Strauß", "HANS STRAUSS", false),
 ]
 
+type Route = joining | own | set_by_lead
+
 test "a new password has to pass the same check as at joining" with scenarios {
-  (name, password, is_good) = each(tried_passwords)
-  is_joining = each(true, false)
+  ((name, password, is_good), route) = (each(tried_passwords), each(Route.all))
   with_server(() => {
-    reply = if is_joining {
-      enter("/join", name, password)
-    } else {
-      change(join(name), first, password)
+    reply = match route {
+      :joining => enter("/join", name, password)
+      :own => change(join(name), first, password)
+      :set_by_lead => {
+        (lead, _) = (open_facility("north"), join(name))
+        appoint(lead, "north", name, "technician")
+        set(lead, name, password)
+      }
     }
 
-    expect if is_good { reply.status() == 200 } else { is_refused(reply, 400, "bad_password") }
+    success = if route is :set_by_lead { 204 } else { 200 }
+    expect if is_good { reply.status() == success } else { is_refused(reply, 400, "bad_password") }
     expect login_status(name, password) == if is_good { 200 } else { 401 }
+  })
+}
+
+test "a lead sets a technician's password, which ends just that person's sessions" with scenarios {
+  with_people((People { nora, tom, rita, .. }) => {
+    tom_again = new_session("tom", first)
+    expect set(nora, "tom", blue).status() == 204
+    if each(false, true) {
+      kill()
+      start([])
+    }
+
+    expect session_status(tom) == 401 and session_status(tom_again) == 401
+    expect login_status("tom", first) == 401
+    expect session_status(nora) == 200 and session_status(rita) == 200
+
+    back = new_session("tom", blue)
+    expect back.get("/facilities/north/people").contains(`{"name":"tom","role":"technician"}`)
+    define_fields(nora, "north", [("speed", "m/s")])
+    expect enter_run(back, "north", "a", "speed=1 m/s").status() == 201
+  })
+}
+
+test "an administrator with no role sets a lead's password" with scenarios {
+  with_people((People { admin, nora, .. }) => {
+    expect set(admin, "nora", blue).status() == 204
+    expect session_status(nora) == 401
+    define_fields(new_session("nora", blue), "north", [("speed", "m/s")])
+  })
+}
+
+test "anyone else is refused, whatever name or password they give" with scenarios {
+  with_people((People { nora, tom, rita, sam, pat, .. }) => {
+    usual = pat.get("/facilities")
+    expect is_refused(usual, 403, "not_allowed")
+    for caller in [tom, rita, sam, pat] {
+      for (name, password) in [("tom", blue), ("nobody", blue), ("tom", "x")] {
+        refused = set(caller, name, password)
+        expect refused.status() == 403 and refused.body == usual.body
+      }
+    }
+
+    expect set(anonymous(), "tom", blue).status() == 401
+    expect session_status(tom) == 200 and login_status("tom", first) == 200
+    expect session_status(nora) == 200
+  })
+}
+
+test "nobody sets their own password without giving the old one" with scenarios {
+  with_people((People { admin, nora, .. }) => {
+    for (caller, name) in [(nora, "nora"), (nora, "NORA"), (admin, "admin")] {
+      expect is_refused(set(caller, name, blue), 403, "not_allowed")
+    }
+
+    appoint(admin, "north", "admin", "lead")
+    expect is_refused(set(admin, "admin", blue), 403, "not_allowed")
+    expect session_status(nora) == 200 and login_status("nora", first) == 200
+    expect session_status(admin) == 200 and login_status("admin", "admin password") == 200
+  })
+}
+
+test "only one of the facility's people gets a new password, and only a good one" with scenarios {
+  with_people((People { admin, nora, tom, .. }) => {
+    for name in ["nobody", "pat", "sam"] {
+      expect set(nora, name, blue).status() == 404 and set(admin, name, "x").status() == 404
+    }
+
+    expect set(admin, "tom", blue, facility: "west").status() == 404
+    expect is_refused(set(nora, "tom", "x"), 400, "bad_password")
+    expect is_refused(nora.put("/facilities/north/people/tom/password", `{}`), 400, "bad_password")
+    expect nora.delete("/facilities/north/people/rita").status() == 204
+    expect set(nora, "rita", blue).status() == 404
+
+    for name in ["tom", "rita", "pat", "sam"] { expect login_status(name, first) == 200 }
+    expect session_status(tom) == 200
+  })
+}
+
+test "someone whose password was set for them chooses their own" with scenarios {
+  with_people((People { nora, .. }) => {
+    expect set(nora, "tom", blue).status() == 204
+    tom = new_session("tom", blue)
+    changed = change(tom, blue, green)
+    expect changed.status() == 200 and session_status(as_user("tom").with_login(changed)) == 200
+    expect session_status(tom) == 401
+    expect login_status("tom", blue) == 401 and login_status("tom", green) == 200
+  })
+}
+
+test "a lead can't take over the administrator or another facility's lead by appointing them"
+    with scenarios {
+  with_people((People { admin, nora, sam, .. }) => {
+    for name in ["admin", "sam"] {
+      appoint(nora, "north", name, "researcher")
+      expect is_refused(set(nora, name, blue), 403, "not_allowed")
+      expect login_status(name, blue) == 401
+    }
+
+    expect session_status(admin) == 200 and session_status(sam) == 200
+    expect set(admin, "sam", blue).status() == 204
+  })
+}
+
+test "a role elsewhere stands in the way only if it allows more than the lead's own there"
+    with scenarios {
+  ranked = ["none", "researcher", "technician", "lead"]
+  (noras, toms) = (each(0..4), each(0..4))
+  with_people((People { nora, sam, .. }) => {
+    appoint(nora, "north", "tom", "lead")
+    if noras > 0 { appoint(sam, "south", "nora", ranked[noras]) }
+    if toms > 0 { appoint(sam, "south", "tom", ranked[toms]) }
+
+    // nora already reads all that a researcher does.
+    is_allowed = toms <= max(noras, 1)
+    expect set(nora, "tom", blue).status() == if is_allowed { 204 } else { 403 }
+    expect login_status("tom", if is_allowed { blue } else { first }) == 200
   })
 }

@@ -126,7 +126,7 @@ fn facilities_are_added_by_admin(before: State, after: State, tx: Tx) -> Bool {
 
 fn roles_are_changed_by_manager(before: State, after: State, tx: Tx) -> Bool {
   after.roles.all_changes(before.roles, ((_, facility), _, _) => {
-    access.may(before, tx, facility, :manage_people)
+    access.may(before, tx.user_id, tx.role, facility, :manage_people)
   })
 }
 
@@ -150,7 +150,8 @@ fn runs_are_kept_by_own_people(before: State, after: State, tx: Tx) -> Bool {
 // there are both, the row was edited, and nobody may do that.
 fn may_add_or_remove(before: State, tx: Tx, action: Action, was: Text?, now: Text?) -> Bool {
   match (was, now) {
-    (some(facility), none) | (none, some(facility)) => access.may(before, tx, facility, action)
+    (some(facility), none) | (none, some(facility)) =>
+      access.may(before, tx.user_id, tx.role, facility, action)
     else => false
   }
 }
