@@ -1,4 +1,5 @@
-import server/scenarios { Reply, TestClient, anonymous, as_user, kill, start }
+import tasks
+import server/scenarios { power_loss, Reply, TestClient, anonymous, as_user, kill, start }
 import ./scenes { define_fields, enter_run, log_in, open_facility, with_server }
 
 const first = "first secret phrase"
@@ -271,5 +272,104 @@ test "a role elsewhere stands in the way only if it allows more than the lead's 
     is_allowed = toms <= max(noras, 1)
     expect set(nora, "tom", blue).status() == if is_allowed { 204 } else { 403 }
     expect login_status("tom", if is_allowed { blue } else { first }) == 200
+  })
+}
+
+test "whatever fails, a new password and the end of the old sessions are saved together"
+    with scenarios {
+  set_time_limit(120s)
+  is_own = each(true, false)
+  with_people((People { nora, tom, .. }) => {
+    reply = simulate(() => if is_own { change(tom, first, blue) } else { set(nora, "tom", blue) })
+    found = (session_status(tom), login_status("tom", first), login_status("tom", blue))
+    is_changed = found == (401, 401, 200)
+    expect is_changed or (found == (200, 200, 401) and reply.end is not :status(200 | 204))
+
+    power_loss()
+    start([])
+    if is_changed {
+      expect session_status(tom) == 401 and login_status("tom", first) == 401
+    }
+  })
+}
+
+test "someone who has the old password can't stay in by using it as it's being replaced"
+    with scenarios {
+  set_time_limit(120s)
+  is_logging_in = each(true, false)
+  with_people((People { nora, tom, .. }) => {
+    (reset, thief) = simulate(only: [], () => {
+      tasks.all(
+        () => set(nora, "tom", blue),
+        () => if is_logging_in { enter("/login", "tom", first) } else { change(tom, first, green) },
+      )
+    })
+
+    expect reset.status() == 204 and session_status(tom) == 401
+    if thief.status() == 200 {
+      expect session_status(as_user("tom").with_login(thief)) == 401
+    }
+
+    expect [first, green, blue].map(it => login_status("tom", it)) == [401, 401, 200]
+  })
+}
+
+test "of two changes from the same old password, just one is made" with scenarios {
+  set_time_limit(120s)
+  with_people((People { tom, .. }) => {
+    (sessions, passwords) = ([tom, new_session("tom", first)], [blue, green])
+    replies =
+      simulate(only: [], () => tasks.map_index(2, i => change(sessions[i], first, passwords[i])))
+    expect replies.count(reply => reply.status() == 200) == 1
+    for i, reply in replies {
+      expect (login_status("tom", passwords[i]) == 200) == (reply.status() == 200)
+    }
+  })
+}
+
+test "of two leads who set each other's password at once, just one does" with scenarios {
+  set_time_limit(120s)
+  with_people((People { nora, tom, .. }) => {
+    appoint(nora, "north", "tom", "lead")
+    (by_nora, by_tom) = simulate(only: [], () => {
+      tasks.all(() => set(nora, "tom", blue).status(), () => set(tom, "nora", blue).status())
+    })
+
+    expect (by_nora == 204) != (by_tom == 204)
+    expect (login_status("tom", blue) == 200) == (by_nora == 204)
+    expect (login_status("nora", blue) == 200) == (by_tom == 204)
+  })
+}
+
+test "a lead who is dismissed while their request is under way sets no password" with scenarios {
+  set_time_limit(120s)
+  with_people((People { admin, nora, tom, .. }) => {
+    (status, was_changed_by_then) = simulate(only: [], () => {
+      tasks.all(
+        () => set(nora, "tom", blue).status(),
+        () => {
+          expect admin.delete("/facilities/north/people/nora").status() == 204
+          session_status(tom) == 401
+        },
+      )
+    })
+
+    expect status == if was_changed_by_then { 204 } else { 403 }
+  })
+}
+
+test "repeating a request with its idempotency key doesn't bring back a password or a token"
+    with scenarios {
+  with_people((People { nora, .. }) => {
+    (lead, guest) =
+      (nora.with_header("idempotency-key", "a"), anonymous().with_header("idempotency-key", "b"))
+    login = json.object().put("name", "tom").put("password", blue).finish()
+    expect set(lead, "tom", blue).status() == 204
+    tom = as_user("tom").with_login(guest.post("/login", login))
+    expect change(tom, blue, green).status() == 200
+
+    expect is_refused(set(lead, "tom", blue), 409, "already_done")
+    expect guest.post("/login", login).status() == 401
+    expect login_status("tom", green) == 200
   })
 }
