@@ -243,6 +243,15 @@ formula or a unit start from what the parser made of its text.
   such a person nothing. That test and the one of each role try every route, including new ones.
   Which account names are taken isn't hidden, since anyone can try to join.
 
+**Passwords**
+- Proved of the one function that sets someone else's password: it does so only for an administrator
+  or a lead of the facility, and only for another person who has a role there. A lead never sets it
+  for an administrator, or for anyone whose roles at that moment allow something that the lead's
+  don't. Its check refuses nobody else.
+- Only tested: finding a person by name, the order of refusals, the check of a new password, all of
+  `POST /password`, and that the old password and sessions stop working. src/passwords.tests tries
+  that last one with restarts, crashes, disk failures and requests that race.
+
 test/run.stet sends the built server its largest requests, and test/upgrade.stet starts it on data
 that an earlier release wrote. `slow/full_facility.py tmp/main` fills a facility with 100,000 runs. A
 usual search or match of those took under 0.1 s, and the longest allowed took about 2 s.

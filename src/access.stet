@@ -36,6 +36,25 @@ pub fn permit(state: State, tx: Tx, facility: Str, action: Action) {
   if not state.facilities.has(facility) { fail error.not_found() }
 }
 
+spec fn may_set_password(
+  state: State,
+  member: Str,
+  account_role: Int,
+  facility: Str,
+  named: Member?,
+) -> Bool {
+  person = named else return false
+  if person.id == member or state.roles.row((person.id, facility)) is none { return false }
+  if account_role >= admin_role { return true }
+  state.roles.row((member, facility)) == :lead and person.role < admin_role and every place: Text {
+    match state.roles.row((person.id, place)) {
+      some(:lead) => state.roles.row((member, place)) == :lead
+      some(:technician) => state.roles.row((member, place)) is some(:lead | :technician)
+      else => true
+    }
+  }
+}
+
 // Returns the id of `named`, if `member` may set their password as one of a facility's people.
 // `named` is none if nobody has the name that was given.
 pub fn permit_new_password(
@@ -45,6 +64,21 @@ pub fn permit_new_password(
   facility: Str,
   named: Member?,
 ) -> Text {
+  claim succeeds == may_set_password(state, member, account_role, facility, named)
+  claim if succeeds { result == named?.id }
+  claim if not may(state, member, account_role, facility, :manage_people) {
+    fails refusal and identical(refusal, not_allowed())
+  }
+
+  // By logging in as them, a lead could do nothing that they can't already.
+  claim if succeeds and account_role < admin_role and named is some(other) {
+    other.role < admin_role and every place: Text, action: Action {
+      if may(state, other.id, other.role, place, action) {
+        may(state, member, account_role, place, action)
+      }
+    }
+  }
+
   if not may(state, member, account_role, facility, :manage_people) { fail not_allowed() }
   person = error.found(named)
   if person.id == member { fail not_allowed() }
@@ -62,9 +96,10 @@ pub fn permit_new_password(
   person.id
 }
 
-// Returns whether `person` may do anything, at any facility, that `member` may not.
+// Returns whether `person` may do anything, at any facility, that `member`, who isn't an
+// administrator, may not.
 fn may_do_more(state: State, person: Member, member: Str, account_role: Int) -> Bool {
-  if person.role > account_role { return true }
+  if person.role >= admin_role { return true }
   state.roles.all().under(person.id).to_list().any((((_, facility), role)) => {
     Action.all.any(
       action => allows(role, action) and not may(state, member, account_role, facility, action)
@@ -75,6 +110,17 @@ fn may_do_more(state: State, person: Member, member: Str, account_role: Int) -> 
 // Sets the password of one of a facility's people, and ends their sessions. No other module may, as
 // package.stet says.
 pub fn set_password(state: State, edit tx: Tx, facility: Str, name: Str, hash: PasswordHash) {
+  claim before members.set_password(id: changed) {
+    changed == (old tx).members.by_name(name)?.id
+      and may_set_password(
+        state,
+        old tx.user_id,
+        old tx.role,
+        facility,
+        (old tx).members.by_name(name),
+      )
+  }
+
   id = permit_new_password(state, tx.user_id, tx.role, facility, tx.members.by_name(name))
   members.set_password(edit tx, id, hash, members.allowed_by_app(), database)
 }
