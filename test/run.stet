@@ -29,6 +29,10 @@ fn start() -> exec.Child {
 
 fn post(api: web.Client, path: Url, body: Str) -> json.Tree { api.post_json<json.Tree>(path, body) }
 
+fn put(api: web.Client, path: Url, body: Str) {
+  _ = api.request(path, web.Request { method: "PUT", body: :json(body) })
+}
+
 fn field_name(i: Int) -> Text { "f{i.zero_pad(63)}" }
 
 fn main() {
@@ -38,10 +42,7 @@ fn main() {
   api.auth = web.bearer_from_secret(copy token, url)
   for facility in ["north", "south"] {
     _ = post(api, "/facilities", json.object().put("name", facility).finish())
-    _ = api.request("/facilities/{facility}/people/admin", web.Request {
-      method: "PUT",
-      body: :json(`{"role":"lead"}`),
-    })
+    put(api, "/facilities/{facility}/people/admin", `{"role":"lead"}`)
   }
 
   // A run with the most fields, each with the longest name.
@@ -71,8 +72,21 @@ fn main() {
     )
   }
 
+  // The longest passwords. The rest is done with the token that the administrator's new one gives.
+  longest = "x".repeat(4_096)
+  _ = post(api, "/join", `{"name":"tom","password":"a long password"}`)
+  put(api, "/facilities/north/people/tom", `{"role":"technician"}`)
+  put(api, "/facilities/north/people/tom/password", json.object().put("password", longest).finish())
+  own = json.object().put("old_password", "a long password").put("password", longest)
+  api.auth =
+    web.bearer_from_secret(copy post(api, "/password", own.finish()).at("token").text(), url)
+
   _ = exec.stop(server, :kill, 0s)
   server = start()
+  for name in ["tom", "admin"] {
+    _ = post(api, "/login", json.object().put("name", name).put("password", longest).finish())
+  }
+
   values = api.get_json<json.Tree>("/runs/{id}").at("values")
   if values.at(field_name(499)).at("value").float() != 0.3048 { panic("a reading is wrong") }
   if values.at("long").at("value").float() != 500.0 { panic("a formula is wrong") }

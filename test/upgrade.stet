@@ -87,5 +87,13 @@ fn main() {
     check(add(api, "formulas", body.finish()), expected)
   }
 
+  // An account from then can change its password, which ends the session that it's using.
+  _ = api.post_json<json.Tree>(
+    "/password",
+    `{"old_password":"admin password","password":"a new password"}`,
+  )
+  :response(ended) = api.send("/facilities", web.Request {}) else panic("there was no reply")
+  check("{ended.status}", "401")
+
   if exec.stop(server, :term, 10s) is not :exited(0) { panic("the server didn't stop cleanly") }
 }
