@@ -101,9 +101,10 @@ something at another facility that the lead may not. An administrator can set th
 `POST /password` changes the caller's own password, and replies as logging in does, with a new token.
 A wrong `old_password` gets 403 `bad_password`.
 
-Either way, the old password stops working at once, and all of that person's earlier sessions end. As at joining,
-a new password gets 400 `bad_password` if it has under 8 characters or over 4,096 bytes, is a
-well-known one, or is the person's name.
+Either way, the old password stops working at once, and all of that person's earlier sessions end. As
+at joining, a new password gets 400 `bad_password` if it has under 8 characters or over 4,096 bytes,
+is a well-known one, or is the person's name. `ADMIN_PASSWORD` is only the administrator's first
+password, so a restart doesn't bring it back.
 
 ## Units and formulas
 
