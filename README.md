@@ -161,7 +161,9 @@ oldest first.
 ## What's proved, and what's tested
 
 The proofs are about calls that return, and trust the libraries, such as the store. Those about a
-formula or a unit start from what the parser made of its text.
+formula or a unit start from what the parser made of its text. Most are about the function that does
+a job. That a route gives it the right inputs and sends on its answer is only tested, unless a line
+below says more.
 
 **Exponents**
 - Proved: adding, multiplying or dividing them gives the exact fraction or no answer, and never a
@@ -172,26 +174,30 @@ formula or a unit start from what the parser made of its text.
 **Formulas**
 - Proved: an accepted formula has no sum or difference of unlike dimensions, however deep, and its
   unit has the dimension that follows from its parts. If its first mistake is such a sum, the
-  refusal quotes that sum, with the `start` that the parser gave it. The check of dimensions and
-  temperatures passes every sound formula whose units and exponents can be worked out.
+  refusal quotes that sum, with the `start` that the parser gave it.
+- Proved: the check of dimensions passes every formula whose dimension can be worked out, unless some
+  part of it adds two temperatures, as in `(air + wall)/2`, or takes one from a difference.
 - Only tested: the parser and its positions, a compound unit's dimension, a refusal's `error` code,
-  that a sound formula also gets through the rest of being defined, and its value. Drawn formulas
-  are compared with a model, in src/formula_model.tests, and values at or beside 0 with exact
-  arithmetic, in src/zeros.tests.
+  that a formula which passes is then accepted, and its value. Drawn formulas are compared with a
+  model, in src/formula_model.tests, and values at or beside 0 with exact arithmetic, in
+  src/zeros.tests.
 
 **Temperatures and differences**
-- Proved: only a scale's name on its own is a temperature, and its `delta_` unit is a difference in
-  degrees of the same size. A new unit measures what its base does.
-- Proved: a sum that comes to one temperature is a temperature. One in which they cancel is a
-  difference, and so is a negated temperature plus a temperature. `abs` changes neither. A formula
-  in degrees that's built only from differences, and from parts with no temperature in their
-  dimension, is a difference, and is never accepted as a temperature. Any other is accepted only
-  with a `unit`, which decides.
+- Proved: a unit is a temperature only if it's a scale's name on its own. That scale's `delta_` unit
+  is a difference in degrees of the same size. A new unit measures what its base does.
+- Proved: in a formula, a temperature stays one on its own, or plus or minus a difference.
+  `wall - air` and `-air + wall` are differences. `abs` changes neither kind.
+- Proved: a formula in degrees that's built only from differences, and from parts with no temperature
+  in their dimension, is a difference, and is never accepted as a temperature. That doesn't cover
+  one with a field in `delta_K/m`.
 - Only tested: finding which of the formulas that it names are themselves built that way.
+- Proved: any other formula in degrees needs a `unit`. **Nothing checks that it's the right kind,**
+  even where the temperatures cancel, as in `2*wall - 2*air` or `-air + rise + wall`.
 - Proved: a conversion, or a reading for a field, is accepted only if the two units have the same
   dimension, and one isn't a temperature while the other is a difference. On its way to SI units a
   temperature is shifted and then scaled. A difference is only scaled, both there and back.
-- Only tested: each unit's size and zero, shifting a temperature back to show it, and rounding.
+- Only tested: each unit's size and zero, that a value is converted from the unit it was given in,
+  shifting a temperature back to show it, and rounding.
 
 **Angles**
 - Proved of the functions that convert a value and make a new run: they accept a unit only if the
@@ -207,11 +213,13 @@ formula or a unit start from what the parser made of its text.
   that small exponents are never refused as too large.
 
 **The search**
-- Proved: it's by unitless expressions alone. It finds every run of another facility whose deviation
-  is within the tolerance for all of them, and no other run, with the closest first.
+- Proved: it accepts only unitless expressions. It finds every run of another facility whose
+  deviation, as worked out, is within the tolerance, and no other run, with the closest first.
 - Only tested: working out values and deviations, the order of ties, that no run is listed twice,
   and the reply's counts and pages. The server's replies are compared with exact arithmetic, in
   src/search_model.tests.
+- A small difference of large readings can make a deviation slightly off. A run that's exactly at
+  the tolerance may then be missed, as REVIEWS.md shows.
 
 **Matches**
 - Proved: a match finds every searched run whose distance is at most 1 for each window, and no other
@@ -226,32 +234,35 @@ formula or a unit start from what the parser made of its text.
   src/search_model.tests, as are the edges of narrow windows in src/window.tests.
 
 **Saved data**
-- Proved for every route, and also checked at each change: who may add or remove what, that no run
-  or definition is edited, that a definition in use stays, and that a new row names only what
-  exists, with readings that fit their fields.
-- Proved: so on a new server and after any change, every reading fits its field, and every unit,
-  field or formula that a row lists exists. That the list has every name in the row's text is proved
-  of the functions that make rows today, as is that a run has each reading as it was entered.
+- Proved for every route, and also checked at each change: only the right people add or remove a
+  facility, a role, a definition or a run. No run or definition is edited, and a definition that's
+  in use stays.
+- Proved: on a server that began empty, every reading fits its field, and everything that a run or
+  a definition lists as used exists.
+- Proved of today's routes: that list has every name in the run or the definition, and a run keeps
+  each reading's number and unit as they were entered.
 - Checked at each change, and not proved: the quotas.
 - Only tested: that valid requests are accepted, and that saved runs survive crashes and disk
   failures.
 
 **Access**
-- Proved: someone who has no role and isn't an administrator gets one fixed refusal from any read or
-  change of the center's data, whatever is saved. The compiler lets a route reach that data in no
-  other way.
+- Proved: the two functions through which routes read and change the center's data refuse someone
+  who has no role and isn't an administrator. The refusal is the same, whatever is saved.
+- Routes for accounts, such as `POST /join` and `POST /password`, can reach that data without those
+  functions. They don't use it, but nothing proves that.
 - Only tested: signing in, replies to a repeated `Idempotency-Key`, and that the whole server tells
-  such a person nothing. That test and the one of each role try every route, including new ones.
-  Which account names are taken isn't hidden, since anyone can try to join.
+  someone with no role nothing. That test and the one of each role try every route, including new
+  ones. Which account names are taken isn't hidden, since anyone can try to join.
 
 **Passwords**
-- Proved of the one function that sets someone else's password: it does so only for an administrator
-  or a lead of the facility, and only for another person who has a role there. A lead never sets it
-  for an administrator, or for anyone whose roles at that moment allow something that the lead's
-  don't. Its check refuses nobody else.
-- Only tested: finding a person by name, the order of refusals, the check of a new password, all of
-  `POST /password`, and that the old password and sessions stop working. src/passwords.tests tries
-  that last one with restarts, crashes, disk failures and requests that race.
+- Proved: only an administrator or a facility's lead can set the password of someone who has a role
+  there, and never their own. A lead can't set an administrator's, or that of anyone who may do
+  something that the lead may not. The check of roles passes every other such request.
+- That's by everyone's roles at that moment. Whoever set a password can still use it after being
+  dismissed, or after the person gains a role.
+- Only tested: finding a person by name, the order of refusals, checking and saving the new password,
+  all of `POST /password`, and that the old password and sessions stop working. src/passwords.tests
+  tries that last one with restarts, crashes, disk failures and requests that race.
 
 test/run.stet sends the built server its largest requests, and test/upgrade.stet starts it on data
 that an earlier release wrote. `slow/full_facility.py tmp/main` fills a facility with 100,000 runs. A
