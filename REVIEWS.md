@@ -62,3 +62,72 @@ I saw each of these in the built server. The first four are gaps that NOTES.md o
 - Deleting a unit while a run is entered in it, 100 times, and one run sent six times at once.
 - Three full facilities, with 300,000 runs. A usual search took 0.2 s, and the longest allowed search
   and match took 5 s and 7 s.
+
+## 2027-01-07, a second review, of f756f6d
+
+The code is the same as in the review above, whose findings aren't repeated here.
+
+### Bugs, worst first
+
+**1. A difference that an earlier release saved in degC has no value when it's negative, so searches
+and matches that name it miss runs.** On a build of d9e90e7, define the fields `air` and `wall` in
+`degC`, and the formula `gap` as `-air + wall` in `degC`. Enter "warm" at north, with air 20 and wall
+30, and "cold" at south, with air 20 and wall 10. Then start today's program on that data.
+
+| Request | The right answer | What it did |
+|-|-|-|
+| `/match` on `gap` in `delta_K`, with a target of -10, within 1 | finds "cold" | finds nothing |
+| `/search` from "warm", by `abs(gap)/air` | finds "cold" | finds nothing |
+| A new formula `air + gap` in `degC`, for "cold" | 10 | `undefined` |
+| A new formula `gap`, which is accepted in `delta_K`, for "cold" | -10 | `undefined` |
+
+NOTES.md says that such a formula "is a difference to whatever names it", and a difference may be
+negative. The match and the search count "cold" as `not_comparable`, and both find it if
+`-air + wall` is written in place of `gap`. For "warm", the two new formulas are right.
+
+**2. In a wide window, the order of tied matches depends on their units.** It's minor, and the same
+runs are found. Define `p`, `p0` and `q` in `Pa`. Enter "first" with 14.6961, 14.696 and 0.001 psi,
+and then "second" with 101326, 101325 and 10 Pa. Match on `(p-p0)/q`, with a target of 0.08, within
+0.05.
+
+- Both values are exactly 0.1, so both distances are 0.4, and the older run should come first.
+  NOTES.md lets noise change that only in a window of under about a millionth of its target.
+- The program puts "second" first, and gives "first" a distance of 0.400000002.
+
+### For the owner to decide
+
+I saw each of these in the built server. The first three follow from rules in NOTES.md.
+
+- **A combination that the service suggests may be one that it can't search by.** With `mu` in
+  `Pa*s`, `air` in `K` and `c` in `Pa*s/K^0.77`, as in a power law for viscosity, it suggests
+  `air^77*c^100/mu^100`. For a run with 1.8e-5, 290 and 2.29e-7, that's 1.15, but a search or a match
+  gets 422 `no_value`, since a step leaves a float's range. Where that happens only in the other run,
+  the search misses it. By the suggested `k^100/(rho^100*v^127*L^73)`, a run at 100 m/s didn't find
+  one at 300 m/s that was 0.08% away, and counted it as `not_comparable`.
+- **Whole exponents also tighten a tolerance, and nothing says so.** With `c` in `Pa*s/K^0.76`, it
+  suggests `air^19*c^25/mu^25`. At the usual 5%, that leaves out a run whose `mu` is 1% higher.
+- **Two ordinary formulas can't be used as a physicist would expect.** `1 - exp(-t/tau)`, with `tau`
+  at 50 ms, is 1 for a `t` of 30 s and `undefined` for 60 s, so a match for 1 misses that run. The
+  mean temperature `(wall-air)/ln(wall/air)` is refused in `K`, and shows as 299.9 `delta_K`.
+- **A name can look just like someone else's.** Beside nora, a stranger joined as `nora` with a
+  Cyrillic last letter (U+0430). Once a lead had appointed that account, its run had that name as
+  `entered_by`.
+- **After a crash, a data file that's cut short opens without its last runs.** I killed the server,
+  and cut state.1 at the 51st of 100 runs. It started with 50, and its log spoke only of an incomplete
+  line. After a clean stop, it refuses to start on the same cut, and says how many writes are gone.
+
+### What else I tried, and found no bug in
+
+- Storage: a second server on the same folder, a flipped bit, emptied and missing files, and a limit
+  on file size. With 25 kills among 12,000 runs, which 8 callers retried under idempotency keys, each
+  run was saved just once.
+- Idempotency keys: another body, another caller, a restart, a demotion and a deleted run.
+- Pages: runs deleted and added between pages, odd `from` and `skip`, and runs of 500 readings.
+- Input: repeated and misspelled JSON keys, odd numbers and labels, and 24 odd expressions.
+- 1,283 drawn matches over 600 runs, against exact fractions, with small differences of pressures and
+  temperatures in 13 units. 146 had the right runs in another order, which is how I found bug 2. One
+  took in a run that was within its noise of the edge, as NOTES.md allows.
+- Load: 24 long searches at once over 99,000 runs. All were answered, and meanwhile a write took
+  0.01 s and a usual search under 1 s. Chains of 500 units and of 330 formulas took 0.05 s.
+- A stranger who joins under `ADMIN_NAME` before it's first set doesn't become an administrator. That
+  name then adds no administrator at all.
