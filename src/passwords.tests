@@ -259,6 +259,29 @@ test "a lead can't take over the administrator or another facility's lead by app
   })
 }
 
+test "a lead can't take over another facility's researcher by appointing them" with scenarios {
+  with_people((People { admin, nora, rita, .. }) => {
+    appoint(admin, "south", "rita", "researcher")
+    expect admin.delete("/facilities/north/people/rita").status() == 204
+
+    appoint(nora, "north", "rita", "researcher")
+    expect is_refused(set(nora, "rita", blue), 403, "not_allowed")
+    expect session_status(rita) == 200 and login_status("rita", first) == 200
+    expect set(admin, "rita", blue).status() == 204
+  })
+}
+
+test "a lead sets a password only while they lead everywhere that the person has a role"
+    with scenarios {
+  with_people((People { admin, nora, .. }) => {
+    expect set(nora, "tom", blue).status() == 204
+    for name in ["nora", "tom"] { appoint(admin, "south", name, "technician") }
+    expect is_refused(set(nora, "tom", blue), 403, "not_allowed")
+    appoint(admin, "south", "nora", "lead")
+    expect set(nora, "tom", blue).status() == 204
+  })
+}
+
 test "a role elsewhere stands in the way only if it allows more than the lead's own there"
     with scenarios {
   ranked = ["none", "researcher", "technician", "lead"]
