@@ -47,11 +47,7 @@ spec fn may_set_password(
   if person.id == member or state.roles.row((person.id, facility)) is none { return false }
   if account_role >= admin_role { return true }
   state.roles.row((member, facility)) == :lead and person.role < admin_role and every place: Text {
-    match state.roles.row((person.id, place)) {
-      some(:lead) => state.roles.row((member, place)) == :lead
-      some(:technician) => state.roles.row((member, place)) is some(:lead | :technician)
-      else => true
-    }
+    if state.roles.row((person.id, place)) is not none { state.roles.row((member, place)) == :lead }
   }
 }
 
@@ -75,6 +71,15 @@ pub fn permit_new_password(
     other.role < admin_role and every place: Text, action: Action {
       if may(state, other.id, other.role, place, action) {
         may(state, member, account_role, place, action)
+      }
+    }
+  }
+
+  // Nobody is locked out of a facility by someone who couldn't have dismissed them from it.
+  claim if succeeds {
+    every place: Text {
+      if state.roles.row((result, place)) is not none {
+        may(state, member, account_role, place, :manage_people)
       }
     }
   }

@@ -282,8 +282,7 @@ test "a lead sets a password only while they lead everywhere that the person has
   })
 }
 
-test "a role elsewhere stands in the way only if it allows more than the lead's own there"
-    with scenarios {
+test "any role elsewhere stands in the way, unless the lead leads there too" with scenarios {
   ranked = ["none", "researcher", "technician", "lead"]
   (noras, toms) = (each(0..4), each(0..4))
   with_people((People { nora, sam, .. }) => {
@@ -291,8 +290,7 @@ test "a role elsewhere stands in the way only if it allows more than the lead's 
     if noras > 0 { appoint(sam, "south", "nora", ranked[noras]) }
     if toms > 0 { appoint(sam, "south", "tom", ranked[toms]) }
 
-    // nora already reads all that a researcher does.
-    is_allowed = toms <= max(noras, 1)
+    is_allowed = ranked[toms] == "none" or ranked[noras] == "lead"
     expect set(nora, "tom", blue).status() == if is_allowed { 204 } else { 403 }
     expect login_status("tom", if is_allowed { blue } else { first }) == 200
   })
