@@ -2,14 +2,7 @@
 
 ## Open questions about the spec
 
-- **Should a lead be able to set the password of someone who may do more than they may?** The ticket
-  allows it for any of the facility's people. But a lead can appoint anyone without asking, so they
-  could then log in as the administrator, or as another facility's lead, against rule 7. So that gets
-  403 `not_allowed`, and an administrator has to set it, or a lead who may do all that the person may.
-- **Should someone have to choose their own password once it's been set for them?** Nothing makes
-  them. Until they do, whoever set it can log in as them and enter runs under their name, even after
-  being dismissed, and with any role that the person is given later. A lead can also do this to
-  anyone who has no role, by appointing them first.
+None.
 
 ## Rules that must always hold
 
@@ -30,6 +23,7 @@
 10. Extra columns never change which runs match, or their order.
 11. Once my password has been changed, neither the old one nor any session from before lets anyone
     in, even after a restart.
+12. No lead can set my password while I have a role at a facility that they don't lead.
 
 ## Other rules
 
@@ -45,8 +39,9 @@ People
 
 Passwords
 - A lead may set the password of another lead of their facility, and an administrator that of
-  another administrator who has a role there. A researcher's role elsewhere never stands in the way,
-  since it allows no changes.
+  another administrator who has a role there.
+- Nobody has to choose their own password once it's been set for them, since the service can't tell
+  who is typing.
 - A caller's own name is refused in upper or lower case.
 - In setting someone's password, a 403 or a 404 comes before any 400. In changing one's own, a bad
   new password gets its 400 before the old one is checked.

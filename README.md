@@ -94,9 +94,13 @@ where there is one, the `part` at fault and its `start`, counted from 0.
 `PUT /facilities/:facility/people/:name/password` sets a new password for one of that facility's
 people, and replies 204. A name that has no role there gets 404, and the caller's own gets 403.
 
-**Whoever sets a password can log in with it,** so the person should then choose their own. For the
-same reason, a lead gets 403 `not_allowed` for an administrator, and for anyone who may change
-something at another facility that the lead may not. An administrator can set theirs.
+A lead may do that only if they lead every facility where the person has a role, and the person isn't
+an administrator. Otherwise they get 403 `not_allowed`, and an administrator has to set it.
+
+**Whoever sets a password can log in with it,** so the person should then choose their own, though
+nothing makes them. Whoever set it can keep that account, even after being dismissed and with roles
+that it gains later, until someone else sets its password. A lead can still appoint anyone who has
+no role, and then set their password.
 
 `POST /password` changes the caller's own password, and replies as logging in does, with a new token.
 A wrong `old_password` gets 403 `bad_password`.
@@ -256,8 +260,8 @@ below says more.
 
 **Passwords**
 - Proved: only an administrator or a facility's lead can set the password of someone who has a role
-  there, and never their own. A lead can't set an administrator's, or that of anyone who may do
-  something that the lead may not. The check of roles passes every other such request.
+  there, and never their own. A lead can't set an administrator's, or that of anyone who has a role
+  at a facility that the lead doesn't lead. The check of roles passes every other such request.
 - That's by everyone's roles at that moment. Whoever set a password can still use it after being
   dismissed, or after the person gains a role.
 - Only tested: finding a person by name, the order of refusals, checking and saving the new password,

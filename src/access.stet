@@ -91,9 +91,9 @@ pub fn permit_new_password(
 
   // Whoever sets a password can log in with it, and a lead can appoint anyone without asking. An
   // administrator gains nothing by that, since they can give themselves any role.
-  if account_role < admin_role and may_do_more(state, person, member, account_role) {
+  if account_role < admin_role and not leads_everywhere(state, member, person) {
     fail error.forbidden(
-      "They may do something that you may not, so ask an administrator.",
+      "They have a role that you don't oversee, so ask an administrator.",
       code: "not_allowed",
     )
   }
@@ -101,15 +101,12 @@ pub fn permit_new_password(
   person.id
 }
 
-// Returns whether `person` may do anything, at any facility, that `member`, who isn't an
-// administrator, may not.
-fn may_do_more(state: State, person: Member, member: Str, account_role: Int) -> Bool {
-  if person.role >= admin_role { return true }
-  state.roles.all().under(person.id).to_list().any((((_, facility), role)) => {
-    Action.all.any(
-      action => allows(role, action) and not may(state, member, account_role, facility, action)
-    )
-  })
+// Returns whether `member` leads every facility where `person` has a role. Nobody leads an
+// administrator.
+fn leads_everywhere(state: State, member: Str, person: Member) -> Bool {
+  if person.role >= admin_role { return false }
+  held = state.roles.all().under(person.id).to_list()
+  held.all((((_, facility), _)) => state.roles.get((member, facility)) == :lead)
 }
 
 // Sets the password of one of a facility's people, and ends their sessions. No other module may, as
