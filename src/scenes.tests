@@ -86,3 +86,20 @@ pub const tunnel_readings = "air=20 degC, wall=30 degC, rise=0.3 delta_degC, dri
 pub fn value_in(run: Reply, name: Str) -> Text {
   "{run.json_at("values.{name}.value")} {run.text_at("values.{name}.unit")}"
 }
+
+pub fn post_search(client: TestClient, id: Str, group: Str, tolerance: F64? = none) -> Reply {
+  var body = json.object().put("run", id).put("groups", [group])
+  if tolerance is some(share) { body = body.put("tolerance", share) }
+  client.post("/search", body.finish())
+}
+
+// Returns the runs that a search or a match found, as in "twin at 0, near at 0.02". `measure` is
+// "deviation" or "distance". Every run has to have been comparable.
+pub fn found_in(results: Reply, measure: Str) -> Text {
+  expect results.status() == 200 and results.int_at("not_comparable") == 0
+  listed = List.filled_by(results.int_at("matches.size"), i => {
+    "{results.text_at("matches.{i}.label")} at {results.json_at("matches.{i}.{measure}")}"
+  })
+
+  listed.join(", ")
+}

@@ -1,0 +1,70 @@
+// Tests of expressions that have a step which is too large or too small for a float.
+import server/scenarios
+import ./scenes {
+  define_fields, enter_run, found_in, open_facility, post_formula, post_search, value_in,
+  with_server,
+}
+
+test "a search or a match by a suggested power law finds its runs" with scenarios {
+  with_server(() => {
+    (north, south) = (open_facility("north"), open_facility("south"))
+    define_fields(north, "north", [("mu", "Pa*s"), ("air", "K"), ("c", "Pa*s/K^0.77")])
+    group = north.post("/groups", `{"fields":["mu","air","c"]}`).text_at("groups.0.expression")
+    expect group == "air^77*c^100/mu^100"
+
+    gas = "mu=1.8e-5 Pa*s, c=2.29e-7 Pa*s/K^0.77"
+    id = enter_run(north, "north", "a", "{gas}, air=290 K").text_at("id")
+    for (label, air) in [("twin", "16.85 degC"), ("near", "290.1 K"), ("far", "291 K")] {
+      expect enter_run(south, "south", label, "{gas}, air={air}").status() == 201
+    }
+
+    results = post_search(north, id, group)
+    expect found_in(results, "deviation") == "twin at 0, near at 0.026902662"
+    expect results.json_at("reference.0").to_float()?.to_fixed(9) == "1.150650848"
+
+    asked = `{"conditions":[{"expression":"#","target":1.15,"within":0.01}]}`.replace("#", group)
+    expect found_in(north.post("/match", asked), "distance")
+      == "a at 0.065084803, twin at 0.065084803"
+  })
+}
+
+test "a search finds a run that has such a step, from one that has none" with scenarios {
+  with_server(() => {
+    (north, south) = (open_facility("north"), open_facility("south"))
+    define_fields(north, "north", [("rho", "kg/m^3"), ("v", "m/s"), ("L", "m"), ("k", "Pa*s^0.73")])
+    fluid = "rho=1.2 kg/m^3, k=173 Pa*s^0.73"
+    id = enter_run(north, "north", "slow", "{fluid}, v=100 m/s, L=0.3 m").text_at("id")
+    expect enter_run(south, "south", "fast", "{fluid}, v=300 m/s, L=0.04437 m").status() == 201
+    expect found_in(post_search(north, id, "k^100/(rho^100*v^127*L^73)"), "deviation")
+      == "fast at 0.004768877"
+  })
+}
+
+test "a sensor that has settled has a value, in formulas, matches and columns" with scenarios {
+  with_server(() => {
+    lead = open_facility("north")
+    define_fields(lead, "north", [("t", "s"), ("tau", "s")])
+    for (name, expression) in [
+      ("settled", "1 - exp(-t/tau)"),
+      ("left", "exp(-t/tau)"),
+      ("gone", "1 - left"),
+      ("share", "exp(t/tau)/(1 + exp(t/tau))"),
+    ] {
+      expect post_formula(lead, name, expression).status() == 201
+    }
+
+    shown = ["0.05", "30", "60"].map(t => {
+      lead.get("/runs/{enter_run(lead, "north", t, "t={t} s, tau=50 ms").text_at("id")}")
+    })
+
+    expect value_in(shown[0], "settled") == "0.632120558829 1"
+    expect shown[2].json_at("undefined") == `["left"]`
+    for name in ["settled", "gone", "share"] { expect value_in(shown[2], name) == "1 1" }
+
+    conditions = `"conditions":[{"expression":"settled","target":1,"within":0.01}]`
+    columns = `"show":[{"expression":"gone"},{"expression":"left"}]`
+    matched = lead.post("/match", "\{{conditions},{columns}}")
+    expect found_in(matched, "distance") == "30 at 0, 60 at 0"
+    expect matched.json_at("matches.1.shown") == "[1,null]"
+  })
+}
