@@ -1,5 +1,9 @@
 // Tests of expressions that have a step which is too large or too small for a float.
+import big { Integer }
 import server/scenarios
+import ./program
+import ./samples
+import ./syntax { Source }
 import ./scenes {
   define_fields, enter_run, found_in, open_facility, post_formula, post_search, value_in,
   with_server,
@@ -67,4 +71,86 @@ test "a sensor that has settled has a value, in formulas, matches and columns" w
     expect found_in(matched, "distance") == "30 at 0, 60 at 0"
     expect matched.json_at("matches.1.shown") == "[1,null]"
   })
+}
+
+fn value_of(source: Source) -> F64? {
+  program.compile(samples.aerodynamics(), syntax.parse(source)).value(Map())
+}
+
+fn expect_value(source: Source, expected: F64, share: F64) {
+  expect value_of(source) is some(value) and (value - expected).abs() <= share * expected.abs()
+}
+
+type Base = Int where 2 <= it <= 1_000_000
+type Exponent = Int where 0 <= it <= 400
+
+data Power { base: Base, exponent: Exponent }
+
+fn Power.written(self) -> Text { "{@base}^{@exponent}" }
+fn Power.exact(self) -> Integer { Integer.from_int(@base).pow(@exponent) }
+
+// About the power of 2 that a result is brought to. A float can't hold the first or the last.
+type Magnitude = Int where it is -1030 | -1020 | 0 | 1020 | 1030
+
+test "an expression has its exact value just if that fits in a float, whatever its steps come to" (
+  powers: [Power; 4],
+  magnitude: Magnitude,
+) {
+  [a, b, c, d] = powers
+  (top, bottom) = (a.exact().mul(b.exact()).add(c.exact()), d.exact())
+  shift = magnitude + bottom.magnitude.bit_length() - top.magnitude.bit_length()
+  source = "({a.written()} * {b.written()} + {c.written()}) / {d.written()} * 2^{shift}"
+  if magnitude.abs() > 1024 {
+    expect value_of(source) is none
+    return
+  }
+
+  exact = top.shl(max(shift, 0)).divide_to_float(bottom.shl(max(-shift, 0)))
+  expect_value(source, exact else panic("it's in range"), share: 1e-14)
+}
+
+// Each of these has the same value, or has none, whatever positive number `#` is.
+const scaled: List<(Text, F64?)> = [
+  ("(3*# + #)/#", 4.0),
+  ("(# - 3*#)/(-#)", 2.0),
+  ("abs(-#) * (3/#)", 3.0),
+  ("sqrt(9*#) / sqrt(#)", 3.0),
+  ("(8*#)^(1/3) / #^(1/3)", 2.0),
+  ("(-2*#^(1/3))^3 / #", -8.0),
+  ("(-#)^-1 * #", -1.0),
+  ("exp(ln(#)) / #", 1.0),
+  ("#/(1 + #) + 1/(# + 1)", 1.0),
+  ("(# - #)/# + 0*# + 0/# + 0^#", 0.0),
+  ("sin(#/(1 + #)^2 * 1e-9) / (#/(1 + #)^2 * 1e-9)", 1.0),
+  ("tan(#/(1 + #)^2 * 1e-9) / (#/(1 + #)^2 * 1e-9)", 1.0),
+  ("cos(#/(1 + #)^2 * 1e-9) * exp(#/(1 + #)^2 * 1e-20) * 2^(#/(1 + #)^2 * 1e-20)", 1.0),
+  ("0 * (#/0)", none),
+  ("0 / (# - #)", none),
+  ("0 * sqrt(-#)", none),
+  ("0 * ln(-#)", none),
+  ("0 * 0^(-#)", none),
+  ("0 * (-#)^0.5", none),
+  ("0 * (-2)^(#/(1 + #)^2)", none),
+  ("0 * sin(1e15 * (# + 1/#))", none),
+]
+
+fn expect_same_at(scale: Str, share: F64) {
+  for (written, expected) in scaled {
+    source = written.replace("#", "({scale})")
+    match expected {
+      some(value) => expect_value(source, value, share)
+      none => expect value_of(source) is none
+    }
+  }
+}
+
+// Some of those square `#`, so this is half of the range that a step may have.
+type Tens = Int where -499_999_990 <= it <= 499_999_990
+
+test "a scale that cancels changes nothing, however large or small it is" (tens: Tens) {
+  expect_same_at(each("10^{tens}", "exp({tens})"), share: 1e-14 * (1.0 + F64(tens.abs())))
+}
+
+test "that holds on each side of the ends of a float's range" {
+  expect_same_at("2^{each("", "-")}{each(1015..1080)}", share: 1e-12)
 }

@@ -50,8 +50,9 @@ type Binding = sum | product | factor | atom
 data Fault { code: Text, part: Text, start: Int }
 
 // A formula so far. Floats hold these exponents exactly, since they're only ever halved. `si` is
-// NaN if it's undefined, and may be off by `error`. `has_other_degrees` is whether it has degrees
-// that don't come from differences.
+// NaN if it's undefined, and may be off by `error`. Both are in units of 10^`tens`, since a step
+// needn't fit in a float. `has_other_degrees` is whether it has degrees that don't come from
+// differences.
 data Term {
   text: Text,
   binding: Binding,
@@ -59,6 +60,7 @@ data Term {
   sort: Sort,
   si: F64,
   error: F64,
+  tens: F64 = 0.0,
   has_other_degrees: Bool = false,
   is_negated_temperature: Bool = false,
   fault: Fault? = none,
@@ -92,12 +94,23 @@ fn sort_of(exponents: [F64], has_other_degrees: Bool) -> Sort {
   if has_other_degrees { :either } else { :difference }
 }
 
-fn defined_if(is_zero: Bool, value: F64) -> F64 {
-  if value.is_finite() and (is_zero or value.abs() >= F64.smallest_normal()) {
-    value
-  } else {
-    F64.nan()
-  }
+fn Term.in_tens(self, tens: F64) -> Term {
+  half = F64(10).pow((@tens - tens) / 2.0)  // The whole factor may not fit.
+  if @si == 0.0 { return Term { ..self, tens } }
+  Term { ..self, si: @si * half * half, error: @error * half * half, tens }
+}
+
+// Keeps `si` where a float can hold its square. It's infinite only after a division by zero.
+fn Term.rescaled(self) -> Term {
+  if not @si.is_finite() { return Term { ..self, si: F64.nan() } }
+  if @si == 0.0 { return @in_tens(0.0) }
+  if 1e-100 < @si.abs() < 1e100 { self } else { @in_tens(@tens + @si.abs().log10().round()) }
+}
+
+// Returns the value as a formula's result, which has to fit in a float.
+fn Term.result(self) -> F64? {
+  value = @in_tens(0.0).si
+  if @si == 0.0 or F64.smallest_normal() <= value.abs() <= F64.max_value() { value } else { none }
 }
 
 // Writes two terms with a symbol between them, and leaves their meaning to the caller.
@@ -116,8 +129,10 @@ fn written(left: Term, symbol: Str, right: Term, binding: Binding) -> Term {
 
 fn sum(left: Term, is_addition: Bool, right: Term) -> Term {
   var term = written(left, if is_addition { " + " } else { "-" }, right, :sum)
-  term.si = defined_if(true, if is_addition { left.si + right.si } else { left.si - right.si })
-  term.error = left.error + right.error
+  term.tens = max(left.tens, right.tens)
+  (a, b) = (left.in_tens(term.tens), right.in_tens(term.tens))
+  term.si = if is_addition { a.si + b.si } else { a.si - b.si }
+  term.error = a.error + b.error
   if term.si.abs() <= term.error { term.si = 0.0 }
   sort: Sort? = match (left.sort, right.sort) {
     (:either, :temperature) if is_addition and left.is_negated_temperature => :difference
@@ -145,14 +160,10 @@ fn product(left: Term, is_division: Bool, right: Term) -> Term {
 
   if term.exponents[Int(Base.temperature)] == 0.0 { term.has_other_degrees = false }
   term.sort = sort_of(term.exponents, term.has_other_degrees)
-  term.si = if is_division {
-    defined_if(left.si == 0.0, left.si / right.si)
-  } else {
-    defined_if(left.si == 0.0 or right.si == 0.0, left.si * right.si)
-  }
-
+  term.si = if is_division { left.si / right.si } else { left.si * right.si }
+  term.tens = if is_division { left.tens - right.tens } else { left.tens + right.tens }
   term.error = left.error_in(term.si) + right.error_in(term.si)
-  term
+  term.rescaled()
 }
 
 fn Term.raised(self, power: F64, si: F64) -> Term {
@@ -162,10 +173,11 @@ fn Term.raised(self, power: F64, si: F64) -> Term {
     ..self,
     exponents,
     sort: sort_of(exponents, @has_other_degrees),
-    si: defined_if(@si == 0.0, si),
+    si,
     error,
+    tens: @tens * power,
     is_negated_temperature: false,
-  }
+  }.rescaled()
 }
 
 fn Term.negated(self) -> Term {
@@ -258,9 +270,10 @@ fn expect_shown(sample: Catalog, term: Term, unit: Source?, size: F64, zero: F64
   program = defined.formula?.program else panic("it's a formula")
   value = program.value(readings(sample))
   is_too_cold = defined.unit.measure.kind is :temperature and term.si < 0.0
-  expect (value is none) == (term.si.is_nan() or is_too_cold)
+  expect (value is none) == (term.result() is none or is_too_cold)
   shown = defined.unit.from_si(value else return) else panic("it's in range")
-  expect (zero + shown * size - term.si).abs() <= 1e-11 * (term.si.abs() + zero)
+  si = term.result() else panic("it has a value")
+  expect (zero + shown * size - si).abs() <= 1e-11 * (si.abs() + zero)
 }
 
 fn expect_as_modeled(sample: Catalog, term: Term) {
@@ -298,6 +311,13 @@ test "a drawn formula is refused at its first mistake, or else shows the model's
   first: Leaf,
   steps: Steps,
 ) {
+  expect_as_modeled(sample_catalog(), build(first, steps))
+}
+
+// Few drawn formulas leave a float's range, and fewer come back.
+test "a formula with seven squares has a value just if its last step brings it back into range" {
+  (first, last) = (each(Leaf.all), each(Piece.root, :abs, :product(true), :sum(false, true)))
+  steps = List.filled(7, (Piece.square, first)) + [(last, Leaf.drag)]
   expect_as_modeled(sample_catalog(), build(first, steps))
 }
 
