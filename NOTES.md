@@ -14,12 +14,13 @@ None.
 5. My reading is accepted only in a unit that fits its field, and once it's saved it isn't lost and
    never changes its meaning. Every unit, field or formula that a run or a definition names exists.
 6. A search shows me the other facilities' runs that are within my tolerance, and no others,
-   whatever units they were entered in.
+   whatever units they were entered in, and even if a step is too large or too small for a float.
 7. Only leads define things, only a facility's own people change its runs, and someone with no role
    sees nothing.
 8. My reading or conversion is never accepted in a unit that has gained or lost an angle.
 9. A match finds every searched run that's inside all of my windows, and no other, whatever units
-   the runs, targets and windows were given in.
+   the runs, targets and windows were given in, and even if a step is too large or too small for a
+   float.
 10. Extra columns never change which runs match, or their order.
 11. Once my password has been changed, neither the old one nor any session from before lets anyone
     in, even after a restart.
@@ -95,8 +96,10 @@ Values
 - A formula with no `unit` is shown in SI units. `GET /runs/:id` shows every formula that the run has
   the fields for, even one that was defined later.
 - A formula is listed as `undefined` for a run if any step divides by zero, takes a root of a
-  negative number, leaves a float's range or is all noise, as `sin(1e15)` is, or if the formula
-  gives a temperature below absolute zero.
+  negative number, is past README.md's limit or is all noise, as `sin(1e15)` is. So it is if its
+  result doesn't fit in a float, in SI units or in its own, or if it or a formula that it names gives
+  a temperature below absolute zero.
+- A number, a constant and a unit's size each still have to fit in a float as they're written.
 
 Combinations and searches
 - Combinations have whole exponents in lowest terms. There's one for each field whose dimension can

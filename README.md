@@ -119,6 +119,11 @@ A **formula** has fields, earlier formulas, numbers, constants such as `287.05 [
 `+ - * / ^`, and `sqrt`, `abs`, `ln`, `exp`, `sin`, `cos` and `tan`. A quantity that has a dimension
 needs an exact exponent, such as `2`, `0.5` or `(1/3)`. Exponents are sent as text, such as `"-3/2"`.
 
+In a formula, a search, a match or a column, only the **result** has to fit in a float: it's 0, or
+from about 2.2e-308 to 1.8e308 in size. A **step** on the way can be from 1e-1000000000 to
+1e1000000000, and a formula that's named counts as written out. So for a `t` of 1,200 times `tau`,
+`exp(-t/tau)` is `undefined`, and `1 - exp(-t/tau)` is 1.
+
 **Temperatures** are in `K`, `degC`, `degF` or `degR`, and their **differences** are in `delta_K`,
 `delta_degC` and so on. Neither is accepted for the other, even between `K` and `delta_K`. One
 temperature minus another is a difference, as is `-air + wall`, and adding two is refused. A formula
@@ -135,6 +140,15 @@ for `rad/s`, and `rpm` should be defined as 360 of `deg/min`.
 An angle is still no dimension. Formulas, their `unit`, combinations and searches take it as a pure
 number of radians, **and don't check it.** A formula `omega` in `Hz` shows 314 for 3000 rpm, and
 `omega/(360 [deg])` shows 50.
+
+## Searching
+
+`POST /search` finds the other facilities' runs whose values for some unitless expressions are all
+within a `tolerance` of those in `run`.
+
+**The tolerance applies to a whole expression, so large exponents tighten it.** `POST /groups` may
+suggest `air^77*c^100/mu^100`, and 5% of that is only about 0.05% of `mu`. To allow about 5% of `mu`,
+search by `air^0.77*c/mu`.
 
 ## Matching runs
 
@@ -183,8 +197,8 @@ below says more.
   part of it adds two temperatures, as in `(air + wall)/2`, or takes one from a difference.
 - Only tested: the parser and its positions, a compound unit's dimension, a refusal's `error` code,
   that a formula which passes is then accepted, and its value. Drawn formulas are compared with a
-  model, in src/formula_model.tests, and values at or beside 0 with exact arithmetic, in
-  src/zeros.tests.
+  model, in src/formula_model.tests. Values at or beside 0 are compared with exact arithmetic in
+  src/zeros.tests, and those with a step that a float can't hold in src/extremes.tests.
 
 **Temperatures and differences**
 - Proved: a unit is a temperature only if it's a scale's name on its own. That scale's `delta_` unit

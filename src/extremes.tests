@@ -89,13 +89,11 @@ data Power { base: Base, exponent: Exponent }
 fn Power.written(self) -> Text { "{@base}^{@exponent}" }
 fn Power.exact(self) -> Integer { Integer.from_int(@base).pow(@exponent) }
 
-// About the power of 2 that a result is brought to. A float can't hold the first or the last.
-type Magnitude = Int where it is -1030 | -1020 | 0 | 1020 | 1030
-
 test "an expression has its exact value just if that fits in a float, whatever its steps come to" (
   powers: [Power; 4],
-  magnitude: Magnitude,
 ) {
+  // About the power of 2 that the result is brought to. A float can't hold the first or the last.
+  magnitude = each(-1030, -1020, 0, 1020, 1030)
   [a, b, c, d] = powers
   (top, bottom) = (a.exact().mul(b.exact()).add(c.exact()), d.exact())
   shift = magnitude + bottom.magnitude.bit_length() - top.magnitude.bit_length()
@@ -113,6 +111,7 @@ test "an expression has its exact value just if that fits in a float, whatever i
 const scaled: List<(Text, F64?)> = [
   ("(3*# + #)/#", 4.0),
   ("(# - 3*#)/(-#)", 2.0),
+  ("(# - 0)/(0 + #)", 1.0),
   ("abs(-#) * (3/#)", 3.0),
   ("sqrt(9*#) / sqrt(#)", 3.0),
   ("(8*#)^(1/3) / #^(1/3)", 2.0),

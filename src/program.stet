@@ -77,8 +77,9 @@ pub fn Program.has_fields_in(self, readings: Map<Text, Reading>) -> Bool {
   not @steps.any(step => step is :field(name) and not readings.has(name))
 }
 
-// Returns none if a field is missing, or if any step has no finite value, as in a division by zero.
-pub fn Program.value(self, readings: Map<Text, Reading>) -> F64? { @estimate(readings)?.value }
+// Returns none if a field is missing, if any step has no value, as in a division by zero, or if the
+// result doesn't fit in a float. The steps on the way needn't fit.
+pub fn Program.value(self, readings: Map<Text, Reading>) -> F64? { @estimate(readings)?.to_float() }
 
 // Returns the value along with its noise.
 pub fn Program.estimate(self, readings: Map<Text, Reading>) -> Estimate? {
@@ -95,16 +96,17 @@ pub fn Program.estimate(self, readings: Map<Text, Reading>) -> Estimate? {
       }
       :check_temperature => {
         kelvins = pop(edit stack)
-        if kelvins.value < 0.0 { return none }
+        if kelvins.is_negative() { return none }
         kelvins
       }
     }
 
-    if not result.value.is_finite() { return none }
+    if not result.is_in_range() { return none }
     stack.push(result)
   }
 
-  pop(edit stack)
+  last = pop(edit stack)
+  if last.fits_float() { last } else { none }
 }
 
 // The refusal for a run that has to have a value, and has none. `written` is the whole expression.

@@ -25,7 +25,30 @@ test "a formula is worked out in SI units" {
 
 test "a value that's undefined at any step is none" {
   expect value_of(each("1/0", "0/0", "1/(1/0)", "sqrt(-1)", "ln(0)", "(-8)^(1/3)", "0^-1")) is none
+}
+
+test "a result that doesn't fit in a float is none" {
   expect value_of(each("1e200 * 1e200", "1e-200 * 1e-200", "0.1^400", "exp(-800)")) is none
+  expect value_of(each("1e308 + 1e308", "3e-308 - 2.9e-308", "2^1024", "2^-1023")) is none
+  expect value_of("2^1024 / 2") == unit.shown(F64(2).pow(1023.0))
+  expect compiled("2^-1023 * 2").value(readings()) == F64.smallest_normal()
+}
+
+test "a step can be from 1e-1000000000 to 1e1000000000" {
+  expect value_of("ln(10^1e9) / ln(10)") == 1e9 and value_of("ln(10^-1e9) / ln(10)") == -1e9
+  expect value_of("1 - exp(-2.3e9)") == 1.0 and value_of("1 - 0.1^1e9") == 1.0
+  beyond = each(
+    "10^1e9 * 10",
+    "10^-1e9 / 10",
+    "10^1e9 + 10^1e9",
+    "exp(-2.4e9)",
+    "exp(1e300)",
+    "exp(-(10^400))",
+    "2^(10^400)",
+    "0.5^1e300",
+    "(10^1e9)^1e15",
+  )
+  expect value_of("0 * ({beyond})") is none
 }
 
 test "a value that would be all noise is none, and a small one is kept" {

@@ -27,7 +27,8 @@ pub fn target_in(column: Column, reference: Run) -> Estimate {
 pub fn around(column: Column, target: Estimate, width: Width) -> Window {
   // `within` is only scaled, as a pure number would be, even on a temperature scale.
   claim if succeeds and width is :within(gap) {
-    Unit { ..unit.one, size: column.unit.size }.amount(gap).si == result.within.value
+    spec scaled = Unit { ..unit.one, size: column.unit.size }.amount(gap).si
+    identical(result.within, estimate.of_constant(scaled))
   }
 
   within = match width {
@@ -39,29 +40,30 @@ pub fn around(column: Column, target: Estimate, width: Width) -> Window {
 }
 
 fn share_of(target: Estimate, share: Positive) -> Estimate {
-  if target.value == 0.0 {
+  if target.is_zero() {
     message = "A `tolerance` leaves no window around a target of 0. Use `within`."
     fail refusal.new(:zero_target, message)
   }
 
-  estimate.apply(:multiply, target.abs(), estimate.of_constant(share)) else fail unit.out_of_range()
+  product = estimate.apply(:multiply, target.abs(), estimate.of_constant(share))
+  if product is some(within) and within.fits_float() { return within }
+  fail unit.out_of_range()
 }
 
 // Returns the target and `within` in the column's unit.
 pub fn Window.shown(self) -> (F64, F64) {
-  target = @column.unit.from_si(@target.value) else fail unit.out_of_range()
-  within = @column.unit.for_gaps().from_si(@within.value) else fail unit.out_of_range()
+  target = @column.unit.from_si(@target.to_float()) else fail unit.out_of_range()
+  within = @column.unit.for_gaps().from_si(@within.to_float()) else fail unit.out_of_range()
   (target, within)
 }
 
 // Returns |value - target| / within to nine places, or none if the run has no value.
 pub fn Window.distance(self, run: Run) -> F64? {
   gap = (try @column.program.estimate(run.readings)).minus(@target).abs()
-  if gap.value == 0.0 { return 0.0 }
-  if not gap.value.is_finite() { return F64.infinity() }
+  if gap.is_zero() { return 0.0 }
 
   // In a narrow window, noise reaches the ninth place. Rounding alone would then leave it to the
   // units whether a run on the edge is inside.
-  if gap.minus(@within).value == 0.0 { return 1.0 }
-  (gap.value / @within.value * 1e9).round() / 1e9
+  if gap.minus(@within).is_zero() { return 1.0 }
+  (gap.ratio_to(@within) * 1e9).round() / 1e9
 }

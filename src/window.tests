@@ -50,7 +50,7 @@ test "a target or a window that a float can't hold is refused" {
 
 test "a run that's further from the target than a float can hold is outside" {
   made = window_of("chord", "m", -1e308, :within(1.7e308))
-  expect made.distance_of("chord", 1e308, "m") == F64.infinity()
+  expect made.distance_of("chord", 1e308, "m") == 1.176470588
   expect window_of("chord", "m", 0.0, :within(1e-300)).distance_of("chord", 1e300, "m")
     == F64.infinity()
 }
