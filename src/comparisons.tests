@@ -1,7 +1,9 @@
 import server/scenarios { Reply, TestClient }
 import ./formula
 import ./samples
-import ./scenes { define_fields, enter_run, hire, open_facility, post_formula, with_server }
+import ./scenes {
+  define_fields, enter_run, found_in, hire, open_facility, post_formula, post_search, with_server,
+}
 
 fn open_north() -> TestClient {
   lead = open_facility("north")
@@ -155,6 +157,31 @@ test "a search finds a run whose value is 0 too, whatever units it was entered i
     expect enter_run(south, "south", "b", mixed).status() == 201
     for group in ["(tap - stream) / stream", "ln(tap / stream)", "sin(yaw)"] {
       expect labels(send(north, search_body(id, [Source(group)]))) == ["b"]
+    }
+  })
+}
+
+test "a search by a small difference of large readings finds the same runs from any units"
+    with scenarios {
+  with_server(() => {
+    (north, south) = (open_facility("north"), open_facility("south"))
+    define_fields(north, "north", [("p", "Pa"), ("p0", "Pa"), ("q", "Pa")])
+    a = enter_run(north, "north", "a", "p=14.6961 psi, p0=14.696 psi, q=0.001 psi")
+    stream = "p0=101325 Pa, q=10 Pa"
+    b = enter_run(north, "north", "b", "p=101326 Pa, {stream}")
+    others = [("same", "101326"), ("edge", "101325.95"), ("beyond", "101325.949999")].map(
+      ((label, p)) => enter_run(south, "south", label, "p={p} Pa, {stream}")
+    )
+
+    for (from, tolerance, expected) in [
+      (a, 0.0, "same at 0"),
+      (b, 0.0, "same at 0"),
+      (a, 0.05, "same at 0, edge at 0.05"),
+      (b, 0.05, "same at 0, edge at 0.05"),
+      (others[0], 0.0, "a at 0, b at 0"),
+    ] {
+      results = post_search(north, from.text_at("id"), "(p-p0)/q", tolerance)
+      expect found_in(results, "deviation") == expected
     }
   })
 }
