@@ -42,3 +42,86 @@ test "a search agrees with exact arithmetic" (
   expect found.matches.map(it => it.id) == expected.sorted().map(it => it.1)
   expect found.not_comparable == drawn.count(it => not it.is_own and it.chord is none)
 }
+
+// A drawn number n is `n * size - zero` millionths of each of these, so it's a short decimal in
+// all.
+data Scale { name: Source, size: Int, zero: Int = 0 }
+
+// `group` is in proportion to `high` minus `low`, which are fields.
+data Difference { group: Source, high: Text, low: Text, units: List<Scale> }
+
+const differences = [
+  Difference {
+    group: "(pressure - stream) / 10 [Pa]",
+    high: "pressure",
+    low: "stream",
+    units: [Scale { name: "psi", size: 1 }, Scale { name: "lbf/ft^2", size: 144 }],
+  },
+  Difference {
+    group: "(wall - air) / -3 [delta_K]",
+    high: "wall",
+    low: "air",
+    units: [
+      Scale { name: "K", size: 5 },
+      Scale { name: "degC", size: 5, zero: 273_150_000 },
+      Scale { name: "degF", size: 9, zero: 459_670_000 },
+    ],
+  },
+]
+
+fn Difference.run(self, sample: Catalog, facility: Str, scale: Scale, low: Int, gap: Int) -> Run {
+  (above, below) = (F64((low + gap) * scale.size - scale.zero), F64(low * scale.size - scale.zero))
+  entered = [(@high[..], above / 1e6, scale.name), (@low[..], below / 1e6, scale.name)]
+  samples.run_with(sample, entered, facility)
+}
+
+type Large = Int where 2_000 <= it <= 1_000_000_000
+type Small = Int where 1 <= it <= 1_000
+
+// The reference's difference is `wanted`, and the tolerance allows that to be off by `allowed`.
+fn expect_exact_edges(low: Large, wanted: Small, allowed: Int) {
+  var sample = samples.aerodynamics()
+  samples.add_field(edit sample, "stream", "Pa")
+  (tolerance, misses) =
+    (F64(allowed) / F64(wanted), [0, allowed, -allowed, allowed + 1, -allowed - 1])
+  for it in differences {
+    var state = State {}, expected = List<(F64, Text)>()
+    for i, miss in misses {
+      for scale in it.units {
+        id = "{i} {scale.name}"
+        state.runs.insert(id, it.run(sample, "south", scale, low + i, wanted + miss))
+        if miss.abs() <= allowed { expected.push((F64(miss.abs()) / F64(wanted), id)) }
+      }
+    }
+
+    for scale in it.units {
+      reference = it.run(sample, "north", scale, low, wanted)
+      found = similar(state, reference, [target(sample, it.group, reference)], tolerance)
+      expect found.matches.map(run => (run.deviation, run.id)) == expected.sorted()
+    }
+  }
+}
+
+test "a search's reference and edges are exact for a small difference, whatever the units" (
+  low: Large,
+  wanted: Small,
+  allowed: Small,
+) {
+  expect_exact_edges(low, wanted, allowed - 1)
+}
+
+test "that holds for the smallest differences, of the largest readings and when it's very cold" {
+  expect_exact_edges(each(2_000, 14_696_000, 999_999_999), each(1, 7, 1_000), each(0, 1, 50))
+}
+
+type Places = Int where 1 <= it <= 1_000_000_000
+
+test "a run that's inside the tolerance is found, however many places that has" (inside: Places) {
+  sample = samples.aerodynamics()
+  reference = samples.run_with(sample, [("chord", 1.0, "m")])
+  chord = F64(1_000_000_000_000 + inside) / 1e12
+  var state = State {}
+  state.runs.insert("a", samples.run_with(sample, [("chord", chord, "m")], "south"))
+  targets = [target(sample, "chord / 1 [m]", reference)]
+  expect similar(state, reference, targets, F64(inside + 1) / 1e12).matches.size == 1
+}
