@@ -106,7 +106,10 @@ Combinations and searches
   be made from those listed before it, and that field is above the line, and in no other.
 - A search takes any unitless expressions. A run's `deviation` is the largest of
   |value / reference - 1| over them, rounded to nine places, and matches if it's at most the
-  tolerance. Tolerance is only relative, so only 0 matches a reference of 0.
+  tolerance. A value that's within its noise of the reference is at 0, and otherwise one that's within
+  its noise of the tolerance's edge is at the tolerance. So is one that's inside, and that rounding
+  would take past it. Tolerance is only relative, so a reference of 0 is matched only by 0, give or
+  take their noise.
 - Matches come closest first, and then oldest first. Other facilities' runs that have no value for
   an expression are counted as `not_comparable`.
 
@@ -121,8 +124,7 @@ Matches
 - A target that's taken from `run` is used with all of its digits, and not as it's shown.
 - A run's `distance` is the largest of |value - target| / within, rounded to nine places, and it
   matches if that's at most 1. A value that's within its noise of the target is at 0, and otherwise
-  one that's within its noise of the window's edge is at 1. In a window of under about a millionth
-  of its target, noise can reach the last places of other distances, and so the order of ties.
+  one that's within its noise of the window's edge is at 1.
 - A window that's narrower than a value's noise isn't refused. It takes any run that may be inside.
 - The runs searched are those of `facilities`, or else the other facilities' if there's a `run`, or
   else everyone's. `run` itself is never searched or counted.

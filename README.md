@@ -144,7 +144,13 @@ number of radians, **and don't check it.** A formula `omega` in `Hz` shows 314 f
 ## Searching
 
 `POST /search` finds the other facilities' runs whose values for some unitless expressions are all
-within a `tolerance` of those in `run`.
+within a `tolerance` of those in `run`. A value that's within a float's noise of the reference has a
+`deviation` of 0. Otherwise, one that's within its noise of the tolerance's edge is found, with the
+tolerance as its deviation.
+
+**Noise can still reach the last places of other deviations, and of a match's distances,** however
+wide the tolerance or the window. So the order of runs that are exactly tied can depend on their
+units, above all for a small difference of large readings, such as `(p - p0)/q`.
 
 **The tolerance applies to a whole expression, so large exponents tighten it.** `POST /groups` may
 suggest `air^77*c^100/mu^100`, and 5% of that is only about 0.05% of `mu`. To allow about 5% of `mu`,
@@ -174,7 +180,7 @@ each with an `expression` and a `unit?`. A 422 names its item, as `conditions[2]
 | `matches` | Each one's `id`, `facility`, `label`, `distance`, `values` for the conditions, and `shown` for the columns, with null for no value |
 
 A `distance` is 0 at the targets and 1 at a window's edge. Matches come closest first, and then
-oldest first.
+oldest first, with the same limit on ties as in a search.
 
 ## What's proved, and what's tested
 
@@ -235,9 +241,8 @@ below says more.
   deviation, as worked out, is within the tolerance, and no other run, with the closest first.
 - Only tested: working out values and deviations, the order of ties, that no run is listed twice,
   and the reply's counts and pages. The server's replies are compared with exact arithmetic, in
-  src/search_model.tests.
-- A small difference of large readings can make a deviation slightly off. A run that's exactly at
-  the tolerance may then be missed, as REVIEWS.md shows.
+  src/search_model.tests, as are the edges for small differences of large readings in
+  src/search.tests.
 
 **Matches**
 - Proved: a match finds every searched run whose distance is at most 1 for each window, and no other

@@ -110,6 +110,9 @@ fn aligned(a: Estimate, b: Estimate) -> (Estimate, Estimate) {
   }
 }
 
+// Returns this share of its size, as for a tolerance. It's none if that's all noise.
+pub fn Estimate.part(self, share: F64) -> Estimate? { apply(:multiply, @abs(), of_constant(share)) }
+
 // Returns the quotient as the nearest float, whatever its noise.
 pub fn Estimate.ratio_to(self, other: Estimate) -> F64 { @value.over(other.value).to_float() }
 

@@ -1,5 +1,6 @@
 // Finds the other facilities' runs whose unitless groups are close to those of a reference run.
 import ./catalog { Catalog }
+import ./estimate { Estimate }
 import ./formula
 import ./program { Program }
 import ./run { Run }
@@ -11,7 +12,7 @@ import ./textbook
 pub type Tolerance = F64 where it >= 0.0, "can't be negative"
 
 // A group, and its value in the reference run.
-pub data Target { program: Program, value: F64 }
+pub data Target { program: Program, value: Estimate }
 
 // `deviation` is that of the group that's furthest from its target.
 pub data Match { id: Text, deviation: F64 }
@@ -26,14 +27,15 @@ pub fn target(catalog: Catalog, group: Source, reference: Run) -> Target {
   formula.check_pure(formula.infer(catalog, formula.trace_differences(catalog, root), root), root)
   compiled = program.compile(catalog, root)
   value =
-    compiled.value(reference.readings) else fail compiled.no_value(reference.readings, root.part)
+    compiled.estimate(reference.readings) else fail compiled.no_value(reference.readings, root.part)
   Target { program: compiled, value }
 }
 
 // Whether a run has a value for every group, and none is further than `limit` from its target.
-spec fn is_within(run: Run, targets: [Target], limit: F64) -> Bool {
+spec fn is_within(run: Run, targets: [Target], tolerance: Tolerance, limit: F64) -> Bool {
   every it in targets {
-    it.program.value(run.readings) is some(value) and deviation(value, it.value) <= limit
+    it.program.estimate(run.readings) is some(value)
+      and deviation(value, it.value, tolerance) <= limit
   }
 }
 
@@ -44,12 +46,13 @@ pub fn similar(state: State, reference: Run, targets: [Target], tolerance: Toler
     result.matches.any(it => it.id == id)
       == (state.runs.row(id) is some(run)
         and run.facility != reference.facility
-        and is_within(run, targets, tolerance))
+        and is_within(run, targets, tolerance, limit: tolerance))
   }
 
   // They're in the order of their deviations, and each one's is that of its run.
   claim every it in result.matches {
-    state.runs.row(it.id) is some(run) and largest_deviation(run, targets) == it.deviation
+    state.runs.row(it.id) is some(run)
+      and largest_deviation(run, targets, tolerance) == it.deviation
   }
 
   claim every i in 1..result.matches.size {
@@ -60,7 +63,7 @@ pub fn similar(state: State, reference: Run, targets: [Target], tolerance: Toler
   for row in state.runs.all() {
     candidate = row.value()
     if candidate.facility == reference.facility { continue }
-    match largest_deviation(candidate, targets) {
+    match largest_deviation(candidate, targets, tolerance) {
       some(deviation) => if deviation <= tolerance {
         matches.push(Match { id: row.key(), deviation })
       }
@@ -72,29 +75,34 @@ pub fn similar(state: State, reference: Run, targets: [Target], tolerance: Toler
   Found { matches, not_comparable }
 }
 
-fn largest_deviation(candidate: Run, targets: [Target]) -> F64? {
+fn largest_deviation(candidate: Run, targets: [Target], tolerance: Tolerance) -> F64? {
   claim every limit: Tolerance {
-    is_within(candidate, targets, limit) == (result is some(largest) and largest <= limit)
+    is_within(candidate, targets, tolerance, limit)
+      == (result is some(largest) and largest <= limit)
   }
 
   var largest = 0.0
   for it in targets {
-    largest = max(largest, deviation(try it.program.value(candidate.readings), it.value))
+    value = try it.program.estimate(candidate.readings)
+    largest = max(largest, deviation(value, it.value, tolerance))
   }
 
   largest
 }
 
-// It's rounded to nine places, so that a float's noise can't decide whether a run matches. Any
-// value but 0 is infinitely far from a target of 0.
-fn deviation(value: F64, wanted: F64) -> F64 {
-  if value == wanted { return 0.0 }
-  exact = (value / wanted - 1.0).abs()
-  billionths = exact * 1e9
-  if billionths.is_finite() { billionths.round() / 1e9 } else { exact }
-}
+// Returns |value / wanted - 1| to nine places. Any value but 0 is infinitely far from a target
+// of 0.
+fn deviation(value: Estimate, wanted: Estimate, tolerance: Tolerance) -> F64 {
+  // In a small difference of large readings, noise reaches the ninth place. Rounding alone would
+  // then leave it to the units whether a run at the target or on the edge is found.
+  gap = value.minus(wanted).abs()
+  if gap.is_zero() { return 0.0 }
+  if wanted.part(tolerance) is some(edge) and gap.minus(edge).is_zero() { return tolerance }
 
-expect deviation(1.05, 1.0) == 0.05 and deviation(-0.95, -1.0) == 0.05
-expect deviation(-1.0, 1.0) == 2.0 and deviation(1e308, -1e308) == 2.0
-expect deviation(0.0, 0.0) == 0.0 and deviation(1e-300, 0.0) == F64.infinity()
-expect deviation(1e300, 1.0) == 1e300
+  exact = (value.ratio_to(wanted) - 1.0).abs()
+  billionths = exact * 1e9
+  rounded = if billionths.is_finite() { billionths.round() / 1e9 } else { exact }
+
+  // A tolerance may have more places, and rounding mustn't take a run past it.
+  if exact <= tolerance { min(rounded, tolerance) } else { rounded }
+}

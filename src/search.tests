@@ -1,5 +1,16 @@
 import ./samples
 
+fn deviation_of(value: F64, wanted: F64, tolerance: Tolerance = 0.0) -> F64 {
+  deviation(estimate.of_constant(value), estimate.of_constant(wanted), tolerance)
+}
+
+expect deviation_of(1.05, 1.0) == 0.05 and deviation_of(-0.95, -1.0) == 0.05
+expect deviation_of(-1.0, 1.0) == 2.0 and deviation_of(1e308, -1e308) == 2.0
+expect deviation_of(0.0, 0.0) == 0.0 and deviation_of(1e-300, 0.0) == F64.infinity()
+expect deviation_of(1e300, 1.0) == 1e300 and deviation_of(1e-300, 0.0, 1e308) == F64.infinity()
+expect deviation_of(1.0000000006, 1.0, 7e-10) == 7e-10
+expect deviation_of(1.0000000008, 1.0, 7e-10) == 1e-9
+
 type Centimeters = Int where -12 <= it <= 12
 type Percent = Int where 0 <= it <= 300
 

@@ -45,8 +45,7 @@ fn share_of(target: Estimate, share: Positive) -> Estimate {
     fail refusal.new(:zero_target, message)
   }
 
-  product = estimate.apply(:multiply, target.abs(), estimate.of_constant(share))
-  if product is some(within) and within.fits_float() { return within }
+  if target.part(share) is some(within) and within.fits_float() { return within }
   fail unit.out_of_range()
 }
 
