@@ -1,26 +1,50 @@
 // Starts the built server on data that an earlier release wrote, with rows that would now be
-// refused. It has the fields of `open_tunnel` in src/scenes.tests, the unit rpm, and these
-// formulas:
-//   spread = sqrt(rise^2 + drift^2), in degC
-//   variance = rise^2 + drift^2
-//   mean = (air + sqrt(variance) + wall)/2, in degC
-// Its one run has `tunnel_readings`, and omega as 50 Hz.
+// refused.
+import error
 import exec
 import io
 import json
 import settings
 import web
 
+// This has the fields of `open_tunnel` in src/scenes.tests, the unit rpm, and these formulas:
+//   spread = sqrt(rise^2 + drift^2), in degC
+//   variance = rise^2 + drift^2
+//   mean = (air + sqrt(variance) + wall)/2, in degC
+// Its one run has `tunnel_readings`, and omega as 50 Hz.
 const earlier_data = embed "earlier_data/"
 
-fn start() -> exec.Child {
-  io.make_folders("data")
-  for (name, bytes) in earlier_data { io.save("data/{name}", bytes) }
+// This has the fields air and wall, in degC, and these formulas:
+//   gap = -air + wall, in degC
+//   heating = gap/air
+// With air at 20 degC, wall is 30 in the run "warm" at north, and 10 in "cold" at south.
+const earlier_difference = embed "earlier_difference/"
+
+// Runs `checks` as the administrator, on a server that has these files as its data.
+fn with_data(
+  folder: Literal,
+  files: [(Str, [u8])],
+  checks: fn(web.Client) fails error.Error | json.Error,
+) {
+  io.make_folders("{folder}")
+  for (name, bytes) in files { io.save("{folder}/{name}", bytes) }
   program = settings.program("PROGRAM") else panic("PROGRAM isn't set")
-  options = exec.Start { output: :pipe, error: :inherit, overrides: exec.any_environment() }
+  options = exec.Start {
+    output: :pipe,
+    error: :inherit,
+    overrides: exec.any_environment(),
+    settings: [exec.EnvVar { name: "DATA", value: "{folder}" }],
+  }
+
   :started(server) = exec.start(program, options) else panic("the server didn't start")
   if Exec.stream(server, :output)?.next() is none { panic("the server didn't start") }
-  server
+
+  url = settings.url("URL") else panic("URL isn't set")
+  var api = web.Client { site: web.site(url) }
+  login = api.post_json<json.Tree>("/login", `{"name":"admin","password":"admin password"}`)
+  api.auth = web.bearer_from_secret(copy login.at("token").text(), url)
+  checks(api)
+  if exec.stop(server, :term, 10s) is not :exited(0) { panic("the server didn't stop cleanly") }
 }
 
 // Adds something at the facility, and returns "accepted" or else the code that it's refused with.
@@ -45,21 +69,34 @@ fn check(found: Str, expected: Str) {
   panic("a reply is wrong")
 }
 
-fn main() {
-  url = settings.url("URL") else panic("URL isn't set")
-  var api = web.Client { site: web.site(url) }
-  server = start()
-  login = api.post_json<json.Tree>("/login", `{"name":"admin","password":"admin password"}`)
-  api.auth = web.bearer_from_secret(copy login.at("token").text(), url)
+fn only_run(api: web.Client, facility: Str) -> Text {
+  api.get_json<json.Tree>("/facilities/{facility}/runs").at("runs").item(0).at("id").text()
+}
 
-  id = api.get_json<json.Tree>("/facilities/north/runs").at("runs").item(0).at("id").text()
-  values = api.get_json<json.Tree>("/runs/{id}").at("values")
+// Returns what a run shows for a field or a formula, as in "20 degC", or else "undefined".
+fn shown(api: web.Client, id: Str, name: Str) -> Text {
+  run = api.get_json<json.Tree>("/runs/{id}")
+  if run.at("undefined").items().any(it => it.as_text() == name) { return "undefined" }
+  value = run.at("values").at(name)
+  "{value.at("value").float()} {value.at("unit").text()}"
+}
+
+// Returns the one run that a search or a match finds, as in "cold at 0".
+fn found(api: web.Client, path: Url, body: Str, measure: Str) -> Text {
+  results = api.post_json<json.Tree>(path, body)
+  check("{results.at("total").int()} {results.at("not_comparable").int()}", "1 0")
+  first = results.at("matches").item(0)
+  "{first.at("label").text()} at {first.at(measure).float()}"
+}
+
+fn check_refused_rows(api: web.Client) {
+  id = only_run(api, "north")
   for (name, expected) in [
     ("spread", "-272.65 degC"),
     ("mean", "25.25 degC"),
     ("omega", "50 rad/s"),
   ] {
-    check("{values.at(name).at("value").float()} {values.at(name).at("unit").text()}", expected)
+    check(shown(api, id, name), expected)
   }
 
   for (condition, expected) in [
@@ -94,6 +131,34 @@ fn main() {
   )
   :response(ended) = api.send("/facilities", web.Request {}) else panic("there was no reply")
   check("{ended.status}", "401")
+}
 
-  if exec.stop(server, :term, 10s) is not :exited(0) { panic("the server didn't stop cleanly") }
+fn check_negative_difference(api: web.Client) {
+  (warm, cold) = (only_run(api, "north"), only_run(api, "south"))
+  window = `{"conditions":[{"expression":"gap","unit":"delta_K","target":-10,"within":1}]}`
+  check(found(api, "/match", window, "distance"), "cold at 0")
+  for group in ["abs(gap)/air", "abs(heating)"] {
+    search = json.object().put("run", warm).put("groups", [group]).finish()
+    check(found(api, "/search", search, "deviation"), "cold at 0")
+  }
+
+  for (name, expression, unit, in_warm, in_cold) in [
+    ("surface", "air + gap", "degC", "30 degC", "10 degC"),
+    ("excess", "gap", "delta_K", "10 delta_K", "-10 delta_K"),
+    ("chilled", "wall - 290 [delta_K]", "K", "13.15 K", "undefined"),
+    ("ratio", "chilled/air", "1", "0.0448575814429 1", "undefined"),
+  ] {
+    body = json.object().put("name", name).put("expression", expression).put("unit", unit)
+    check(add(api, "formulas", body.finish()), "accepted")
+    check(shown(api, warm, name), in_warm)
+    check(shown(api, cold, name), in_cold)
+  }
+
+  check(shown(api, warm, "gap"), "-263.15 degC")
+  check(shown(api, cold, "gap"), "undefined")
+}
+
+fn main() {
+  with_data("refused_rows", earlier_data, check_refused_rows)
+  with_data("negative_difference", earlier_difference, check_negative_difference)
 }
