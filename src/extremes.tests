@@ -1,7 +1,6 @@
 // Tests of expressions that have a step which is too large or too small for a float.
 import big { Integer }
 import server/scenarios
-import ./program
 import ./samples
 import ./syntax { Source }
 import ./scenes {
@@ -73,9 +72,7 @@ test "a sensor that has settled has a value, in formulas, matches and columns" w
   })
 }
 
-fn value_of(source: Source) -> F64? {
-  program.compile(samples.aerodynamics(), syntax.parse(source)).value(Map())
-}
+fn value_of(source: Source) -> F64? { samples.compile(samples.aerodynamics(), source).value(Map()) }
 
 fn expect_value(source: Source, expected: F64, share: F64) {
   expect value_of(source) is some(value) and (value - expected).abs() <= share * expected.abs()

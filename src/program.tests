@@ -12,7 +12,7 @@ fn readings() -> Map<Text, Reading> {
   ])
 }
 
-fn compiled(source: Source) -> Program { compile(samples.aerodynamics(), syntax.parse(source)) }
+fn compiled(source: Source) -> Program { samples.compile(samples.aerodynamics(), source) }
 fn value_of(source: Source) -> F64? { unit.shown(try compiled(source).value(readings())) }
 
 test "a formula is worked out in SI units" {
@@ -102,7 +102,7 @@ test "a temperature is the same in every place in a formula, or else is refused"
     expected = value_of(place.replace("#", "({kelvins} [K])"))
     expect value_of(place.replace("#", "({written})")) == expected
 
-    bare = compile(sample, syntax.parse(place.replace("#", written))) catch failure {
+    bare = samples.compile(sample, place.replace("#", written)) catch failure {
       expect degrees < 0 and failure.code == "temperature_mixup"
       continue
     }

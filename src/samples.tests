@@ -1,6 +1,7 @@
 // A catalog for the tests of formulas, combinations and searches.
 import ./catalog { Catalog }
 import ./formula
+import ./program { Program }
 import ./run { Run }
 import ./syntax { Source }
 
@@ -14,6 +15,11 @@ pub fn add_field(edit sample: Catalog, name: Str, unit: Source) {
 
 pub fn add_formula(edit sample: Catalog, name: Str, expression: Source) {
   sample.add_quantity(name, formula.define(sample, "north", "", expression, none))
+}
+
+// Doesn't check the expression's dimensions.
+pub fn compile(sample: Catalog, expression: Source) -> Program {
+  program.compile(sample, syntax.parse(expression))
 }
 
 pub fn aerodynamics() -> Catalog {

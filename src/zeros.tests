@@ -1,7 +1,6 @@
 // Compares formulas that are at or just beside zero with exact arithmetic. That's where a float's
 // noise would change what a value is, and not just its last digits.
 import ./catalog { Catalog }
-import ./program
 import ./run { Reading }
 import ./samples
 import ./syntax { Source }
@@ -75,7 +74,7 @@ fn Drawn.readings(self, sample: Catalog) -> Map<Text, Reading> {
 }
 
 fn value_of(sample: Catalog, source: Source, readings: Map<Text, Reading>) -> F64? {
-  program.compile(sample, syntax.parse(source)).value(readings)
+  samples.compile(sample, source).value(readings)
 }
 
 fn expect_exact(drawn: Drawn) {
