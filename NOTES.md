@@ -75,8 +75,12 @@ Temperatures
   temperature, product or power that comes out in degrees could be either, and so could a sum that
   has one, such as `-air + rise + wall`.
 - A formula that an earlier release saved in degC, but that's made of differences, is a difference
-  to whatever names it. It still shows its own old values. A saved formula with a sum that would now
-  be refused isn't looked into, and counts as just what its unit says.
+  to whatever names it, even through other formulas, and so may be negative there. A saved formula
+  with a sum that would now be refused isn't looked into for that, and counts as just what its unit
+  says.
+- `GET /runs/:id` still shows that formula's old values, and lists it as `undefined` where it's
+  negative. So it does for formulas on it that earlier releases saved, though searches, matches and
+  new formulas that name those get a value.
 - The degrees in a field or a constant in `delta_K/m` or `delta_K^2` aren't taken to come from
   differences, since those are the same units as `K/m` and `K^2`. So a gradient that's entered as a
   field, times a length, is settled by its `unit`.

@@ -214,7 +214,8 @@ below says more.
 - Proved: a formula in degrees that's built only from differences, and from parts with no temperature
   in their dimension, is a difference, and is never accepted as a temperature. That doesn't cover
   one with a field in `delta_K/m`.
-- Only tested: finding which of the formulas that it names are themselves built that way.
+- Only tested: finding which of the formulas that it names are themselves built that way, and that
+  those may be negative even if an earlier release saved them as temperatures.
 - Proved: any other formula in degrees needs a `unit`. **Nothing checks that it's the right kind,**
   even where the temperatures cancel, as in `2*wall - 2*air` or `-air + rise + wall`.
 - Proved: a conversion, or a reading for a field, is accepted only if the two units have the same

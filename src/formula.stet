@@ -54,23 +54,31 @@ fn from_parts(of: Dimension, are_of_differences: Bool) -> Inferred {
 // their units don't say so. One is `rise^2`, in K^2. Another is `sqrt(rise^2)`, if an earlier
 // release saved it in degC.
 pub fn trace_differences(catalog: Catalog, root: Node) -> Set<Text> {
-  var named = uses.Uses {}, traced = Set<Text>()
-  named.add_formula(root)
-  for name in uses.parts_first(named.quantities, it => in_doubt(catalog, it)?.uses.quantities) {
-    saved = catalog.quantities.get(name)?.formula else continue
+  var traced = Set<Text>()
+  for name in built_on(catalog, root) {
+    some(some(expression)) = catalog.quantities.read(name, in_doubt) else continue
 
     // One that would now be refused counts as what it was saved as.
-    inferred = infer(catalog, traced, syntax.parse(saved.expression)) catch _ { continue }
+    inferred = infer(catalog, traced, syntax.parse(expression)) catch _ { continue }
     if inferred.is_of_differences { _ = traced.add(name) }
   }
 
   traced
 }
 
-// Returns a field or a formula, if its unit has degrees that may not come from differences.
-fn in_doubt(catalog: Catalog, name: Str) -> Quantity? {
-  quantity = try catalog.quantities.get(name)
-  if known(quantity.unit.measure).is_of_differences { none } else { quantity }
+// Returns the fields and formulas that `root` names, and those that they do, each after its parts.
+pub fn built_on(catalog: Catalog, root: Node) -> List<Text> {
+  var named = uses.Uses {}
+  named.add_formula(root)
+  uses.parts_first(
+    named.quantities,
+    name => catalog.quantities.read(name, it => it.uses.quantities),
+  )
+}
+
+// Returns a formula's expression, if its unit has degrees that may not come from differences.
+fn in_doubt(quantity: Quantity) -> Source? {
+  if known(quantity.unit.measure).is_of_differences { none } else { quantity.formula?.expression }
 }
 
 // `traced` is what `trace_differences` returned for the whole formula.
@@ -263,7 +271,8 @@ pub fn define(
 pub data Checked { unit_text: Source, unit: Unit, program: Program }
 
 pub fn check_in_unit(catalog: Catalog, root: Node, declared: Source?) -> Checked {
-  inferred = infer(catalog, trace_differences(catalog, root), root)
+  traced = trace_differences(catalog, root)
+  inferred = infer(catalog, traced, root)
   unit_text = declared else default_unit(inferred, root)
   shown_in = catalog.parse_unit(unit_text)
 
@@ -277,7 +286,7 @@ pub fn check_in_unit(catalog: Catalog, root: Node, declared: Source?) -> Checked
 
   measure.check_same(shown_in.measure, Measure { dimension: inferred.dimension, kind }, unit_text)
 
-  var compiled = program.compile(catalog, root)
+  var compiled = program.compile(catalog, traced, root)
   if kind is :temperature { compiled.steps.push(:check_temperature) }
   Checked { unit_text, unit: shown_in, program: compiled }
 }

@@ -105,7 +105,7 @@ fn reading_of(field: Quantity, si: F64) -> run.Reading {
 test "an accepted formula scales as its dimension says" (pieces: [Piece]) {
   (sample, root) = (samples.aerodynamics(), syntax.parse(written(pieces)))
   found = infer(sample, Set(), root) catch _ { return }
-  (base, compiled) = (each(dimension.Base.all), program.compile(sample, root))
+  (base, compiled) = (each(dimension.Base.all), program.compile(sample, Set(), root))
 
   var before = Map<Text, run.Reading>(), after = Map<Text, run.Reading>()
   for i, leaf in Leaf.all {

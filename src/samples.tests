@@ -19,7 +19,8 @@ pub fn add_formula(edit sample: Catalog, name: Str, expression: Source) {
 
 // Doesn't check the expression's dimensions.
 pub fn compile(sample: Catalog, expression: Source) -> Program {
-  program.compile(sample, syntax.parse(expression))
+  root = syntax.parse(expression)
+  program.compile(sample, formula.trace_differences(sample, root), root)
 }
 
 pub fn aerodynamics() -> Catalog {

@@ -24,8 +24,9 @@ pub fn target(catalog: Catalog, group: Source, reference: Run) -> Target {
   claim if succeeds { textbook.is_pure(catalog, syntax.parse(group)) }
 
   root = syntax.parse(group)
-  formula.check_pure(formula.infer(catalog, formula.trace_differences(catalog, root), root), root)
-  compiled = program.compile(catalog, root)
+  traced = formula.trace_differences(catalog, root)
+  formula.check_pure(formula.infer(catalog, traced, root), root)
+  compiled = program.compile(catalog, traced, root)
   value =
     compiled.estimate(reference.readings) else fail compiled.no_value(reference.readings, root.part)
   Target { program: compiled, value }
