@@ -40,7 +40,8 @@ People
 
 Passwords
 - A lead may set the password of another lead of their facility, and an administrator that of
-  another administrator who has a role there.
+  another administrator who has a role there. An administrator who is also a lead counts as an
+  administrator, so rule 12 doesn't limit them.
 - Nobody has to choose their own password once it's been set for them, since the service can't tell
   who is typing.
 - A caller's own name is refused in upper or lower case.

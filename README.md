@@ -290,4 +290,5 @@ below says more.
 
 test/run.stet sends the built server its largest requests, and test/upgrade.stet starts it on data
 that an earlier release wrote. `slow/full_facility.py tmp/main` fills a facility with 100,000 runs. A
-usual search or match of those took under 0.1 s, and the longest allowed took about 2 s.
+usual search or match of those took under 0.1 s, and the longest allowed took about 2 s, or 5 s with
+powers at the limit.

@@ -76,6 +76,8 @@ with tempfile.TemporaryDirectory() as folder:
 
         assert timed("usual search", lambda: search("density*speed*chord/viscosity")) == 101
         assert timed("longest search", lambda: search("f0", "f1")) == RUNS
+        extreme = ["+".join(["2^1e9/2^1e9"] * 60)] * 2
+        assert timed("longest search, by the largest powers", lambda: search(*extreme)) == RUNS
 
         def match(*expressions):
             conditions = [{"expression": it, "tolerance": 0.05} for it in expressions]
@@ -84,6 +86,7 @@ with tempfile.TemporaryDirectory() as folder:
 
         assert timed("usual match", lambda: match("density*speed*chord/viscosity", "air")) == 101
         assert timed("longest match", lambda: match(*["+".join(["(air/air)^1.1"] * 5)] * 32)) == RUNS
+        assert timed("longest match, by the largest powers", lambda: match(*extreme)) == RUNS
         timed("a run with 500 formulas", lambda: call("GET", f"/runs/{reference}"))
         timed("a page of runs", lambda: call("GET", "/facilities/south/runs?limit=200"))
         with open(f"/proc/{server.pid}/status") as status:
