@@ -33,8 +33,9 @@ People
 - Any role reads every facility's runs. There are no confidential runs.
 - An administrator may read everything and appoint people anywhere, but needs a role to define
   things or enter runs. A lead may appoint or dismiss any of their facility's people, even a lead.
-- Nobody can join under an email address, since nothing here could confirm that it's theirs. Any
-  name with an @ after its first character counts as one.
+- Nobody can join under an email address, since nothing here could confirm that it's theirs. A name
+  counts as one if it has an @ and doesn't begin with one.
+- Two account names can look alike, as when one has a Cyrillic letter.
 - A person has one role at a facility, and may have roles at several.
 - Accounts and facilities are never removed. A run is corrected by deleting it and entering it again.
 
@@ -48,6 +49,7 @@ Passwords
 - In setting someone's password, a 403 or a 404 comes before any 400. In changing one's own, a bad
   new password gets its 400 before the old one is checked.
 - A new password may be the same as the old one. The person's sessions still end.
+- A read whose headers came before a change of password can be answered for about 3 seconds more.
 
 Definitions
 - Units, fields and formulas belong to the whole center. Any lead may add one, and every facility
@@ -75,6 +77,8 @@ Temperatures
 - A negated temperature plus a temperature, in either order, is a difference. Any other negated
   temperature, product or power that comes out in degrees could be either, and so could a sum that
   has one, such as `-air + rise + wall`.
+- `(wall-air)/ln(wall/air)` counts as a difference, so that mean temperature is written
+  `air*(wall/air - 1)/ln(wall/air)`, in `K`.
 - A formula that an earlier release saved in degC, but that's made of differences, is a difference
   to whatever names it, even through other formulas, and so may be negative there. A saved formula
   with a sum that would now be refused isn't looked into for that, and counts as just what its unit

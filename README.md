@@ -14,7 +14,10 @@ It listens on `HOST`:`PORT` (127.0.0.1:8080), and keeps its data in the folder `
 
 Every run is also kept in memory, where **a reading takes about 300 bytes.** So a facility's 100,000
 runs need about 150 MB with 5 readings each, and 15 GB with 500. Once memory is three quarters full,
-every facility's new runs get 507.
+every facility's new runs get 507. On a small server whose memory is nearly full, setting someone's
+password can get 503.
+
+After a crash, a data file that's been cut short opens without its last runs.
 
 ## A tour
 
