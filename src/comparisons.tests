@@ -1,8 +1,9 @@
-import server/scenarios { Reply, TestClient }
+import server/scenarios { TestClient }
 import ./formula
 import ./samples
 import ./scenes {
-  define_fields, enter_run, found_in, hire, open_facility, post_formula, post_search, with_server,
+  define_fields, enter_run, found_in, hire, open_facility, post_formula, post_search, refusal_in,
+  with_server,
 }
 
 fn open_north() -> TestClient {
@@ -101,16 +102,6 @@ test "a suggested expression has the listed exponents, and is unitless as a form
   expect offered.unused == fields.filter(name => not used.has(name)).map(name => Text(name))
 }
 
-fn search_body(id: Str, expressions: Expressions) -> Search {
-  Search { run: id, groups: expressions }
-}
-
-fn send(client: TestClient, asked: Search) -> Reply { client.post("/search", json.encode(asked)) }
-
-fn labels(results: Reply) -> List<Text> {
-  List.filled_by(results.int_at("matches.size"), i => results.text_at("matches.{i}.label"))
-}
-
 test "a search finds other facilities' runs, whatever their units and model sizes" with scenarios {
   with_server(() => {
     (north, south) = (open_north(), open_facility("south"))
@@ -130,21 +121,22 @@ test "a search finds other facilities' runs, whatever their units and model size
     }
 
     researcher = hire(north, "north", "researcher")
-    reynolds = search_body(id, ["density*speed*chord/viscosity"])
-    results = send(researcher, reynolds)
-    expect labels(results) == ["half scale", "slower", "at the limit"]
-    expect results.json_at("reference") == "[619353.6]" and results.int_at("not_comparable") == 1
+    reynolds = "density*speed*chord/viscosity"
+    results = post_search(researcher, id, [reynolds])
+    expect found_in(results)
+      == "half scale at 0, slower at 0.02, at the limit at 0.05, 1 not comparable"
+    expect results.json_at("reference") == "[619353.6]"
     expect results.json_at("matches.1.values") == "[606966.528]"
-    expect results.json_at("matches.1.deviation") == "0.02"
-    expect labels(send(researcher, Search { ..reynolds, tolerance: 0.0 })) == ["half scale"]
+    expect found_in(post_search(researcher, id, [reynolds], tolerance: 0.0))
+      == "half scale at 0, 1 not comparable"
 
     // Every group has to match.
-    with_mach = search_body(id, [reynolds.groups[0], "speed / 340 [m/s]"])
-    expect labels(send(researcher, with_mach)) == ["slower", "at the limit"]
+    expect found_in(post_search(researcher, id, [reynolds, "speed / 340 [m/s]"]))
+      == "slower at 0.02, at the limit at 0.05, 1 not comparable"
 
-    second = send(researcher, Search { ..reynolds, skip: 1, limit: 1 })
-    expect labels(second) == ["slower"] and second.int_at("total") == 3
-    expect labels(send(researcher, Search { ..reynolds, skip: 9 })) == []
+    second = post_search(researcher, id, [reynolds], skip: 1, limit: 1)
+    expect found_in(second) == "slower at 0.02, 1 not comparable" and second.int_at("total") == 3
+    expect found_in(post_search(researcher, id, [reynolds], skip: 9)) == "1 not comparable"
   })
 }
 
@@ -156,7 +148,7 @@ test "a search finds a run whose value is 0 too, whatever units it was entered i
     mixed = "tap=10.71 psi, stream=1542.24 lbf/ft^2, yaw=180 deg"  // The two pressures are equal.
     expect enter_run(south, "south", "b", mixed).status() == 201
     for group in ["(tap - stream) / stream", "ln(tap / stream)", "sin(yaw)"] {
-      expect labels(send(north, search_body(id, [Source(group)]))) == ["b"]
+      expect found_in(post_search(north, id, [group])) == "b at 0"
     }
   })
 }
@@ -180,8 +172,8 @@ test "a search by a small difference of large readings finds the same runs from 
       (b, 0.05, "same at 0, edge at 0.05"),
       (others[0], 0.0, "a at 0, b at 0"),
     ] {
-      results = post_search(north, from.text_at("id"), "(p-p0)/q", tolerance)
-      expect found_in(results, "deviation") == expected
+      results = post_search(north, from.text_at("id"), ["(p-p0)/q"], tolerance)
+      expect found_in(results) == expected
     }
   })
 }
@@ -196,14 +188,13 @@ test "a search that can't be made says why" with scenarios {
       ("air/air", "no_value"),
       ("speed/speed", "no_value"),
     ] {
-      refused = send(lead, search_body(id, ["1", group]))
-      expect refused.text_at("error") == code and refused.text_at("field") == "groups[1]"
+      expect refusal_in(post_search(lead, id, ["1", group])) == "422 {code} in groups[1]"
     }
 
     long = "1+".repeat(300) + "1"
-    expect send(lead, search_body(id, [long, long])).text_at("error") == "too_complex"
-    expect send(lead, search_body(id, ["1.7976931348623157e308"])).status() == 200
-    expect send(lead, search_body("nothing", ["1"])).status() == 404
+    expect post_search(lead, id, [long, long]).text_at("error") == "too_complex"
+    expect post_search(lead, id, ["1.7976931348623157e308"]).status() == 200
+    expect post_search(lead, "nothing", ["1"]).status() == 404
     expect lead.post("/search", `{"run":"a","groups":["1"],"tolerance":-1}`).status() == 400
   })
 }

@@ -21,13 +21,12 @@ test "a search or a match by a suggested power law finds its runs" with scenario
       expect enter_run(south, "south", label, "{gas}, air={air}").status() == 201
     }
 
-    results = post_search(north, id, group)
-    expect found_in(results, "deviation") == "twin at 0, near at 0.026902662"
+    results = post_search(north, id, [group])
+    expect found_in(results) == "twin at 0, near at 0.026902662"
     expect results.json_at("reference.0").to_float()?.to_fixed(9) == "1.150650848"
 
     asked = `{"conditions":[{"expression":"#","target":1.15,"within":0.01}]}`.replace("#", group)
-    expect found_in(north.post("/match", asked), "distance")
-      == "a at 0.065084803, twin at 0.065084803"
+    expect found_in(north.post("/match", asked)) == "a at 0.065084803, twin at 0.065084803"
   })
 }
 
@@ -38,8 +37,7 @@ test "a search finds a run that has such a step, from one that has none" with sc
     fluid = "rho=1.2 kg/m^3, k=173 Pa*s^0.73"
     id = enter_run(north, "north", "slow", "{fluid}, v=100 m/s, L=0.3 m").text_at("id")
     expect enter_run(south, "south", "fast", "{fluid}, v=300 m/s, L=0.04437 m").status() == 201
-    expect found_in(post_search(north, id, "k^100/(rho^100*v^127*L^73)"), "deviation")
-      == "fast at 0.004768877"
+    expect found_in(post_search(north, id, ["k^100/(rho^100*v^127*L^73)"])) == "fast at 0.004768877"
   })
 }
 
@@ -67,7 +65,7 @@ test "a sensor that has settled has a value, in formulas, matches and columns" w
     conditions = `"conditions":[{"expression":"settled","target":1,"within":0.01}]`
     columns = `"show":[{"expression":"gone"},{"expression":"left"}]`
     matched = lead.post("/match", "\{{conditions},{columns}}")
-    expect found_in(matched, "distance") == "30 at 0, 60 at 0"
+    expect found_in(matched) == "30 at 0, 60 at 0"
     expect matched.json_at("matches.1.shown") == "[1,null]"
   })
 }

@@ -4,7 +4,9 @@ import server/access_test { Customer }
 import server/request_search
 import server/scenarios { TestClient, as_user }
 import server/two_worlds
-import ./scenes { define_fields, enter_run, hire, log_in, open_facility, sign_up, with_server }
+import ./scenes {
+  define_fields, enter_run, hire, log_in, open_facility, post_search, sign_up, with_server,
+}
 
 // A run may use any facility's fields and units, so these belong to neither facility under test.
 // One of each kind sorts before their names. Otherwise the access test would take the first that's
@@ -26,8 +28,7 @@ fn set_up_facility(name: Str) -> Customer {
   here = "/facilities/{name}"
 
   id = enter_run(technician, name, "{name} run", "span=2 arm, chord=1 m").text_at("id")
-  similar = json.object().put("run", id).put("groups", [Text("aspect")]).finish()
-  expect researcher.post("/search", similar).status() == 200
+  expect post_search(researcher, id, ["aspect"]).status() == 200
   near = `{"conditions":[{"expression":"span","unit":"ft","target":2,"within":1},`
     + `{"expression":"aspect","unit":"1","target":0.6,"tolerance":0.1}],`
     + `"show":[{"expression":"chord","unit":"ft"}],`

@@ -1,6 +1,7 @@
 import server/scenarios { Reply, TestClient }
 import ./scenes {
-  define_fields, enter_run, hire, open_facility, post_formula, sign_up, with_server,
+  define_fields, enter_run, found_in, hire, open_facility, post_formula, refusal_in, sign_up,
+  with_server,
 }
 
 // `ids` has each run's, by its label.
@@ -54,19 +55,6 @@ fn each_of(reply: Reply, list: Str, member: Str) -> Text {
   members.join(" ").replace("\"", "")
 }
 
-// Returns the matches, as in "a at 0.4, b at 1".
-fn listed(reply: Reply) -> Text {
-  matches = List.filled_by(reply.int_at("matches.size"), i => {
-    "{reply.text_at("matches.{i}.label")} at {reply.json_at("matches.{i}.distance")}"
-  })
-
-  matches.join(", ")
-}
-
-fn refused(reply: Reply) -> Text {
-  "{reply.status()} {reply.text_at("error")} in {reply.text_at("field")}"
-}
-
 const re_and_mach = `{"expression":"Re","tolerance":0.05}, {"expression":"Mach","within":0.005}`
 const cruise = re_and_mach + `, {"expression":"alpha","within":0.1}`
 
@@ -74,12 +62,13 @@ test "each quantity has its own window around a run's value" with scenarios {
   with_server(() => {
     center = open_center()
     (whole, second) = (center.ask("ref", cruise), center.ask("ref", cruise, `"skip":1,"limit":1`))
-    expect listed(whole) == "a at 0.4, b at 1" and listed(second) == "b at 1"
+    expect found_in(whole) == "a at 0.4, b at 1, 1 not comparable"
+    expect found_in(second) == "b at 1, 1 not comparable"
     expect whole.json_at("matches.0.values") == "[5080000,0.802,0.02]"
     expect whole.text_at("matches.0.id") == center.ids.get("a")
     expect each_of(whole, "matches", "facility") == "south south"
     for reply in [whole, second] {
-      expect reply.int_at("total") == 2 and reply.int_at("not_comparable") == 1
+      expect reply.int_at("total") == 2
       expect each_of(reply, "conditions", "unit") == "1 1 deg"
       expect each_of(reply, "conditions", "target") == "5000000 0.8 0"
       expect each_of(reply, "conditions", "within") == "250000 0.005 0.1"
@@ -87,8 +76,8 @@ test "each quantity has its own window around a run's value" with scenarios {
       expect each_of(reply, "conditions", "no_value") == "0 0 1"
     }
 
-    expect listed(center.ask("ref", cruise, `"limit":1`)) == "a at 0.4"
-    expect listed(center.ask("ref", cruise, `"skip":9`)) == ""
+    expect found_in(center.ask("ref", cruise, `"limit":1`)) == "a at 0.4, 1 not comparable"
+    expect found_in(center.ask("ref", cruise, `"skip":9`)) == "1 not comparable"
   })
 }
 
@@ -102,7 +91,7 @@ test "a window on a temperature finds the same runs on any scale" with scenarios
       center.ask(none, `{"expression":"air","target":20,"within":5}`),
       center.ask(none, `{"expression":"air","unit":"K","target":293.15,"within":5}`),
     ] {
-      expect listed(reply) == "ref at 0, again at 0.2, a at 1, b at 1"
+      expect found_in(reply) == "ref at 0, again at 0.2, a at 1, b at 1"
     }
   })
 }
@@ -117,7 +106,7 @@ test "a tolerance on a temperature counts from absolute zero" with scenarios {
       (`{"expression":"air","unit":"degC","target":0,"tolerance":0.02}`, "5.463", ""),
     ] {
       reply = center.ask(none, condition)
-      expect reply.json_at("conditions.0.within") == within and listed(reply) == found
+      expect reply.json_at("conditions.0.within") == within and found_in(reply) == found
     }
   })
 }
@@ -127,13 +116,14 @@ test "a window on a temperature difference is never shifted" with scenarios {
     center = open_center()
     condition = `{"expression":"air - 20 [degC]","unit":"delta_degF","target":9,"within":1.8}`
     warmer = center.ask(none, condition)
-    expect listed(warmer) == "a at 0, c at 1" and each_of(warmer, "matches", "values.0") == "9 10.8"
-    expect refused(center.ask(none, condition.replace("delta_", "")))
+    expect found_in(warmer) == "a at 0, c at 1"
+      and each_of(warmer, "matches", "values.0") == "9 10.8"
+    expect refusal_in(center.ask(none, condition.replace("delta_", "")))
       == "422 temperature_mixup in conditions[0]"
 
     colder = center.ask(none, `{"expression":"air - 20 [degC]","target":-5,"tolerance":0.1}`)
     expect colder.text_at("conditions.0.unit") == "delta_K"
-    expect colder.json_at("conditions.0.within") == "0.5" and listed(colder) == "b at 0"
+    expect colder.json_at("conditions.0.within") == "0.5" and found_in(colder) == "b at 0"
   })
 }
 
@@ -141,8 +131,8 @@ test "the facilities to search can be chosen, and a target can replace the run's
   with_server(() => {
     center = open_center()
     own = center.ask("ref", cruise, `"facilities":["north"]`)
-    expect listed(own) == "again at 0.2" and own.int_at("not_comparable") == 0
-    expect listed(center.ask("ref", cruise, `"facilities":["north","south","south"]`))
+    expect found_in(own) == "again at 0.2"
+    expect found_in(center.ask("ref", cruise, `"facilities":["north","south","south"]`))
       == "again at 0.2, a at 0.4, b at 1"
     for name in ["nowhere", "", "x".repeat(40_000)] {
       expect center.ask("ref", cruise, `"facilities":["north","#"]`.replace("#", name)).status()
@@ -151,11 +141,11 @@ test "the facilities to search can be chosen, and a target can replace the run's
     }
 
     lower = re_and_mach + `, {"expression":"alpha","target":-0.1,"within":0.05}`
-    expect listed(center.ask("ref", lower)) == "b at 1"
+    expect found_in(center.ask("ref", lower)) == "b at 1, 1 not comparable"
 
-    expect refused(center.ask("d", cruise)) == "422 no_value in conditions[2]"
+    expect refusal_in(center.ask("d", cruise)) == "422 no_value in conditions[2]"
     level = re_and_mach + `, {"expression":"alpha","target":0,"within":0.1}`
-    expect listed(center.ask("d", level)) == "ref at 0, again at 0.2, a at 0.4, b at 1"
+    expect found_in(center.ask("d", level)) == "ref at 0, again at 0.2, a at 0.4, b at 1"
   })
 }
 
@@ -163,7 +153,7 @@ test "a target from a run has all of its digits" with scenarios {
   with_server(() => {
     reply = open_center().ask("ref", `{"expression":"chord/7","within":1e-14}`)
     expect reply.json_at("conditions.0.target") == "0.0428571428571"
-    expect listed(reply) == "c at 0, d at 0"
+    expect found_in(reply) == "c at 0, d at 0"
   })
 }
 
@@ -171,7 +161,7 @@ test "a run is found even if its value is too small to show in the unit" with sc
   with_server(() => {
     condition = `{"expression":"chord*1e-306","unit":"km","target":0,"within":1}`
     reply = open_center().ask(none, condition, `"facilities":["cryo"]`)
-    expect listed(reply) == "d at 0" and reply.json_at("matches.0.values") == "[null]"
+    expect found_in(reply) == "d at 0" and reply.json_at("matches.0.values") == "[null]"
   })
 }
 
@@ -189,15 +179,15 @@ test "a condition that makes no sense is refused, and named" with scenarios {
       (`{"expression":"1/alpha","within":1}`, "no_value"),
       (`{"expression":"chord*1e306","unit":"mm","within":1}`, "out_of_range"),
     ] {
-      expect refused(center.ask("ref", condition)) == "422 {code} in conditions[0]"
-      expect refused(center.ask("ref", "{cruise}, {condition}")) == "422 {code} in conditions[3]"
+      expect refusal_in(center.ask("ref", condition)) == "422 {code} in conditions[0]"
+      expect refusal_in(center.ask("ref", "{cruise}, {condition}")) == "422 {code} in conditions[3]"
     }
 
     on_zero = `{"expression":"alpha","tolerance":0.05}`
     expect center.ask("ref", on_zero).text_at("message").contains("Use `within`")
 
     // Angles are checked last.
-    expect refused(center.ask("ref", "{lost_angle}, {on_zero}"))
+    expect refusal_in(center.ask("ref", "{lost_angle}, {on_zero}"))
       == "422 zero_target in conditions[1]"
   })
 }
@@ -210,7 +200,7 @@ test "extra columns are shown for the same matches, with null where there's no v
   with_server(() => {
     center = open_center()
     (plain, reply) = (center.ask("ref", cruise), center.ask("ref", cruise, drag_and_more))
-    expect listed(reply) == "a at 0.4, b at 1"
+    expect found_in(reply) == "a at 0.4, b at 1, 1 not comparable"
     for member in ["total", "not_comparable", "conditions", "matches.0.values"] {
       expect reply.json_at(member) == plain.json_at(member)
     }
@@ -231,11 +221,11 @@ test "a column that makes no sense is refused, and named" with scenarios {
   with_server(() => {
     center = open_center()
     unlike = center.ask("ref", cruise, `"show":[{"expression":"2*(speed + chord)"}]`)
-    expect refused(unlike) == "422 unlike_dimensions in show[0]"
+    expect refusal_in(unlike) == "422 unlike_dimensions in show[0]"
     expect unlike.text_at("part") == "speed + chord" and unlike.int_at("start") == 3
 
     lost_angle = `"show":[{"expression":"Cd"}, {"expression":"alpha","unit":"1"}]`
-    expect refused(center.ask("ref", cruise, lost_angle)) == "422 angle_mixup in show[1]"
+    expect refusal_in(center.ask("ref", cruise, lost_angle)) == "422 angle_mixup in show[1]"
 
     drag = `{"expression":"Cd"}`
     expect center.ask("ref", cruise, "\"show\":[{"{drag},".repeat(31)}{drag}]").status() == 200
@@ -252,7 +242,7 @@ test "conditions and columns share the limit of 1,000 steps" with scenarios {
     expect center.ask("ref", long, show_air).status() == 200
     expect center.ask("ref", "{long}, {air}").status() == 200
     expect center.ask("ref", "{long}, {air}", show_air).text_at("error") == "too_complex"
-    expect refused(center.ask("ref", air, `"show":[{"expression":"long + 1"}]`))
+    expect refusal_in(center.ask("ref", air, `"show":[{"expression":"long + 1"}]`))
       == "422 too_complex in show[0]"
   })
 }

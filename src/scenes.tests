@@ -87,19 +87,36 @@ pub fn value_in(run: Reply, name: Str) -> Text {
   "{run.json_at("values.{name}.value")} {run.text_at("values.{name}.unit")}"
 }
 
-pub fn post_search(client: TestClient, id: Str, group: Str, tolerance: F64? = none) -> Reply {
-  var body = json.object().put("run", id).put("groups", [group])
+pub fn post_search(
+  client: TestClient,
+  id: Str,
+  groups: [Str],
+  tolerance: F64? = none,
+  skip: Int? = none,
+  limit: Int? = none,
+) -> Reply {
+  var body = json.object().put("run", id).put("groups", groups.map(it => Text(it)))
   if tolerance is some(share) { body = body.put("tolerance", share) }
+  if skip is some(count) { body = body.put("skip", count) }
+  if limit is some(count) { body = body.put("limit", count) }
   client.post("/search", body.finish())
 }
 
-// Returns the runs that a search or a match found, as in "twin at 0, near at 0.02". `measure` is
-// "deviation" or "distance". Every run has to have been comparable.
-pub fn found_in(results: Reply, measure: Str) -> Text {
-  expect results.status() == 200 and results.int_at("not_comparable") == 0
-  listed = List.filled_by(results.int_at("matches.size"), i => {
+// Returns the runs that a search or a match found, and how many it couldn't compare if there were
+// any, as in "twin at 0, near at 0.02, 1 not comparable".
+pub fn found_in(results: Reply) -> Text {
+  expect results.status() == 200
+  measure = if results.contains(`"conditions":`) { "distance" } else { "deviation" }
+  var found = List.filled_by(results.int_at("matches.size"), i => {
     "{results.text_at("matches.{i}.label")} at {results.json_at("matches.{i}.{measure}")}"
   })
 
-  listed.join(", ")
+  left_out = results.int_at("not_comparable")
+  if left_out != 0 { found.push("{left_out} not comparable") }
+  found.join(", ")
+}
+
+// Returns a refusal that names a field of the request, as in "422 no_value in groups[0]".
+pub fn refusal_in(reply: Reply) -> Text {
+  "{reply.status()} {reply.text_at("error")} in {reply.text_at("field")}"
 }

@@ -1,7 +1,7 @@
 // Compares the server's searches and matches with exact arithmetic, on drawn runs in drawn units.
 import json { Json }
 import server/scenarios { TestClient }
-import ./scenes { define_fields, enter_run, open_facility, post_formula, with_server }
+import ./scenes { define_fields, enter_run, open_facility, post_formula, post_search, with_server }
 
 // Few values make ties, zeros and deviations right at the tolerance likely.
 type Signed = Int where -3 <= it <= 4
@@ -146,11 +146,7 @@ fn expect_search(
   groups: Groups,
   tolerance: Quarters,
 ) {
-  body = json.object()
-    .put("run", id)
-    .put("groups", groups.map(it => Text(it.expression)))
-    .put("tolerance", F64(tolerance) / 4.0)
-  reply = client.post("/search", body.finish())
+  reply = post_search(client, id, groups.map(it => it.expression), F64(tolerance) / 4.0)
   wanted = groups.filter_map(group => reference.value(group))
   if wanted.size < groups.size {
     expect reply.text_at("error") == "no_value"
