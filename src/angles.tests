@@ -1,13 +1,10 @@
 // Tests that no reading or conversion gains or loses an angle.
-import json
-import server/scenarios { Reply, TestClient, kill, start }
-import ./scenes { define_fields, enter_run, open_tunnel, post_formula, value_in, with_server }
-import ./standard_units
-
-fn define_unit(lead: TestClient, name: Str, factor: F64, base: Str) {
-  body = json.object().put("name", name).put("factor", factor).put("base", base).finish()
-  expect lead.post("/facilities/north/units", body).status() == 201
+import server/scenarios { Reply, kill, start }
+import ./scenes {
+  define_fields, define_unit, enter_run, open_tunnel, post_conversion, post_formula, value_in,
+  with_server,
 }
+import ./standard_units
 
 // Returns a 422's code and part, as in "angle_mixup: Hz", or else "accepted".
 fn verdict(reply: Reply) -> Text {
@@ -16,30 +13,23 @@ fn verdict(reply: Reply) -> Text {
   "{reply.text_at("error")}: {reply.text_at("part")}"
 }
 
-fn convert(client: TestClient, value: F64, from: Str, to: Str) -> Reply {
-  client.post(
-    "/convert",
-    json.object().put("value", value).put("from", from).put("to", to).finish(),
-  )
-}
-
 test "a conversion that gains or loses an angle is refused" with scenarios {
   with_server(() => {
     lead = open_tunnel()
-    expect verdict(convert(lead, 50.0, "Hz", "rad/s")) == "angle_mixup: rad/s"
-    expect verdict(convert(lead, 50.0, "rad/s", "1/s")) == "angle_mixup: 1/s"
-    expect verdict(convert(lead, 5.0, "percent", "deg")) == "angle_mixup: deg"
-    expect convert(lead, 180.0, "deg/s", "rad/s").json_at("value") == "3.14159265359"
-    expect convert(lead, 0.1, "1/deg", "1/rad").json_at("value") == "5.72957795131"
-    expect convert(lead, 3000.0, "1/min", "Hz").json_at("value") == "50"
+    expect verdict(post_conversion(lead, 50.0, "Hz", "rad/s")) == "angle_mixup: rad/s"
+    expect verdict(post_conversion(lead, 50.0, "rad/s", "1/s")) == "angle_mixup: 1/s"
+    expect verdict(post_conversion(lead, 5.0, "percent", "deg")) == "angle_mixup: deg"
+    expect post_conversion(lead, 180.0, "deg/s", "rad/s").json_at("value") == "3.14159265359"
+    expect post_conversion(lead, 0.1, "1/deg", "1/rad").json_at("value") == "5.72957795131"
+    expect post_conversion(lead, 3000.0, "1/min", "Hz").json_at("value") == "50"
   })
 }
 
 test "a wrong dimension or a temperature mixup is reported before an angle" with scenarios {
   with_server(() => {
     lead = open_tunnel()
-    expect verdict(convert(lead, 1.0, "deg", "m")) == "wrong_dimension: m"
-    expect verdict(convert(lead, 1.0, "K*rad", "degC")) == "temperature_mixup: degC"
+    expect verdict(post_conversion(lead, 1.0, "deg", "m")) == "wrong_dimension: m"
+    expect verdict(post_conversion(lead, 1.0, "K*rad", "degC")) == "temperature_mixup: degC"
     expect verdict(enter_run(lead, "north", "a", "omega=1 m")) == "wrong_dimension: m"
     expect verdict(enter_run(lead, "north", "a", "air=1 K*rad")) == "temperature_mixup: K*rad"
   })
@@ -56,10 +46,10 @@ test "hertz aren't taken for radians a second, nor a lead's rpm for hertz" with 
     expect verdict(refused) == "angle_mixup: Hz" and refused.text_at("field") == "readings.omega"
     expect lead.get("/facilities/north/runs").int_at("runs.size") == 1
 
-    expect verdict(convert(lead, 3000.0, "rpm", "Hz")) == "angle_mixup: Hz"
+    expect verdict(post_conversion(lead, 3000.0, "rpm", "Hz")) == "angle_mixup: Hz"
     kill()
     start([])
-    expect verdict(convert(lead, 3000.0, "rpm", "Hz")) == "angle_mixup: Hz"
+    expect verdict(post_conversion(lead, 3000.0, "rpm", "Hz")) == "angle_mixup: Hz"
   })
 }
 
@@ -89,7 +79,7 @@ test "of the standard units, only rad and deg have an angle" with scenarios {
       unit = if name is "degC" | "degF" { "delta_{name}" } else { name }
       in_si = standard_units.all[name].measure.si_unit_text()
       left = if name is "rad" | "deg" { "rad" } else { "1" }
-      expect verdict(convert(lead, 1.0, "{unit}/({in_si})", left)) == "accepted"
+      expect verdict(post_conversion(lead, 1.0, "{unit}/({in_si})", left)) == "accepted"
     }
   })
 }
@@ -137,7 +127,7 @@ test "a reading or a conversion is accepted just if it neither gains nor loses a
     for other in units {
       is_alike = other.angle == last.angle
       expected = if is_alike { "accepted" } else { "angle_mixup: {other.text}" }
-      expect verdict(convert(lead, 1.0, last.text, other.text)) == expected
+      expect verdict(post_conversion(lead, 1.0, last.text, other.text)) == expected
       expect verdict(enter_run(lead, "north", "a", "omega=1 deg/s, x=1 {other.text}")) == expected
     }
   })
@@ -146,10 +136,10 @@ test "a reading or a conversion is accepted just if it neither gains nor loses a
 test "a power of angle is never rounded" with scenarios {
   with_server(() => {
     (lead, huge) = (open_tunnel(), "(rad^100000)^100000")
-    expect verdict(convert(lead, 1.0, "rad^(1/3)", "rad^0.333333333"))
+    expect verdict(post_conversion(lead, 1.0, "rad^(1/3)", "rad^0.333333333"))
       == "angle_mixup: rad^0.333333333"
     define_unit(lead, "huge", 1.0, huge)
-    expect verdict(convert(lead, 1.0, "huge", "huge*rad")) == "exponent_too_large: huge*rad"
+    expect verdict(post_conversion(lead, 1.0, "huge", "huge*rad")) == "exponent_too_large: huge*rad"
     expect post_formula(lead, "x", "2 [huge]", huge).status() == 201
   })
 }

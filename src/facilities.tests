@@ -1,6 +1,5 @@
-import json
 import server/scenarios { anonymous, as_user, kill, start }
-import ./scenes { hire, log_in, open_facility, sign_up, with_server }
+import ./scenes { hire, log_in, open_facility, post_login, sign_up, with_server }
 
 test "only an administrator adds a facility, and it survives a crash" with scenarios {
   with_server(() => {
@@ -46,6 +45,15 @@ test "reading takes a role, and ends with it" with scenarios {
   })
 }
 
+test "joining and logging in take a form, as well as JSON" with scenarios {
+  with_server(() => {
+    for path in ["/join", "/login"] {
+      reply = anonymous().post(path, "name=ann&password=ann+password", :form)
+      expect as_user("ann").with_login(reply).post("/logout", "").status() == 204
+    }
+  })
+}
+
 test "nobody joins under an email address, which no lead could appoint" with scenarios {
   with_server(() => {
     login = `{"name":"ann@lab.org","password":"a long password"}`
@@ -67,8 +75,7 @@ test "whoever can join can be appointed and dismissed" (ending: Ending) with sce
     lead = open_facility("north")
     for mark in marks {
       for name in ["{mark}{ending}", "ann{mark}lab{ending}"] {
-        login = json.object().put("name", name).put("password", "a long password").finish()
-        joined = anonymous().post("/join", login)
+        joined = post_login("/join", name, "a long password")
         if joined.status() == 400 and joined.text_at("error") == "bad_name" { continue }
 
         person = as_user(name).with_login(joined)

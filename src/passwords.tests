@@ -1,33 +1,20 @@
 import tasks
 import server/scenarios { power_loss, Reply, TestClient, anonymous, as_user, kill, start }
-import ./scenes { define_fields, enter_run, log_in, open_facility, with_server }
+import ./scenes {
+  appoint, define_fields, enter_run, log_in, open_facility, post_login, sign_up, with_server,
+}
 
 const first = "first secret phrase"
 const blue = "blue kettle on the hill"
 const green = "green ladder in the rain"
 
-fn enter(path: Str, name: Str, password: Str) -> Reply {
-  anonymous().post(path, json.object().put("name", name).put("password", password).finish())
-}
-
-fn join(name: Str) -> TestClient { as_user(name).with_login(enter("/join", name, first)) }
-
-fn new_session(name: Str, password: Str) -> TestClient {
-  as_user(name).with_login(enter("/login", name, password))
-}
-
-fn login_status(name: Str, password: Str) -> Int { enter("/login", name, password).status() }
+fn login_status(name: Str, password: Str) -> Int { post_login("/login", name, password).status() }
 
 // This is 401 once the session has ended, and 403 for someone with no role.
 fn session_status(client: TestClient) -> Int { client.get("/facilities").status() }
 
 fn is_refused(reply: Reply, status: Int, code: Str) -> Bool {
   reply.status() == status and reply.text_at("error") == code
-}
-
-fn appoint(boss: TestClient, facility: Str, name: Str, role: Str) {
-  path = "/facilities/{facility}/people/{name.percent_encode()}"
-  expect boss.put(path, json.object().put("role", role).finish()).status() == 200
 }
 
 data People {
@@ -45,11 +32,11 @@ fn with_people(scene: fn(People)) {
     admin = log_in("admin")
     people = People {
       admin,
-      nora: join("nora"),
-      tom: join("tom"),
-      rita: join("rita"),
-      sam: join("sam"),
-      pat: join("pat"),
+      nora: sign_up("nora", first),
+      tom: sign_up("tom", first),
+      rita: sign_up("rita", first),
+      sam: sign_up("sam", first),
+      pat: sign_up("pat", first),
     }
 
     for body in [`{"name":"north"}`, `{"name":"south"}`] {
@@ -93,7 +80,7 @@ fn without_token(login: Reply) -> Text { login.body.replace(login.text_at("token
 test "changing my password replies as logging in does, and ends just my earlier sessions"
     with scenarios {
   with_people((People { nora, tom, .. }) => {
-    login = enter("/login", "tom", first)
+    login = post_login("/login", "tom", first)
     changed = change(tom, first, green)
     expect without_token(changed) == without_token(login)
 
@@ -144,10 +131,10 @@ test "a new password has to pass the same check as at joining" with scenarios {
   ((name, password, is_good), route) = (each(tried_passwords), each(Route.all))
   with_server(() => {
     reply = match route {
-      :joining => enter("/join", name, password)
-      :own => change(join(name), first, password)
+      :joining => post_login("/join", name, password)
+      :own => change(sign_up(name, first), first, password)
       :set_by_lead => {
-        (lead, _) = (open_facility("north"), join(name))
+        (lead, _) = (open_facility("north"), sign_up(name, first))
         appoint(lead, "north", name, "technician")
         set(lead, name, password)
       }
@@ -161,7 +148,7 @@ test "a new password has to pass the same check as at joining" with scenarios {
 
 test "a lead sets a technician's password, which ends just that person's sessions" with scenarios {
   with_people((People { nora, tom, rita, .. }) => {
-    tom_again = new_session("tom", first)
+    tom_again = log_in("tom", first)
     expect set(nora, "tom", blue).status() == 204
     if each(false, true) {
       kill()
@@ -172,7 +159,7 @@ test "a lead sets a technician's password, which ends just that person's session
     expect login_status("tom", first) == 401
     expect session_status(nora) == 200 and session_status(rita) == 200
 
-    back = new_session("tom", blue)
+    back = log_in("tom", blue)
     expect back.get("/facilities/north/people").contains(`{"name":"tom","role":"technician"}`)
     define_fields(nora, "north", [("speed", "m/s")])
     expect enter_run(back, "north", "a", "speed=1 m/s").status() == 201
@@ -183,7 +170,7 @@ test "an administrator with no role sets a lead's password" with scenarios {
   with_people((People { admin, nora, .. }) => {
     expect set(admin, "nora", blue).status() == 204
     expect session_status(nora) == 401
-    define_fields(new_session("nora", blue), "north", [("speed", "m/s")])
+    define_fields(log_in("nora", blue), "north", [("speed", "m/s")])
   })
 }
 
@@ -237,7 +224,7 @@ test "only one of the facility's people gets a new password, and only a good one
 test "someone whose password was set for them chooses their own" with scenarios {
   with_people((People { nora, .. }) => {
     expect set(nora, "tom", blue).status() == 204
-    tom = new_session("tom", blue)
+    tom = log_in("tom", blue)
     changed = change(tom, blue, green)
     expect changed.status() == 200 and session_status(as_user("tom").with_login(changed)) == 200
     expect session_status(tom) == 401
@@ -322,7 +309,11 @@ test "someone who has the old password can't stay in by using it as it's being r
     (reset, thief) = simulate(only: [], () => {
       tasks.all(
         () => set(nora, "tom", blue),
-        () => if is_logging_in { enter("/login", "tom", first) } else { change(tom, first, green) },
+        () => if is_logging_in {
+          post_login("/login", "tom", first)
+        } else {
+          change(tom, first, green)
+        },
       )
     })
 
@@ -338,7 +329,7 @@ test "someone who has the old password can't stay in by using it as it's being r
 test "of two changes from the same old password, just one is made" with scenarios {
   set_time_limit(120s)
   with_people((People { tom, .. }) => {
-    (sessions, passwords) = ([tom, new_session("tom", first)], [blue, green])
+    (sessions, passwords) = ([tom, log_in("tom", first)], [blue, green])
     replies =
       simulate(only: [], () => tasks.map_index(2, i => change(sessions[i], first, passwords[i])))
     expect replies.count(reply => reply.status() == 200) == 1

@@ -7,19 +7,30 @@ pub fn with_server(scene: fn()) {
   scenarios.run(main.main, settings: ["ADMIN_NAME=admin", "ADMIN_PASSWORD=admin password"], scene)
 }
 
-fn enter(path: Str, name: Str) -> TestClient {
-  as_user(name).with_login(anonymous().post(path, "name={name}&password={name}+password", :form))
+// `path` is /join or /login.
+pub fn post_login(path: Str, name: Str, password: Str) -> Reply {
+  anonymous().post(path, json.object().put("name", name).put("password", password).finish())
 }
 
-pub fn sign_up(name: Str) -> TestClient { enter("/join", name) }
-pub fn log_in(name: Str) -> TestClient { enter("/login", name) }
+// Ann's password is "ann password" unless another is given, here and in `log_in`.
+pub fn sign_up(name: Str, password: Text? = none) -> TestClient {
+  as_user(name).with_login(post_login("/join", name, password else "{name} password"))
+}
+
+pub fn log_in(name: Str, password: Text? = none) -> TestClient {
+  as_user(name).with_login(post_login("/login", name, password else "{name} password"))
+}
+
+pub fn appoint(boss: TestClient, facility: Str, name: Str, role: Str) {
+  path = "/facilities/{facility}/people/{name.percent_encode()}"
+  expect boss.put(path, json.object().put("role", role).finish()).status() == 200
+}
 
 // Signs up a new person, and has `boss` give them a role at a facility.
 pub fn hire(boss: TestClient, facility: Str, role: Str) -> TestClient {
   name = "{facility}_{role}"
   person = sign_up(name)
-  body = json.object().put("role", role).finish()
-  expect boss.put("/facilities/{facility}/people/{name}", body).status() == 200
+  appoint(boss, facility, name, role)
   person
 }
 
@@ -28,6 +39,18 @@ pub fn open_facility(name: Str) -> TestClient {
   admin = log_in("admin")
   expect admin.post("/facilities", json.object().put("name", name).finish()).status() == 201
   hire(admin, name, "lead")
+}
+
+pub fn define_unit(lead: TestClient, name: Str, factor: F64, base: Str) {
+  body = json.object().put("name", name).put("factor", factor).put("base", base).finish()
+  expect lead.post("/facilities/north/units", body).status() == 201
+}
+
+pub fn post_conversion(client: TestClient, value: F64, from: Str, to: Str) -> Reply {
+  client.post(
+    "/convert",
+    json.object().put("value", value).put("from", from).put("to", to).finish(),
+  )
 }
 
 // Takes each field's name and unit.

@@ -1,11 +1,7 @@
-import server/scenarios { Reply, TestClient }
-import ./scenes { hire, open_facility, with_server }
+import server/scenarios
+import ./scenes { hire, open_facility, post_conversion, with_server }
 
 const path = "/facilities/north/units"
-
-fn ask(client: TestClient, value: F64, from: Source, to: Source) -> Reply {
-  client.post("/convert", json.encode(Conversion { value, from, to }))
-}
 
 test "a lead defines a unit, and every facility can use it" with scenarios {
   with_server(() => {
@@ -15,7 +11,7 @@ test "a lead defines a unit, and every facility can use it" with scenarios {
     expect south.post(path, knot).status() == 403
     expect north.post(path, knot).text_at("dimension.time") == "-1"
     expect south.post("/facilities/south/units", knot).status() == 409
-    expect ask(south, 100.0, "kt*min", "km").json_at("value") == "3.08666666667"
+    expect post_conversion(south, 100.0, "kt*min", "km").json_at("value") == "3.08666666667"
     expect south.get("/units").text_at("units.0.facility") == "north"
   })
 }
@@ -26,10 +22,10 @@ test "a new temperature scale comes with a unit for differences" with scenarios 
     romer =
       `{"name":"degRo","factor":1.9047619047619047,"offset":-14.285714285714286,"base":"degC"}`
     expect lead.post(path, romer).text_at("kind") == "temperature"
-    expect ask(lead, 60.0, "degRo", "degF").json_at("value") == "212"
-    expect ask(lead, 21.0, "delta_degRo", "delta_K").json_at("value") == "40"
+    expect post_conversion(lead, 60.0, "degRo", "degF").json_at("value") == "212"
+    expect post_conversion(lead, 21.0, "delta_degRo", "delta_K").json_at("value") == "40"
 
-    refused = ask(lead, 21.0, "delta_degRo", "K")
+    refused = post_conversion(lead, 21.0, "delta_degRo", "K")
     expect refused.status() == 422
     expect refused.body
       == json.object()
