@@ -145,6 +145,6 @@ test "a scale that cancels changes nothing, however large or small it is" (tens:
   expect_same_at(each("10^{tens}", "exp({tens})"), share: 1e-14 * (1.0 + F64(tens.abs())))
 }
 
-test "that holds on each side of the ends of a float's range" {
+test "a scale that cancels changes nothing on either side of the ends of a float's range" {
   expect_same_at("2^{each("", "-")}{each(1015..1080)}", share: 1e-12)
 }

@@ -32,15 +32,14 @@ fn sample_catalog() -> Catalog {
 }
 
 fn readings(sample: Catalog) -> Map<Text, run.Reading> {
-  entered: List<(Text, F64, Source)> = [
+  samples.run_with(sample, [
     ("air", 68.0, "degF"),
     ("rise", 4.0, "delta_degRe"),
     ("coolant", 8.0, "degRe"),
     ("chord", 2.0, "ft"),
     ("gust", 36.0, "kt"),
     ("drag", 3.0, "kN"),
-  ]
-  Map.of(entered, ((name, value, unit)) => (name, run.reading(sample, name, value, unit)))
+  ]).readings
 }
 
 // How tightly a text holds together, from least to most.

@@ -4,12 +4,11 @@ import ./syntax { Source }
 import ./unit
 
 fn readings() -> Map<Text, Reading> {
-  sample = samples.aerodynamics()
-  Map.of_pairs([
-    ("chord", run.reading(sample, "chord", 200.0, "cm")),
-    ("angle", run.reading(sample, "angle", 30.0, "deg")),
-    ("air", run.reading(sample, "air", 68.0, "degF")),
-  ])
+  samples.run_with(samples.aerodynamics(), [
+    ("chord", 200.0, "cm"),
+    ("angle", 30.0, "deg"),
+    ("air", 68.0, "degF"),
+  ]).readings
 }
 
 fn compiled(source: Source) -> Program { samples.compile(samples.aerodynamics(), source) }

@@ -1,4 +1,4 @@
-import ./samples
+import ./samples { Scale }
 
 fn deviation_of(value: F64, wanted: F64, tolerance: Tolerance = 0.0) -> F64 {
   deviation(estimate.of_constant(value), estimate.of_constant(wanted), tolerance)
@@ -18,14 +18,10 @@ type Percent = Int where 0 <= it <= 300
 data Drawn { is_own: Bool, chord: Centimeters?, in_mm: Bool }
 
 fn Drawn.to_run(self, catalog: Catalog) -> Run {
-  var readings = Map<Text, run.Reading>()
-  if @chord is some(length) {
-    (value, unit) = if @in_mm { (length * 10, "mm") } else { (length, "cm") }
-    readings["chord"] = run.reading(catalog, "chord", F64(value), unit)
-  }
-
   facility = if @is_own { "north" } else { "south" }
-  Run { facility, label: "a", entered_by: "ann", entered_at: Moment.epoch(), readings }
+  length = @chord else return samples.run_with(catalog, [], facility)
+  (value, unit) = if @in_mm { (length * 10, "mm") } else { (length, "cm") }
+  samples.run_with(catalog, [("chord", F64(value), Source(unit))], facility)
 }
 
 test "a search agrees with exact arithmetic" (
@@ -54,10 +50,6 @@ test "a search agrees with exact arithmetic" (
   expect found.not_comparable == drawn.count(it => not it.is_own and it.chord is none)
 }
 
-// A drawn number n is `n * size - zero` millionths of each of these, so it's a short decimal in
-// all.
-data Scale { name: Source, size: Int, zero: Int = 0 }
-
 // `group` is in proportion to `high` minus `low`, which are fields.
 data Difference { group: Source, high: Text, low: Text, units: List<Scale> }
 
@@ -66,23 +58,19 @@ const differences = [
     group: "(pressure - stream) / 10 [Pa]",
     high: "pressure",
     low: "stream",
-    units: [Scale { name: "psi", size: 1 }, Scale { name: "lbf/ft^2", size: 144 }],
+    units: samples.pressure_scales,
   },
   Difference {
     group: "(wall - air) / -3 [delta_K]",
     high: "wall",
     low: "air",
-    units: [
-      Scale { name: "K", size: 5 },
-      Scale { name: "degC", size: 5, zero: 273_150_000 },
-      Scale { name: "degF", size: 9, zero: 459_670_000 },
-    ],
+    units: samples.temperature_scales,
   },
 ]
 
 fn Difference.run(self, sample: Catalog, facility: Str, scale: Scale, low: Int, gap: Int) -> Run {
-  (above, below) = (F64((low + gap) * scale.size - scale.zero), F64(low * scale.size - scale.zero))
-  entered = [(@high[..], above / 1e6, scale.name), (@low[..], below / 1e6, scale.name)]
+  (above, below) = (scale.value(low + gap, 1_000_000), scale.value(low, 1_000_000))
+  entered = [(@high[..], above, scale.name), (@low[..], below, scale.name)]
   samples.run_with(sample, entered, facility)
 }
 
@@ -121,7 +109,7 @@ test "a search's reference and edges are exact for a small difference, whatever 
   expect_exact_edges(low, wanted, allowed - 1)
 }
 
-test "that holds for the smallest differences, of the largest readings and when it's very cold" {
+test "a search's edges are exact for the smallest differences of very large or cold readings" {
   expect_exact_edges(each(2_000, 14_696_000, 999_999_999), each(1, 7, 1_000), each(0, 1, 50))
 }
 

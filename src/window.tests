@@ -1,5 +1,5 @@
 import ./refusals { outcome }
-import ./samples
+import ./samples { Scale }
 import ./syntax { Source }
 
 fn window_of(expression: Source, declared: Source, target: F64, width: Width) -> Window {
@@ -55,46 +55,29 @@ test "a run that's further from the target than a float can hold is outside" {
     == F64.infinity()
 }
 
-// A drawn number n is `n * size - zero` billionths of each of these, so it's a short decimal in
-// all.
-data Scale { name: Source, size: Int, zero: Int = 0 }
-data Scales { field: Text, units: List<Scale> }
+const billion = 1_000_000_000
 
-const scales = [
-  Scales {
-    field: "air",
-    units: [
-      Scale { name: "K", size: 5 },
-      Scale { name: "degC", size: 5, zero: 273_150_000_000 },
-      Scale { name: "degF", size: 9, zero: 459_670_000_000 },
-      Scale { name: "degRe", size: 4, zero: 218_520_000_000 },
-    ],
-  },
-  Scales {
-    field: "pressure",
-    units: [Scale { name: "psi", size: 1 }, Scale { name: "lbf/ft^2", size: 144 }],
-  },
-  Scales {
-    field: "gust",
-    units: [Scale { name: "kt", size: 250 }, Scale { name: "km/h", size: 463 }],
-  },
+const scales: List<(Text, List<Scale>)> = [
+  ("air", samples.temperature_scales),
+  ("pressure", samples.pressure_scales),
+  ("gust", samples.speed_scales),
 ]
-
-fn Scale.value(self, drawn: Int) -> F64 { F64(drawn * @size - @zero) / 1e9 }
 
 type Middle = Int where 2_000 <= it <= 1_000_000_000_000
 type Narrow = Int where 1 <= it <= 1_000
 
 fn expect_exact_edges(middle: Middle, within: Narrow) {
   sample = samples.aerodynamics()
-  for it in scales {
-    for asked in it.units {
-      checked = column.check(sample, it.field, asked.name)
-      target = given_target(checked, asked.value(middle))
+  for (field, units) in scales {
+    for asked in units {
+      checked = column.check(sample, field, asked.name)
+      target = given_target(checked, asked.value(middle, billion))
       made = around(checked, target, :within(F64(within * asked.size) / 1e9))
-      for entered in it.units {
+      for entered in units {
         for gap in [-within - 1, -within, 0, within, within + 1] {
-          run = samples.run_with(sample, [(it.field, entered.value(middle + gap), entered.name)])
+          run = samples.run_with(sample, [
+            (field, entered.value(middle + gap, billion), entered.name),
+          ])
           distance = made.distance(run) else panic("it has the field")
           expect (distance == 0.0, distance == 1.0, distance > 1.0)
             == (gap == 0, gap.abs() == within, gap.abs() > within)
@@ -111,6 +94,6 @@ test "a narrow window's middle and edges are exact, whatever the units" (
   expect_exact_edges(middle, within)
 }
 
-test "that holds for the narrowest windows, at room temperature and when it's very cold" {
+test "the narrowest windows have an exact middle and edges, at room temperature and when it's very cold" {
   expect_exact_edges(each(58_630_000_001, 840_000_007, 999_999_999_999), each(1, 7, 1_000))
 }

@@ -58,7 +58,7 @@ fn temperature(rankine: Int, is_other: Bool) -> Entry {
 
 fn Drawn.readings(self, sample: Catalog) -> Map<Text, Reading> {
   (sum, picks) = (@first + @second + @miss, List.filled_by(5, bit => (@units >> bit) & 1 == 1))
-  entered: List<(Text, Entry)> = [
+  entered: List<(Str, Entry)> = [
     ("total", pressure(sum, picks[0])),
     ("still", pressure(@first, picks[1])),
     ("dynamic", pressure(@second, picks[2])),
@@ -68,9 +68,8 @@ fn Drawn.readings(self, sample: Catalog) -> Map<Text, Reading> {
     ("angle", Entry { thousandths: @turns * 180_000 + @miss, unit: "deg" }),
   ]
 
-  Map.of(entered, ((name, it)) => {
-    (name, run.reading(sample, name, F64(it.thousandths) / 1000.0, it.unit))
-  })
+  values = entered.map(((name, it)) => (name, F64(it.thousandths) / 1000.0, it.unit))
+  samples.run_with(sample, values).readings
 }
 
 fn value_of(sample: Catalog, source: Source, readings: Map<Text, Reading>) -> F64? {
@@ -98,7 +97,7 @@ test "a formula is 0, or has no value, just where exact arithmetic says so" (dra
   expect_exact(drawn)
 }
 
-test "that holds if a term is lost in a larger one's noise, or a temperature is very cold" {
+test "a formula is 0 just where it should be, if a term is lost in noise or it's very cold" {
   same = Drawn { first: 9_958_480, second: 2, miss: each(-1, 0, 1), turns: 0, units: 0 }
   expect_exact(same)
   expect_exact(Drawn { ..same, first: each(2..20), units: 0b1_0000 })
