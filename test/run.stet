@@ -1,30 +1,19 @@
 // Sends the built server its largest requests, and checks that a run is really on the disk.
-// PROGRAM is the server's path, and PORT and URL say where it listens.
 import exec
 import json { Json }
 import settings
 import web
+import ./built_server
 
 data Value is Json { value: F64, unit: Text }
 data Column is Json { expression: Text, unit: Text }
 data Condition is Json { expression: Text, unit: Text, within: F64 }
 
 fn start() -> exec.Child {
-  program = settings.program("PROGRAM") else panic("PROGRAM isn't set")
-  admin: List<exec.EnvVar> = [
+  built_server.start([
     exec.EnvVar { name: "ADMIN_NAME", value: "admin" },
     exec.EnvVar { name: "ADMIN_PASSWORD", value: "a long password" },
-  ]
-  options = exec.Start {
-    output: :pipe,
-    error: :inherit,
-    overrides: exec.any_environment(),
-    settings: admin,
-  }
-
-  :started(server) = exec.start(program, options) else panic("the server didn't start")
-  if Exec.stream(server, :output)?.next() is none { panic("the server didn't start") }
-  server
+  ])
 }
 
 fn post(api: web.Client, path: Url, body: Str) -> json.Tree { api.post_json<json.Tree>(path, body) }
@@ -36,10 +25,7 @@ fn put(api: web.Client, path: Url, body: Str) {
 fn field_name(i: Int) -> Text { "f{i.zero_pad(63)}" }
 
 fn main() {
-  url = settings.url("URL") else panic("URL isn't set")
-  var api = web.Client { site: web.site(url) }, server = start()
-  token = post(api, "/login", `{"name":"admin","password":"a long password"}`).at("token").text()
-  api.auth = web.bearer_from_secret(copy token, url)
+  var server = start(), api = built_server.log_in("a long password")
   for facility in ["north", "south"] {
     _ = post(api, "/facilities", json.object().put("name", facility).finish())
     put(api, "/facilities/{facility}/people/admin", `{"role":"lead"}`)
@@ -78,6 +64,7 @@ fn main() {
   put(api, "/facilities/north/people/tom", `{"role":"technician"}`)
   put(api, "/facilities/north/people/tom/password", json.object().put("password", longest).finish())
   own = json.object().put("old_password", "a long password").put("password", longest)
+  url = settings.url("URL") else panic("URL isn't set")
   api.auth =
     web.bearer_from_secret(copy post(api, "/password", own.finish()).at("token").text(), url)
 
@@ -110,5 +97,5 @@ fn main() {
   matched = post(api, "/match", asked.finish()).at("matches").item(0)
   if matched.at("shown").item(31).float() != 12.0 { panic("the other run wasn't shown") }
 
-  if exec.stop(server, :term, 10s) is not :exited(0) { panic("the server didn't stop cleanly") }
+  built_server.stop(server)
 }

@@ -4,8 +4,8 @@ import error
 import exec
 import io
 import json
-import settings
 import web
+import ./built_server
 
 // This has the fields of `open_tunnel` in src/scenes.tests, the unit rpm, and these formulas:
 //   spread = sqrt(rise^2 + drift^2), in degC
@@ -28,23 +28,9 @@ fn with_data(
 ) {
   io.make_folders("{folder}")
   for (name, bytes) in files { io.save("{folder}/{name}", bytes) }
-  program = settings.program("PROGRAM") else panic("PROGRAM isn't set")
-  options = exec.Start {
-    output: :pipe,
-    error: :inherit,
-    overrides: exec.any_environment(),
-    settings: [exec.EnvVar { name: "DATA", value: "{folder}" }],
-  }
-
-  :started(server) = exec.start(program, options) else panic("the server didn't start")
-  if Exec.stream(server, :output)?.next() is none { panic("the server didn't start") }
-
-  url = settings.url("URL") else panic("URL isn't set")
-  var api = web.Client { site: web.site(url) }
-  login = api.post_json<json.Tree>("/login", `{"name":"admin","password":"admin password"}`)
-  api.auth = web.bearer_from_secret(copy login.at("token").text(), url)
-  checks(api)
-  if exec.stop(server, :term, 10s) is not :exited(0) { panic("the server didn't stop cleanly") }
+  server = built_server.start([exec.EnvVar { name: "DATA", value: "{folder}" }])
+  checks(built_server.log_in("admin password"))
+  built_server.stop(server)
 }
 
 // Adds something at the facility, and returns "accepted" or else the code that it's refused with.
