@@ -1,8 +1,8 @@
 // Tests that no reading or conversion gains or loses an angle.
 import server/scenarios { Reply, kill, start }
 import ./scenes {
-  define_fields, define_unit, enter_run, open_tunnel, post_conversion, post_formula, value_in,
-  with_server,
+  define_fields, define_unit, enter_run, found_in, open_facility, open_tunnel, post_conversion,
+  post_formula, refusal_in, value_in, with_server,
 }
 import ./standard_units
 
@@ -50,6 +50,30 @@ test "hertz aren't taken for radians a second, nor a lead's rpm for hertz" with 
     kill()
     start([])
     expect verdict(post_conversion(lead, 3000.0, "rpm", "Hz")) == "angle_mixup: Hz"
+  })
+}
+
+test "conversions, runs and matches check angles alike, and after all else" with scenarios {
+  with_server(() => {
+    lead = open_facility("north")
+    define_unit(lead, "turn", 360.0, "deg")
+    define_unit(lead, "rpm", 1.0, "turn/min")
+    define_fields(lead, "north", [("spin", "rpm"), ("chord", "m")])
+    in_turns = `{"conditions":[{"expression":"spin","unit":"turn/s","target":1,"within":0.1}]}`
+    expect post_conversion(lead, 60.0, "rpm", "rad/s").json_at("value") == "6.28318530718"
+    expect value_in(enter_run(lead, "north", "a", "spin=360 deg/s"), "spin") == "60 rpm"
+    expect found_in(lead.post("/match", in_turns)) == "a at 0"
+
+    in_hertz = in_turns.replace("turn/s", "Hz")
+    expect verdict(post_conversion(lead, 60.0, "rpm", "Hz")) == "angle_mixup: Hz"
+    expect refusal_in(enter_run(lead, "north", "b", "spin=360 Hz"))
+      == "422 angle_mixup in readings.spin"
+    expect refusal_in(lead.post("/match", in_hertz)) == "422 angle_mixup in conditions[0]"
+
+    expect refusal_in(enter_run(lead, "north", "b", "spin=360 Hz, chord=1 s"))
+      == "422 wrong_dimension in readings.chord"
+    with_lift = in_hertz.replace("]}", `],"show":[{"expression":"lift"}]}`)
+    expect refusal_in(lead.post("/match", with_lift)) == "422 unknown_name in show[0]"
   })
 }
 

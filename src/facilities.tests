@@ -64,6 +64,19 @@ test "nobody joins under an email address, which no lead could appoint" with sce
   })
 }
 
+test "a name counts as an email address if it has an @ and doesn't begin with one" with scenarios {
+  with_server(() => {
+    for name in ["@x", "@x@y", "@@b"] {
+      expect post_login("/join", name, "a long password").status() == 200
+    }
+
+    for name in ["x@y", "a@", "a@b@c"] {
+      refused = post_login("/join", name, "a long password")
+      expect refused.status() == 400 and refused.text_at("error") == "bad_name"
+    }
+  })
+}
+
 const marks: List<Text> = [
   "@", ".", "/", "\\", " ", "%41", "?", "#", "+", ";", ":", "*", "'", "É", "ß", "İ", "日",
 ]

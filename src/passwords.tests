@@ -174,6 +174,15 @@ test "an administrator with no role sets a lead's password" with scenarios {
   })
 }
 
+test "an administrator who is also a lead sets a password as an administrator" with scenarios {
+  with_people((People { admin, sam, .. }) => {
+    appoint(admin, "north", "admin", "lead")
+    appoint(admin, "north", "sam", "researcher")
+    expect set(admin, "sam", blue).status() == 204
+    expect session_status(sam) == 401
+  })
+}
+
 test "anyone else is refused, whatever name or password they give" with scenarios {
   with_people((People { nora, tom, rita, sam, pat, .. }) => {
     usual = pat.get("/facilities")

@@ -119,6 +119,27 @@ fn check_refused_rows(api: web.Client) {
   check("{ended.status}", "401")
 }
 
+// The saved formulas keep their old values in a run, and have new ones as a match's columns.
+fn check_saved_values(api: web.Client) {
+  check(shown(api, only_run(api, "north"), "heating"), "0.0341122292342 1")
+  cold = api.get_json<json.Tree>("/runs/{only_run(api, "south")}")
+  check(json.encode(cold.at("undefined").tree()), `["gap","heating"]`)
+
+  asked = `{"conditions":[{"expression":"wall","target":10,"within":1}],"show":[#]}`
+  both = asked.replace("#", `{"expression":"heating"},{"expression":"gap","unit":"delta_degF"}`)
+  check(found(api, "/match", both, "distance"), "cold at 0")
+  columns = api.post_json<json.Tree>("/match", both).at("matches").item(0).at("shown").tree()
+  check(json.encode(columns), "[-0.0341122292342,-18]")
+
+  request = web.Request { method: "POST", body: :json(asked.replace("#", `{"expression":"gap"}`)) }
+  :response(reply) = api.send("/match", request) else panic("there was no reply")
+  refusal = json.parse(reply.body)
+  check(
+    "{reply.status} {refusal.at("error").text()} in {refusal.at("field").text()}",
+    "422 temperature_mixup in show[0]",
+  )
+}
+
 fn check_negative_difference(api: web.Client) {
   (warm, cold) = (only_run(api, "north"), only_run(api, "south"))
   window = `{"conditions":[{"expression":"gap","unit":"delta_K","target":-10,"within":1}]}`
@@ -147,4 +168,5 @@ fn check_negative_difference(api: web.Client) {
 fn main() {
   with_data("refused_rows", earlier_data, check_refused_rows)
   with_data("negative_difference", earlier_difference, check_negative_difference)
+  with_data("saved_values", earlier_difference, check_saved_values)
 }
