@@ -10,13 +10,14 @@ import server/members
 import server/saved_state
 import ./access
 import ./accounts
-import ./comparisons
 import ./facilities
-import ./matches
+import ./groups_route
+import ./match_route
 import ./passwords
 import ./quantities
 import ./refusal
 import ./runs
+import ./search_route
 import ./state { admin_role, database }
 import ./units
 
@@ -30,8 +31,9 @@ fn add_routes(edit router: http.Router<Text>) {
   units.add_routes(edit router)
   quantities.add_routes(edit router)
   runs.add_routes(edit router)
-  comparisons.add_routes(edit router)
-  matches.add_routes(edit router)
+  groups_route.add_routes(edit router)
+  search_route.add_routes(edit router)
+  match_route.add_routes(edit router)
   router.health("/healthz", () => true)
 }
 

@@ -85,6 +85,19 @@ pub fn post_formula(lead: TestClient, name: Str, expression: Str, unit: Str? = n
   lead.post("/facilities/north/formulas", body.finish())
 }
 
+// Opens the facility "north" with the fields of a Reynolds number, and air, and returns its lead.
+pub fn open_with_flow_fields() -> TestClient {
+  lead = open_facility("north")
+  define_fields(lead, "north", [
+    ("density", "kg/m^3"),
+    ("speed", "m/s"),
+    ("chord", "m"),
+    ("viscosity", "Pa*s"),
+    ("air", "K"),
+  ])
+  lead
+}
+
 // Opens the facility "north" with fields for temperatures and rotation, and returns its lead.
 pub fn open_tunnel() -> TestClient {
   lead = open_facility("north")

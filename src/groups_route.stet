@@ -1,5 +1,5 @@
-// The routes for comparing runs. They save nothing, and use POST only to take a body.
-import error
+// The route that suggests unitless combinations. It saves nothing, and uses POST only to take a
+// body.
 import json { Json }
 import server/http { Request, SignedIn }
 import server/verbs { Verbs }
@@ -9,18 +9,9 @@ import ./dimension { Dimension }
 import ./fraction
 import ./groups { Powers }
 import ./names { Name }
-import ./paging { PageSize }
-import ./program
 import ./refusal
-import ./run { Run }
-import ./search { Target, Tolerance }
-import ./syntax { Source }
-import ./unit
 
-pub fn add_routes(edit router: http.Router<Text>) {
-  router.read("POST /groups", suggest)
-  router.read("POST /search", find_similar)
-}
+pub fn add_routes(edit router: http.Router<Text>) { router.read("POST /groups", suggest) }
 
 type Chosen = List<Name>
   where 1 <= it.size <= 32 and every i in 0..it.size {
@@ -113,66 +104,4 @@ fn suggestions(fields: Chosen, dimensions: [Dimension]) -> Suggestions {
 fn suggest(caller: SignedIn<Text>, request: Request, wanted: GroupsWanted) -> Suggestions {
   dimensions = access.read(caller, request, state => dimensions_of(state.catalog, wanted.fields))
   suggestions(wanted.fields, dimensions)
-}
-
-type Expressions = List<Source> where 1 <= it.size <= 32, "must have 1 to 32 expressions"
-
-data Search is Json {
-  run: Text,
-  groups: Expressions,
-  tolerance: Tolerance = 0.05,
-  skip: Size = 0,
-  limit: PageSize = 50,
-}
-
-// `values` here, and `reference` below, are in the order of the search's groups.
-data MatchJson is Json { id: Text, facility: Text, label: Text, values: List<F64>, deviation: F64 }
-
-data Results is Json {
-  reference: List<F64>,
-  total: Int,
-  not_comparable: Int,
-  matches: List<MatchJson>,
-}
-
-fn values_in(compared: Run, targets: [Target]) -> List<F64> {
-  targets.map(target => {
-    value = target.program.value(compared.readings) else panic("the run was compared")
-    unit.shown(value) else panic("a program's value is finite")
-  })
-}
-
-fn find_similar(caller: SignedIn<Text>, request: Request, asked: Search) -> Results {
-  access.read(caller, request, state => {
-    reference = error.found(state.runs.get(asked.run))
-    var targets = List<Target>()
-    for i, group in asked.groups {
-      target = search.target(state.catalog, group, reference) catch failure {
-        fail refusal.in_field(failure, "groups[{i}]")
-      }
-
-      targets.push(target)
-    }
-
-    program.check_length(targets.sum(target => target.program.steps.size))
-    found = search.similar(state, reference, targets, asked.tolerance)
-    page = found.matches[min(asked.skip, found.matches.size)..].first_items(asked.limit)
-    matches = page.map(it => {
-      similar = state.runs.get(it.id) else panic("the run was just found")
-      MatchJson {
-        id: it.id,
-        facility: similar.facility,
-        label: similar.label,
-        values: values_in(similar, targets),
-        deviation: it.deviation,
-      }
-    })
-
-    Results {
-      reference: values_in(reference, targets),
-      total: found.matches.size,
-      not_comparable: found.not_comparable,
-      matches,
-    }
-  })
 }
