@@ -7,9 +7,10 @@ import ./access
 import ./angle
 import ./catalog { Catalog }
 import ./column { Column }
-import ./matching { Match, Scope, Tally }
+import ./matching { Scope, Tallied, Tally }
 import ./paging { PageSize }
 import ./program
+import ./ranking { Hit }
 import ./refusal
 import ./run { Run }
 import ./state { State }
@@ -32,7 +33,7 @@ type Conditions = List<Condition> where 1 <= it.size <= 32, "must have 1 to 32 c
 type Extras = List<Extra> where it.size <= 32, "can have at most 32 columns"
 type Facilities = List<Text> where it.size >= 1, "must have at least one name"
 
-data Query is Json {
+data MatchRequest is Json {
   conditions: Conditions,
   run: Text?,
   facilities: Facilities?,
@@ -50,7 +51,7 @@ data ColumnJson { unit: Text, reference: F64? }
 ColumnJson is Json { writes_null = true }
 
 // `values` are in the order of the conditions, and `shown` in that of the extra columns.
-data MatchJson is Json {
+data MatchedRun is Json {
   id: Text,
   facility: Text,
   label: Text,
@@ -59,12 +60,12 @@ data MatchJson is Json {
   shown: List<F64?>,
 }
 
-data Results is Json {
+data MatchReply is Json {
   total: Int,
   not_comparable: Int,
   conditions: List<ConditionJson>,
   columns: List<ColumnJson>,
-  matches: List<MatchJson>,
+  matches: List<MatchedRun>,
 }
 
 fn Condition.width(self) -> Width {
@@ -84,35 +85,17 @@ fn Condition.to_window(self, catalog: Catalog, reference: Run?) -> Window {
   made
 }
 
-fn Query.windows(self, catalog: Catalog, reference: Run?) -> List<Window> {
-  var windows = List<Window>()
-  for i, it in @conditions {
-    made = it.to_window(catalog, reference) catch failure {
-      fail refusal.in_field(failure, "conditions[{i}]")
-    }
-
-    windows.push(made)
-  }
-
-  windows
+fn MatchRequest.windows(self, catalog: Catalog, reference: Run?) -> List<Window> {
+  refusal.check_items("conditions", @conditions, it => it.to_window(catalog, reference))
 }
 
-fn Query.extra_columns(self, catalog: Catalog) -> List<Column> {
-  var columns = List<Column>()
-  for i, it in @show {
-    checked = column.check(catalog, it.expression, it.unit) catch failure {
-      fail refusal.in_field(failure, "show[{i}]")
-    }
-
-    columns.push(checked)
-  }
-
-  columns
+fn MatchRequest.extra_columns(self, catalog: Catalog) -> List<Column> {
+  refusal.check_items("show", @show, it => column.check(catalog, it.expression, it.unit))
 }
 
-fn Query.reference(self, state: State) -> Run? { error.found(state.runs.get(try @run)) }
+fn MatchRequest.reference(self, state: State) -> Run? { error.found(state.runs.get(try @run)) }
 
-fn Query.scope(self, state: State) -> Scope {
+fn MatchRequest.scope(self, state: State) -> Scope {
   if @facilities is some(names) and not names.all(name => state.facilities.has(name)) {
     fail error.not_found()
   }
@@ -153,23 +136,23 @@ fn column_json(extra: Column, reference: Run?) -> ColumnJson {
   }
 }
 
-fn match_json(state: State, found: Match, compared: [Column], extra: [Column]) -> MatchJson {
-  matched = state.runs.get(found.id) else panic("the run was just found")
-  MatchJson {
-    id: found.id,
+fn matched_run(state: State, hit: Hit, compared: [Column], extra: [Column]) -> MatchedRun {
+  matched = state.runs.get(hit.id) else panic("the run was just found")
+  MatchedRun {
+    id: hit.id,
     facility: matched.facility,
     label: matched.label,
-    distance: found.distance,
+    distance: hit.distance,
     values: compared.map(it => it.shown(matched)),
     shown: extra.map(it => it.shown(matched)),
   }
 }
 
-fn Query.answer(self, state: State) -> Results {
+fn MatchRequest.answer(self, state: State) -> MatchReply {
   // The reply has the page that was asked for, of all the runs that were found.
   claim if succeeds {
     spec all =
-      matching.find(state, @scope(state), @windows(state.catalog, @reference(state))).matches
+      matching.find(state, @scope(state), @windows(state.catalog, @reference(state))).found.hits
     result.total == all.size
       and result.matches.size == min(max(all.size - @skip, 0), @limit)
       and every i, it in result.matches { it.id == all[@skip + i].id }
@@ -180,25 +163,25 @@ fn Query.answer(self, state: State) -> Results {
   (compared, extra) = (windows.map(it => it.column), @extra_columns(state.catalog))
   check_together(state.catalog, compared, extra)
 
-  found = matching.find(state, scope, windows)
-  page = found.matches[min(@skip, found.matches.size)..].first_items(@limit)
-  Results {
-    total: found.matches.size,
+  Tallied { found, tallies } = matching.find(state, scope, windows)
+  MatchReply {
+    total: found.hits.size,
     not_comparable: found.not_comparable,
-    conditions: List.filled_by(windows.size, i => condition_json(windows[i], found.tallies[i])),
+    conditions: List.filled_by(windows.size, i => condition_json(windows[i], tallies[i])),
     columns: extra.map(it => column_json(it, reference)),
-    matches: page.map(it => match_json(state, it, compared, extra)),
+    matches: found.page(@skip, @limit).map(it => matched_run(state, it, compared, extra)),
   }
 }
 
-pub proof fn columns_change_no_match(asked: Query, show: Extras, state: State) {
-  claim if asked.answer(state) returns a and Query { ..asked, show }.answer(state) returns b {
+pub proof fn columns_change_no_match(asked: MatchRequest, show: Extras, state: State) {
+  claim if asked.answer(state) returns a
+      and MatchRequest { ..asked, show }.answer(state) returns b {
     a.total == b.total
       and a.matches.size == b.matches.size
       and every i, it in a.matches { it.id == b.matches[i].id }
   }
 }
 
-fn find_matches(caller: SignedIn<Text>, request: Request, asked: Query) -> Results {
+fn find_matches(caller: SignedIn<Text>, request: Request, asked: MatchRequest) -> MatchReply {
   access.read(caller, request, state => asked.answer(state))
 }

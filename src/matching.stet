@@ -1,4 +1,5 @@
 // Finds the runs that are inside each of some windows.
+import ./ranking { Ranking }
 import ./run { Run }
 import ./state { State }
 import ./window { Window }
@@ -6,14 +7,11 @@ import ./window { Window }
 // Which runs to search. `reference` is a run's id.
 pub data Scope { reference: Text?, facilities: Set<Text>? }
 
-// `distance` is the largest over the windows.
-pub data Match { id: Text, distance: F64 }
-
 // How many of the searched runs are in one window, and how many have no value for it.
 pub data Tally { inside: Int = 0, no_value: Int = 0 }
 
-// `not_comparable` counts the runs that have no value for some window.
-pub data Found { matches: List<Match>, not_comparable: Int, tallies: List<Tally> }
+// There's a tally for each window.
+pub data Tallied { found: Ranking, tallies: List<Tally> }
 
 spec fn is_searched(state: State, scope: Scope, id: Text, run: Run) -> Bool {
   if scope.reference == id { return false }
@@ -28,27 +26,27 @@ spec fn is_inside_all(run: Run, windows: [Window]) -> Bool {
   every it in windows { it.distance(run) is some(distance) and distance <= 1.0 }
 }
 
-// Returns the matches with the closest first, and the oldest first among equals.
-pub fn find(state: State, scope: Scope, windows: [Window]) -> Found {
+// Returns the hits with the closest first, and the oldest first among equals.
+pub fn find(state: State, scope: Scope, windows: [Window]) -> Tallied {
   // It finds each searched run that's inside all of the windows, and no others.
   claim every id: Text {
-    result.matches.any(it => it.id == id)
+    result.found.hits.any(it => it.id == id)
       == (state.runs.row(id) is some(run)
         and is_searched(state, scope, id, run)
         and is_inside_all(run, windows))
   }
 
   // They're in the order of their distances, and each one's is that of its run.
-  claim every it in result.matches {
+  claim every it in result.found.hits {
     state.runs.row(it.id) is some(run) and largest(distances_of(run, windows)) == it.distance
   }
 
-  claim every i in 1..result.matches.size {
-    result.matches[i - 1].distance <= result.matches[i].distance
+  claim every i in 1..result.found.hits.size {
+    result.found.hits[i - 1].distance <= result.found.hits[i].distance
   }
 
   own_facility = if scope.reference is some(id) { state.runs.get(id)?.facility } else { none }
-  var matches = List<Match>(), not_comparable = 0, tallies = List.filled(windows.size, Tally {})
+  var found = Ranking {}, tallies = List.filled(windows.size, Tally {})
   for row in state.runs.all() {
     candidate = row.value()
     is_wanted = match scope.facilities {
@@ -59,14 +57,11 @@ pub fn find(state: State, scope: Scope, windows: [Window]) -> Found {
     if not is_wanted or scope.reference == row.key() { continue }
     distances = distances_of(candidate, windows)
     add_to_tallies(edit tallies, distances)
-    match largest(distances) {
-      some(distance) => if distance <= 1.0 { matches.push(Match { id: row.key(), distance }) }
-      none => not_comparable += 1
-    }
+    found.consider(row.key(), largest(distances), limit: 1.0)
   }
 
-  matches.sort_by(it => it.distance)
-  Found { matches, not_comparable, tallies }
+  found.sort()
+  Tallied { found, tallies }
 }
 
 fn distances_of(candidate: Run, windows: [Window]) -> List<F64?> {

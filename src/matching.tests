@@ -73,7 +73,7 @@ test "the runs found, their order and the counts agree with exact arithmetic" (
     facilities: facilities.map(listed => Set.of(listed.map(it => Text(it.name)))),
   }
 
-  found = find(state, scope, wanted.map(it => it.to_window(state)))
+  Tallied { found, tallies } = find(state, scope, wanted.map(it => it.to_window(state)))
   var expected = List<(Int, Text)>(), not_comparable = 0
   for (id, run) in searched {
     distances = wanted.filter_map(it => it.twelfths(run))
@@ -84,10 +84,10 @@ test "the runs found, their order and the counts agree with exact arithmetic" (
     }
   }
 
-  expect found.matches.map(it => (it.distance.to_fixed(9), it.id))
+  expect found.hits.map(it => (it.distance.to_fixed(9), it.id))
     == expected.sorted().map(((twelfths, id)) => ((F64(twelfths) / 12.0).to_fixed(9), id))
   expect found.not_comparable == not_comparable
-  expect found.tallies == wanted.map(it => Tally {
+  expect tallies == wanted.map(it => Tally {
     inside: searched.count(((_, run)) => it.twelfths(run) is some(distance) and distance <= 12),
     no_value: searched.count(((_, run)) => run.value(it.field) is none),
   })

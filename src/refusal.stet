@@ -48,6 +48,21 @@ pub fn in_field(take failure: error.Error, field: Str) -> error.Error {
   error.with_sentence(failure, `{message}`, values + [("field", Text(field))])
 }
 
+// Checks each item of a list in the request's body. A refusal names its item, as in `show[0]`.
+pub fn check_items<T, R: Owned>(
+  list: Str,
+  items: [T],
+  check: fn(T) -> R fails error.Error,
+) -> List<R> {
+  var checked = List<R>()
+  for i, it in items {
+    made = check(it) catch failure { fail in_field(failure, "{list}[{i}]") }
+    checked.push(made)
+  }
+
+  checked
+}
+
 // Returns a refusal's "message", "field", "part" or "start", if it has one.
 pub fn detail(failure: error.Error, name: Str) -> Text? {
   (_, values) = try failure.sentence()

@@ -3,6 +3,7 @@ import ./catalog { Catalog }
 import ./estimate { Estimate }
 import ./formula
 import ./program { Program }
+import ./ranking { Ranking }
 import ./run { Run }
 import ./state { State }
 import ./syntax { Source }
@@ -13,12 +14,6 @@ pub type Tolerance = F64 where it >= 0.0, "can't be negative"
 
 // A group, and its value in the reference run.
 pub data Target { program: Program, value: Estimate }
-
-// `deviation` is that of the group that's furthest from its target.
-pub data Match { id: Text, deviation: F64 }
-
-// `not_comparable` counts the runs that have no value for some group.
-pub data Found { matches: List<Match>, not_comparable: Int }
 
 pub fn target(catalog: Catalog, group: Source, reference: Run) -> Target {
   claim if succeeds { textbook.is_pure(catalog, syntax.parse(group)) }
@@ -40,40 +35,32 @@ spec fn is_within(run: Run, targets: [Target], tolerance: Tolerance, limit: F64)
   }
 }
 
-// Returns the matches with the closest first, and the oldest first among equals.
-pub fn similar(state: State, reference: Run, targets: [Target], tolerance: Tolerance) -> Found {
+// Returns the hits with the closest first, and the oldest first among equals.
+pub fn similar(state: State, reference: Run, targets: [Target], tolerance: Tolerance) -> Ranking {
   // It finds each of the other facilities' runs that's within the tolerance, and no others.
   claim every id: Text {
-    result.matches.any(it => it.id == id)
+    result.hits.any(it => it.id == id)
       == (state.runs.row(id) is some(run)
         and run.facility != reference.facility
         and is_within(run, targets, tolerance, limit: tolerance))
   }
 
   // They're in the order of their deviations, and each one's is that of its run.
-  claim every it in result.matches {
-    state.runs.row(it.id) is some(run)
-      and largest_deviation(run, targets, tolerance) == it.deviation
+  claim every it in result.hits {
+    state.runs.row(it.id) is some(run) and largest_deviation(run, targets, tolerance) == it.distance
   }
 
-  claim every i in 1..result.matches.size {
-    result.matches[i - 1].deviation <= result.matches[i].deviation
-  }
+  claim every i in 1..result.hits.size { result.hits[i - 1].distance <= result.hits[i].distance }
 
-  var matches = List<Match>(), not_comparable = 0
+  var found = Ranking {}
   for row in state.runs.all() {
     candidate = row.value()
     if candidate.facility == reference.facility { continue }
-    match largest_deviation(candidate, targets, tolerance) {
-      some(deviation) => if deviation <= tolerance {
-        matches.push(Match { id: row.key(), deviation })
-      }
-      none => not_comparable += 1
-    }
+    found.consider(row.key(), largest_deviation(candidate, targets, tolerance), limit: tolerance)
   }
 
-  matches.sort_by(it => it.deviation)
-  Found { matches, not_comparable }
+  found.sort()
+  found
 }
 
 fn largest_deviation(candidate: Run, targets: [Target], tolerance: Tolerance) -> F64? {

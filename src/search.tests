@@ -46,7 +46,7 @@ test "a search agrees with exact arithmetic" (
     [target(state.catalog, "chord / 1 [ft]", reference)],
     F64(percent) / 100.0,
   )
-  expect found.matches.map(it => it.id) == expected.sorted().map(it => it.1)
+  expect found.hits.map(it => it.id) == expected.sorted().map(it => it.1)
   expect found.not_comparable == drawn.count(it => not it.is_own and it.chord is none)
 }
 
@@ -96,7 +96,7 @@ fn expect_exact_edges(low: Large, wanted: Small, allowed: Int) {
     for scale in it.units {
       reference = it.run(sample, "north", scale, low, wanted)
       found = similar(state, reference, [target(sample, it.group, reference)], tolerance)
-      expect found.matches.map(run => (run.deviation, run.id)) == expected.sorted()
+      expect found.hits.map(run => (run.distance, run.id)) == expected.sorted()
     }
   }
 }
@@ -122,5 +122,5 @@ test "a run that's inside the tolerance is found, however many places that has" 
   var state = State {}
   state.runs.insert("a", samples.run_with(sample, [("chord", chord, "m")], "south"))
   targets = [target(sample, "chord / 1 [m]", reference)]
-  expect similar(state, reference, targets, F64(inside + 1) / 1e12).matches.size == 1
+  expect similar(state, reference, targets, F64(inside + 1) / 1e12).hits.size == 1
 }

@@ -6,9 +6,11 @@ import server/verbs { Verbs }
 import ./access
 import ./paging { PageSize }
 import ./program
+import ./ranking { Hit }
 import ./refusal
 import ./run { Run }
 import ./search { Target, Tolerance }
+import ./state { State }
 import ./syntax { Source }
 import ./unit
 
@@ -16,7 +18,7 @@ pub fn add_routes(edit router: http.Router<Text>) { router.read("POST /search", 
 
 type Expressions = List<Source> where 1 <= it.size <= 32, "must have 1 to 32 expressions"
 
-data Search is Json {
+data SearchRequest is Json {
   run: Text,
   groups: Expressions,
   tolerance: Tolerance = 0.05,
@@ -25,13 +27,13 @@ data Search is Json {
 }
 
 // `values` here, and `reference` below, are in the order of the search's groups.
-data MatchJson is Json { id: Text, facility: Text, label: Text, values: List<F64>, deviation: F64 }
+data SimilarRun is Json { id: Text, facility: Text, label: Text, values: List<F64>, deviation: F64 }
 
-data Results is Json {
+data SearchReply is Json {
   reference: List<F64>,
   total: Int,
   not_comparable: Int,
-  matches: List<MatchJson>,
+  matches: List<SimilarRun>,
 }
 
 fn values_in(compared: Run, targets: [Target]) -> List<F64> {
@@ -41,37 +43,32 @@ fn values_in(compared: Run, targets: [Target]) -> List<F64> {
   })
 }
 
-fn find_similar(caller: SignedIn<Text>, request: Request, asked: Search) -> Results {
-  access.read(caller, request, state => {
-    reference = error.found(state.runs.get(asked.run))
-    var targets = List<Target>()
-    for i, group in asked.groups {
-      target = search.target(state.catalog, group, reference) catch failure {
-        fail refusal.in_field(failure, "groups[{i}]")
-      }
+fn similar_run(state: State, hit: Hit, targets: [Target]) -> SimilarRun {
+  similar = state.runs.get(hit.id) else panic("the run was just found")
+  SimilarRun {
+    id: hit.id,
+    facility: similar.facility,
+    label: similar.label,
+    values: values_in(similar, targets),
+    deviation: hit.distance,
+  }
+}
 
-      targets.push(target)
-    }
+fn SearchRequest.answer(self, state: State) -> SearchReply {
+  reference = error.found(state.runs.get(@run))
+  targets =
+    refusal.check_items("groups", @groups, it => search.target(state.catalog, it, reference))
+  program.check_length(targets.sum(it => it.program.steps.size))
 
-    program.check_length(targets.sum(target => target.program.steps.size))
-    found = search.similar(state, reference, targets, asked.tolerance)
-    page = found.matches[min(asked.skip, found.matches.size)..].first_items(asked.limit)
-    matches = page.map(it => {
-      similar = state.runs.get(it.id) else panic("the run was just found")
-      MatchJson {
-        id: it.id,
-        facility: similar.facility,
-        label: similar.label,
-        values: values_in(similar, targets),
-        deviation: it.deviation,
-      }
-    })
+  found = search.similar(state, reference, targets, @tolerance)
+  SearchReply {
+    reference: values_in(reference, targets),
+    total: found.hits.size,
+    not_comparable: found.not_comparable,
+    matches: found.page(@skip, @limit).map(it => similar_run(state, it, targets)),
+  }
+}
 
-    Results {
-      reference: values_in(reference, targets),
-      total: found.matches.size,
-      not_comparable: found.not_comparable,
-      matches,
-    }
-  })
+fn find_similar(caller: SignedIn<Text>, request: Request, asked: SearchRequest) -> SearchReply {
+  access.read(caller, request, state => asked.answer(state))
 }
