@@ -4,7 +4,32 @@
 // A search (search.stet) takes its targets from a run, and has one tolerance for all of them. Its
 // distances are shares of the target, and its reply calls them deviations. A match (matching.stet)
 // has a window around each target, and its distances are shares of the window.
+import ./estimate { Estimate }
 import ./paging { PageSize }
+
+// Returns how far `value` is from `target`, to nine places. `edge` is the widest gap between them
+// that's near enough, and `limit` is the distance there. `unrounded` is given any other gap.
+pub inline fn distance(
+  value: Estimate,
+  target: Estimate,
+  edge: Estimate?,
+  limit: F64,
+  unrounded: fn(Estimate) -> F64,
+) -> F64 {
+  // In a narrow window, or a small difference of large readings, noise reaches the ninth place.
+  // Rounding alone would then leave it to the units whether a run at the target or on the edge is
+  // found.
+  gap = value.minus(target).abs()
+  if gap.is_zero() { return 0.0 }
+  if edge is some(widest) and gap.minus(widest).is_zero() { return limit }
+
+  exact = unrounded(gap)
+  billionths = exact * 1e9
+  rounded = if billionths.is_finite() { billionths.round() / 1e9 } else { exact }
+
+  // A limit may have more places, and rounding mustn't take a run past it.
+  if exact <= limit { min(rounded, limit) } else { rounded }
+}
 
 // `distance` is from the target that the run is furthest from.
 pub data Hit { id: Text, distance: F64 }

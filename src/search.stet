@@ -81,16 +81,6 @@ fn largest_deviation(candidate: Run, targets: [Target], tolerance: Tolerance) ->
 // Returns |value / wanted - 1| to nine places. Any value but 0 is infinitely far from a target
 // of 0.
 fn deviation(value: Estimate, wanted: Estimate, tolerance: Tolerance) -> F64 {
-  // In a small difference of large readings, noise reaches the ninth place. Rounding alone would
-  // then leave it to the units whether a run at the target or on the edge is found.
-  gap = value.minus(wanted).abs()
-  if gap.is_zero() { return 0.0 }
-  if wanted.part(tolerance) is some(edge) and gap.minus(edge).is_zero() { return tolerance }
-
-  exact = (value.ratio_to(wanted) - 1.0).abs()
-  billionths = exact * 1e9
-  rounded = if billionths.is_finite() { billionths.round() / 1e9 } else { exact }
-
-  // A tolerance may have more places, and rounding mustn't take a run past it.
-  if exact <= tolerance { min(rounded, tolerance) } else { rounded }
+  edge = wanted.part(tolerance)
+  ranking.distance(value, wanted, edge, tolerance, _ => (value.ratio_to(wanted) - 1.0).abs())
 }

@@ -2,6 +2,7 @@
 // them.
 import ./column { Column }
 import ./estimate { Estimate }
+import ./ranking
 import ./refusal
 import ./run { Run }
 import ./unit { Unit }
@@ -58,11 +59,6 @@ pub fn Window.shown(self) -> (F64, F64) {
 
 // Returns |value - target| / within to nine places, or none if the run has no value.
 pub fn Window.distance(self, run: Run) -> F64? {
-  gap = (try @column.program.estimate(run.readings)).minus(@target).abs()
-  if gap.is_zero() { return 0.0 }
-
-  // In a narrow window, noise reaches the ninth place. Rounding alone would then leave it to the
-  // units whether a run on the edge is inside.
-  if gap.minus(@within).is_zero() { return 1.0 }
-  (gap.ratio_to(@within) * 1e9).round() / 1e9
+  value = try @column.program.estimate(run.readings)
+  ranking.distance(value, @target, @within, 1.0, gap => gap.ratio_to(@within))
 }
