@@ -1,5 +1,8 @@
 // Tests that no reading or conversion gains or loses an angle.
 import server/scenarios { Reply, kill, start }
+import ./angle
+import ./refusals { outcome }
+import ./samples
 import ./scenes {
   define_fields, define_unit, enter_run, found_in, open_facility, open_tunnel, post_conversion,
   post_formula, refusal_in, value_in, with_server,
@@ -166,4 +169,17 @@ test "a power of angle is never rounded" with scenarios {
     expect verdict(post_conversion(lead, 1.0, "huge", "huge*rad")) == "exponent_too_large: huge*rad"
     expect post_formula(lead, "x", "2 [huge]", huge).status() == 201
   })
+}
+
+test "a unit has its angle however many definitions lie between" {
+  var sample = samples.aerodynamics()
+  samples.add_unit(edit sample, "u0", 1.0, "rad")
+  for i in 1..5_000 {
+    samples.add_unit(edit sample, "u{i}", 1.0, "u{i - 1}*u{i / 2}/rad")
+  }
+
+  pair = angle.Pair { found: "u4999", needed: "u2500" }
+  expect outcome(() => angle.check(sample, [pair])) == "accepted"
+  expect outcome(() => angle.check(sample, [pair, angle.Pair { ..pair, needed: "1" }]))
+    == "angle_mixup: u4999"
 }

@@ -8,16 +8,8 @@ import ./run { Run }
 import ./syntax { Node, Source }
 import ./textbook
 import ./unit { Unit }
-import ./uses { Uses }
 
-// `field_unit` is the field's own, if the expression is a field's name and a unit was given for it.
-pub data Column {
-  written: Part,
-  unit_text: Source,
-  unit: Unit,
-  program: Program,
-  field_unit: Source?,
-}
+pub data Column { written: Part, unit_text: Source, unit: Unit, program: Program }
 
 // Checks all but the angles, which come last in a request.
 pub fn check(catalog: Catalog, expression: Source, declared: Source?) -> Column {
@@ -34,15 +26,13 @@ pub fn check(catalog: Catalog, expression: Source, declared: Source?) -> Column 
   }
 
   root = syntax.parse(expression)
-  named = named_alone(catalog, root)
-  checked = formula.check_in_unit(catalog, root, declared else named?.unit_text)
-  is_converted_field = declared is not none and named?.formula is none
+  checked =
+    formula.check_in_unit(catalog, root, declared else named_alone(catalog, root)?.unit_text)
   Column {
     written: root.part,
     unit_text: checked.unit_text,
     unit: checked.unit,
     program: checked.program,
-    field_unit: if is_converted_field { named?.unit_text } else { none },
   }
 }
 
@@ -51,19 +41,18 @@ fn named_alone(catalog: Catalog, root: Node) -> Quantity? {
   catalog.quantities.get(name)
 }
 
-// This takes all of a request's columns, so that a unit which many are built on is worked out once.
-pub fn angles(catalog: Catalog, columns: [Column]) -> angle.Powers {
-  var used = Uses {}
-  for it in columns {
-    used.add_unit(syntax.parse(it.field_unit else continue))
-    used.add_unit(syntax.parse(it.unit_text))
-  }
-
-  angle.powers(catalog, used.units)
-}
-
-pub fn Column.check_angle(self, powers: angle.Powers) {
-  if @field_unit is some(needed) { powers.check_same(@unit_text, needed) }
+// Returns the unit that's given for a field's name on its own, with the field's. No other column
+// has its angle checked. `item` names it in the request.
+pub fn unit_pair(
+  catalog: Catalog,
+  expression: Source,
+  declared: Source?,
+  item: Str,
+) -> angle.Pair? {
+  found = try declared
+  named = try named_alone(catalog, syntax.parse(expression))
+  if named.formula is not none { return none }
+  angle.Pair { found, needed: named.unit_text, field: item }
 }
 
 // As for a formula, the last step of a temperature only checks it, and isn't counted.

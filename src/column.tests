@@ -24,7 +24,10 @@ fn shown_as(expression: Source, declared: Source?) -> Text {
   var text = ""
   refused = outcome(() => {
     made = check(sample, expression, declared)
-    made.check_angle(angles(sample, [made]))
+    if unit_pair(sample, expression, declared, "show[0]") is some(pair) {
+      angle.check(sample, [pair])
+    }
+
     text = "{made.shown(entered).map(value => "{value}") else "null"} {made.unit_text}"
   })
 

@@ -103,19 +103,17 @@ fn MatchRequest.scope(self, state: State) -> Scope {
   Scope { reference: @run, facilities: @facilities.map(names => Set.of(names)) }
 }
 
-// Checks the limit that a request's expressions share, and then their angles.
-fn check_together(catalog: Catalog, compared: [Column], extra: [Column]) {
-  columns = compared + extra
-  program.check_length(columns.sum(it => it.step_count()))
-  powers = column.angles(catalog, columns)
-  check_angles(powers, compared, "conditions")
-  check_angles(powers, extra, "show")
-}
-
-fn check_angles(powers: angle.Powers, columns: [Column], list: Str) {
-  for i, it in columns {
-    it.check_angle(powers) catch failure { fail refusal.in_field(failure, "{list}[{i}]") }
+fn MatchRequest.unit_pairs(self, catalog: Catalog) -> List<angle.Pair> {
+  var pairs = List<angle.Pair>()
+  for i, it in @conditions {
+    pairs.push(column.unit_pair(catalog, it.expression, it.unit, "conditions[{i}]") else continue)
   }
+
+  for i, it in @show {
+    pairs.push(column.unit_pair(catalog, it.expression, it.unit, "show[{i}]") else continue)
+  }
+
+  pairs
 }
 
 fn condition_json(asked: Window, tally: Tally) -> ConditionJson {
@@ -161,7 +159,8 @@ fn MatchRequest.answer(self, state: State) -> MatchReply {
   (reference, scope) = (@reference(state), @scope(state))
   windows = @windows(state.catalog, reference)
   (compared, extra) = (windows.map(it => it.column), @extra_columns(state.catalog))
-  check_together(state.catalog, compared, extra)
+  program.check_length(compared.sum(it => it.step_count()) + extra.sum(it => it.step_count()))
+  angle.check(state.catalog, @unit_pairs(state.catalog))
 
   Tallied { found, tallies } = matching.find(state, scope, windows)
   MatchReply {

@@ -34,34 +34,38 @@ pub fn Run.fits(self, catalog: Catalog) -> Bool {
     and @readings.all((name, it) => catalog.quantities.get(name) is some(field) and it.fits(field))
 }
 
-// The powers of angle for a run's units, and those of its fields.
-fn Run.angles(self, catalog: Catalog) -> angle.Powers {
-  var names = @units
-  for name, _ in @readings { names.extend(catalog.quantity(name).uses.units) }
-  angle.powers(catalog, names)
+// Each reading's unit, with its field's.
+fn Run.unit_pairs(self, catalog: Catalog) -> List<angle.Pair> {
+  claim if succeeds {
+    every name, it in @readings {
+      catalog.quantities.row(name) is some(field)
+        and result.any(pair => pair.found == it.unit and pair.needed == field.unit_text)
+    }
+  }
+
+  var pairs = List<angle.Pair>()
+  for name, it in @readings {
+    needed = catalog.quantity(name).unit_text
+    pairs.push(angle.Pair { found: it.unit, needed, field: "readings.{name}" })
+  }
+
+  pairs
 }
 
 // Whether each reading's unit has the same power of angle as its field's. This isn't part of
 // `fits`, since a run that an earlier release saved may not.
 pub spec fn Run.keeps_angles(self, catalog: Catalog) -> Bool {
-  @angles(catalog) returns powers and every name, it in @readings {
+  @unit_pairs(catalog) returns pairs and every name, it in @readings {
     catalog.quantities.row(name) is some(field)
       and Source.of(it.unit) is some(entered_in)
-      and powers.are_same(entered_in, field.unit_text)
+      and angle.are_same(catalog, pairs, entered_in, field.unit_text)
   }
 }
 
-// This takes a whole run, so that a unit which many of its readings are built on is worked out
-// once.
 pub fn Run.check_angles(self, catalog: Catalog) {
   claim if succeeds { @keeps_angles(catalog) }
 
-  powers = @angles(catalog)
-  for name, it in @readings {
-    powers.check_same(it.unit, catalog.quantity(name).unit_text) catch failure {
-      fail refusal.in_field(failure, "readings.{name}")
-    }
-  }
+  angle.check(catalog, @unit_pairs(catalog))
 }
 
 // Checks and converts what a technician entered for a field.

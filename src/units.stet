@@ -81,17 +81,13 @@ fn delete(caller: SignedIn<Text>, request: Request, name: Str) -> Response {
 data Conversion is Json { value: F64, from: Source, to: Source }
 data Converted is Json { value: F64, unit: Text }
 
-fn Conversion.angles(self, catalog: Catalog) -> angle.Powers {
-  var used = uses.of_unit(syntax.parse(@from))
-  used.add_unit(syntax.parse(@to))
-  angle.powers(catalog, used.units)
-}
+fn Conversion.unit_pair(self) -> angle.Pair { angle.Pair { found: @to, needed: @from } }
 
 fn Conversion.converted(self, catalog: Catalog) -> Converted {
-  claim if succeeds { @angles(catalog).are_same(@to, @from) }
+  claim if succeeds { angle.are_same(catalog, [@unit_pair()], @to, @from) }
 
   value = catalog.parse_unit(@from).amount(@value).in_unit(catalog.parse_unit(@to), @to)
-  @angles(catalog).check_same(@to, @from)
+  angle.check(catalog, [@unit_pair()])
   Converted { value, unit: @to }
 }
 
