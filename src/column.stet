@@ -1,18 +1,12 @@
-// An expression and the unit that it's shown in, for a match's conditions and its extra columns.
+// Checks an expression and its unit, for a match's conditions and its extra columns.
 import ./angle
 import ./catalog { Catalog, Quantity }
-import ./formula
-import ./program { Program }
-import ./refusal { Part }
-import ./run { Run }
+import ./formula { Checked }
 import ./syntax { Node, Source }
 import ./textbook
-import ./unit { Unit }
-
-pub data Column { written: Part, unit_text: Source, unit: Unit, program: Program }
 
 // Checks all but the angles, which come last in a request.
-pub fn check(catalog: Catalog, expression: Source, declared: Source?) -> Column {
+pub fn check(catalog: Catalog, expression: Source, declared: Source?) -> Checked {
   claim if succeeds {
     textbook.dimension_of(catalog, syntax.parse(expression)) == result.unit.measure.dimension
   }
@@ -26,14 +20,7 @@ pub fn check(catalog: Catalog, expression: Source, declared: Source?) -> Column 
   }
 
   root = syntax.parse(expression)
-  checked =
-    formula.check_in_unit(catalog, root, declared else named_alone(catalog, root)?.unit_text)
-  Column {
-    written: root.part,
-    unit_text: checked.unit_text,
-    unit: checked.unit,
-    program: checked.program,
-  }
+  formula.check_in_unit(catalog, root, declared else named_alone(catalog, root)?.unit_text)
 }
 
 fn named_alone(catalog: Catalog, root: Node) -> Quantity? {
@@ -54,11 +41,3 @@ pub fn unit_pair(
   if named.formula is not none { return none }
   angle.Pair { found, needed: named.unit_text, field: item }
 }
-
-// As for a formula, the last step of a temperature only checks it, and isn't counted.
-pub fn Column.step_count(self) -> Int {
-  @program.steps.size - if @unit.measure.kind is :temperature { 1 } else { 0 }
-}
-
-// Returns a run's value in this column's unit, or none if it has none or a float can't hold it.
-pub fn Column.shown(self, run: Run) -> F64? { @unit.from_si(try @program.value(run.readings)) }

@@ -66,5 +66,5 @@ test "a column has no value where a formula would have none" {
 }
 
 test "a temperature takes as many steps as any other value" {
-  expect check(sample_catalog(), each("air", "rise", "chord"), none).step_count() == 1
+  expect check(sample_catalog(), each("air", "rise", "chord"), none).step_count == 1
 }

@@ -3,11 +3,13 @@ import error
 import ./catalog { Catalog, Formula, Quantity }
 import ./consistency
 import ./dimension { Dimension }
+import ./estimate { Estimate }
 import ./fraction
 import ./measure { Kind, Measure }
 import ./names { Description }
 import ./program { Program }
-import ./refusal
+import ./refusal { Part }
+import ./run { Run }
 import ./syntax { Node, Operator, Source }
 import ./textbook { dimension_of, net_temperatures, temperatures_in }
 import ./unit { Unit }
@@ -207,7 +209,7 @@ fn call(node: Node, function: Function, argument: Inferred, written: Node) -> In
   }
 }
 
-pub fn check_pure(inferred: Inferred, node: Node) {
+fn check_pure(inferred: Inferred, node: Node) {
   if inferred.dimension == dimension.unitless { return }
   message = "`{node.part.text}` is {inferred.dimension}, where a pure number is needed."
   fail refusal.new(:wrong_dimension, message, node.part)
@@ -267,16 +269,33 @@ pub fn define(
   }
 }
 
-// An expression that makes sense in its unit.
-pub data Checked { unit_text: Source, unit: Unit, program: Program }
+// An expression that makes sense in its unit: a formula, a search's group, or a match's condition
+// or column. `step_count` is how many steps it takes of the limit.
+pub data Checked { written: Part, unit_text: Source, unit: Unit, program: Program, step_count: Int }
 
+// With no unit `declared`, it's in SI units.
 pub fn check_in_unit(catalog: Catalog, root: Node, declared: Source?) -> Checked {
+  check(catalog, root, inferred => declared else default_unit(inferred, root))
+}
+
+pub fn check_unitless(catalog: Catalog, root: Node) -> Checked {
+  check(catalog, root, inferred => {
+    check_pure(inferred, root)
+    "1"
+  })
+}
+
+fn check(
+  catalog: Catalog,
+  root: Node,
+  choose_unit: fn(Inferred) -> Source fails error.Error,
+) -> Checked {
   traced = trace_differences(catalog, root)
   inferred = infer(catalog, traced, root)
-  unit_text = declared else default_unit(inferred, root)
+  unit_text = choose_unit(inferred)
   shown_in = catalog.parse_unit(unit_text)
 
-  // The declared unit settles a kind that couldn't be told, and has to agree with any other.
+  // The unit settles a kind that couldn't be told, and has to agree with any other.
   kind = inferred.kind
     else if shown_in.measure.kind is :temperature {
       Kind.temperature
@@ -287,8 +306,24 @@ pub fn check_in_unit(catalog: Catalog, root: Node, declared: Source?) -> Checked
   measure.check_same(shown_in.measure, Measure { dimension: inferred.dimension, kind }, unit_text)
 
   var compiled = program.compile(catalog, traced, root)
+  step_count = compiled.steps.size
   if kind is :temperature { compiled.steps.push(:check_temperature) }
-  Checked { unit_text, unit: shown_in, program: compiled }
+  Checked { written: root.part, unit_text, unit: shown_in, program: compiled, step_count }
+}
+
+// Returns a run's value in this unit, or none if it has none or a float can't hold it.
+pub fn Checked.shown(self, run: Run) -> F64? { @unit.from_si(try @program.value(run.readings)) }
+
+// Returns its value in the run that a search or a match starts from, which has to have one.
+pub fn Checked.target_in(self, reference: Run) -> Estimate {
+  if @program.estimate(reference.readings) is some(value) { return value }
+  problem = if @program.has_fields_in(reference.readings) {
+    "has no value in this run"
+  } else {
+    "needs a field that this run lacks"
+  }
+
+  fail refusal.new(:no_value, "`{@written.text}` {problem}.", @written)
 }
 
 fn default_unit(inferred: Inferred, root: Node) -> Source {

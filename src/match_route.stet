@@ -6,7 +6,8 @@ import server/verbs { Verbs }
 import ./access
 import ./angle
 import ./catalog { Catalog }
-import ./column { Column }
+import ./column
+import ./formula { Checked }
 import ./matching { Scope, Tallied, Tally }
 import ./paging { PageSize }
 import ./program
@@ -77,7 +78,7 @@ fn Condition.to_window(self, catalog: Catalog, reference: Run?) -> Window {
   checked = column.check(catalog, @expression, @unit)
   target = match @target {
     some(value) => window.given_target(checked, value)
-    none => window.target_in(checked, reference else panic("a query with no run has every target"))
+    none => checked.target_in(reference else panic("a query with no run has every target"))
   }
 
   made = window.around(checked, target, @width())
@@ -89,7 +90,7 @@ fn MatchRequest.windows(self, catalog: Catalog, reference: Run?) -> List<Window>
   refusal.check_items("conditions", @conditions, it => it.to_window(catalog, reference))
 }
 
-fn MatchRequest.extra_columns(self, catalog: Catalog) -> List<Column> {
+fn MatchRequest.extra_columns(self, catalog: Catalog) -> List<Checked> {
   refusal.check_items("show", @show, it => column.check(catalog, it.expression, it.unit))
 }
 
@@ -127,14 +128,14 @@ fn condition_json(asked: Window, tally: Tally) -> ConditionJson {
   }
 }
 
-fn column_json(extra: Column, reference: Run?) -> ColumnJson {
+fn column_json(extra: Checked, reference: Run?) -> ColumnJson {
   ColumnJson {
     unit: extra.unit_text,
     reference: if reference is some(run) { extra.shown(run) } else { none },
   }
 }
 
-fn matched_run(state: State, hit: Hit, compared: [Column], extra: [Column]) -> MatchedRun {
+fn matched_run(state: State, hit: Hit, compared: [Checked], extra: [Checked]) -> MatchedRun {
   matched = state.runs.get(hit.id) else panic("the run was just found")
   MatchedRun {
     id: hit.id,
@@ -159,7 +160,7 @@ fn MatchRequest.answer(self, state: State) -> MatchReply {
   (reference, scope) = (@reference(state), @scope(state))
   windows = @windows(state.catalog, reference)
   (compared, extra) = (windows.map(it => it.column), @extra_columns(state.catalog))
-  program.check_length(compared.sum(it => it.step_count()) + extra.sum(it => it.step_count()))
+  program.check_length(compared.sum(it => it.step_count) + extra.sum(it => it.step_count))
   angle.check(state.catalog, @unit_pairs(state.catalog))
 
   Tallied { found, tallies } = matching.find(state, scope, windows)

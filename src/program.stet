@@ -1,9 +1,8 @@
 // A formula as steps for a stack machine, which works out its value for a run in SI units.
-import error
 import ./catalog { Catalog }
 import ./estimate { Estimate }
 import ./formula { Function }
-import ./refusal { Part }
+import ./refusal
 import ./run { Reading }
 import ./syntax { Node, Operator }
 import ./uses
@@ -136,17 +135,6 @@ pub fn Program.estimate(self, readings: Map<Text, Reading>) -> Estimate? {
 
   last = pop(edit stack)
   if last.fits_float() { last } else { none }
-}
-
-// The refusal for a run that has to have a value, and has none. `written` is the whole expression.
-pub fn Program.no_value(self, readings: Map<Text, Reading>, written: Part) -> error.Error {
-  problem = if @has_fields_in(readings) {
-    "has no value in this run"
-  } else {
-    "needs a field that this run lacks"
-  }
-
-  refusal.new(:no_value, "`{written.text}` {problem}.", written)
 }
 
 fn pop(edit stack: List<Estimate>) -> Estimate {

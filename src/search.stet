@@ -1,8 +1,7 @@
 // Finds the other facilities' runs whose unitless groups are close to those of a reference run.
 import ./catalog { Catalog }
 import ./estimate { Estimate }
-import ./formula
-import ./program { Program }
+import ./formula { Checked }
 import ./ranking { Ranking }
 import ./run { Run }
 import ./state { State }
@@ -13,24 +12,19 @@ import ./textbook
 pub type Tolerance = F64 where it >= 0.0, "can't be negative"
 
 // A group, and its value in the reference run.
-pub data Target { program: Program, value: Estimate }
+pub data Target { group: Checked, value: Estimate }
 
 pub fn target(catalog: Catalog, group: Source, reference: Run) -> Target {
   claim if succeeds { textbook.is_pure(catalog, syntax.parse(group)) }
 
-  root = syntax.parse(group)
-  traced = formula.trace_differences(catalog, root)
-  formula.check_pure(formula.infer(catalog, traced, root), root)
-  compiled = program.compile(catalog, traced, root)
-  value =
-    compiled.estimate(reference.readings) else fail compiled.no_value(reference.readings, root.part)
-  Target { program: compiled, value }
+  checked = formula.check_unitless(catalog, syntax.parse(group))
+  Target { group: checked, value: checked.target_in(reference) }
 }
 
 // Whether a run has a value for every group, and none is further than `limit` from its target.
 spec fn is_within(run: Run, targets: [Target], tolerance: Tolerance, limit: F64) -> Bool {
   every it in targets {
-    it.program.estimate(run.readings) is some(value)
+    it.group.program.estimate(run.readings) is some(value)
       and deviation(value, it.value, tolerance) <= limit
   }
 }
@@ -71,7 +65,7 @@ fn largest_deviation(candidate: Run, targets: [Target], tolerance: Tolerance) ->
 
   var largest = 0.0
   for it in targets {
-    value = try it.program.estimate(candidate.readings)
+    value = try it.group.program.estimate(candidate.readings)
     largest = max(largest, deviation(value, it.value, tolerance))
   }
 

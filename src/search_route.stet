@@ -38,7 +38,7 @@ data SearchReply is Json {
 
 fn values_in(compared: Run, targets: [Target]) -> List<F64> {
   targets.map(target => {
-    value = target.program.value(compared.readings) else panic("the run was compared")
+    value = target.group.program.value(compared.readings) else panic("the run was compared")
     unit.shown(value) else panic("a program's value is finite")
   })
 }
@@ -58,7 +58,7 @@ fn SearchRequest.answer(self, state: State) -> SearchReply {
   reference = error.found(state.runs.get(@run))
   targets =
     refusal.check_items("groups", @groups, it => search.target(state.catalog, it, reference))
-  program.check_length(targets.sum(it => it.program.steps.size))
+  program.check_length(targets.sum(it => it.group.step_count))
 
   found = search.similar(state, reference, targets, @tolerance)
   SearchReply {

@@ -1,7 +1,7 @@
 // The values that one of a match's conditions accepts, and how far a run is from the middle of
 // them.
-import ./column { Column }
 import ./estimate { Estimate }
+import ./formula { Checked }
 import ./ranking
 import ./refusal
 import ./run { Run }
@@ -13,19 +13,14 @@ pub type Positive = F64 where it > 0.0, "must be more than 0"
 pub type Width = within(Positive) | tolerance(Positive)
 
 // `target` and `within` are in SI units, so a temperature counts from absolute zero.
-pub data Window { column: Column, target: Estimate, within: Estimate }
+pub data Window { column: Checked, target: Estimate, within: Estimate }
 
 // Returns a target that's given in the column's unit.
-pub fn given_target(column: Column, value: F64) -> Estimate {
+pub fn given_target(column: Checked, value: F64) -> Estimate {
   estimate.of_reading(column.unit.amount(value))
 }
 
-pub fn target_in(column: Column, reference: Run) -> Estimate {
-  column.program.estimate(reference.readings)
-    else fail column.program.no_value(reference.readings, column.written)
-}
-
-pub fn around(column: Column, target: Estimate, width: Width) -> Window {
+pub fn around(column: Checked, target: Estimate, width: Width) -> Window {
   // `within` is only scaled, as a pure number would be, even on a temperature scale.
   claim if succeeds and width is :within(gap) {
     spec scaled = Unit { ..unit.one, size: column.unit.size }.amount(gap).si

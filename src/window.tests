@@ -1,3 +1,4 @@
+import ./column
 import ./refusals { outcome }
 import ./samples { Scale }
 import ./syntax { Source }
