@@ -4,6 +4,7 @@ import ./catalog { Catalog, Quantity }
 import ./formula { Checked }
 import ./syntax { Node, Source }
 import ./textbook
+import ./tracing
 
 // Checks all but the angles, which come last in a request.
 pub fn check(catalog: Catalog, expression: Source, declared: Source?) -> Checked {
@@ -14,8 +15,7 @@ pub fn check(catalog: Catalog, expression: Source, declared: Source?) -> Checked
   // Its unit is a temperature or a difference as the expression is, wherever that can be told.
   claim if succeeds
       and syntax.parse(expression) returns root
-      and textbook.net_temperatures(catalog, formula.trace_differences(catalog, root), root)
-        is some(count) {
+      and textbook.net_temperatures(catalog, tracing.trace(catalog, root), root) is some(count) {
     textbook.temperatures_in(result.unit.measure.kind) == count
   }
 

@@ -12,6 +12,7 @@ import ./refusal { Part }
 import ./run { Run }
 import ./syntax { Node, Operator, Source }
 import ./textbook { dimension_of, net_temperatures, temperatures_in }
+import ./tracing { Traced }
 import ./unit { Unit }
 import ./uses
 
@@ -30,7 +31,8 @@ pub data Inferred {
 
 const pure_number = known(measure.unitless)
 
-fn known(of: Measure) -> Inferred {
+// For a value of which only its unit is known.
+pub fn known(of: Measure) -> Inferred {
   is_of_differences = of.kind is :temperature_difference or of.dimension.temperature.is_zero()
   Inferred { dimension: of.dimension, kind: of.kind, is_of_differences }
 }
@@ -52,39 +54,7 @@ fn from_parts(of: Dimension, are_of_differences: Bool) -> Inferred {
   }
 }
 
-// Returns the formulas that `root` is built on whose degrees all come from differences, though
-// their units don't say so. One is `rise^2`, in K^2. Another is `sqrt(rise^2)`, if an earlier
-// release saved it in degC.
-pub fn trace_differences(catalog: Catalog, root: Node) -> Set<Text> {
-  var traced = Set<Text>()
-  for name in built_on(catalog, root) {
-    some(some(expression)) = catalog.quantities.read(name, in_doubt) else continue
-
-    // One that would now be refused counts as what it was saved as.
-    inferred = infer(catalog, traced, syntax.parse(expression)) catch _ { continue }
-    if inferred.is_of_differences { _ = traced.add(name) }
-  }
-
-  traced
-}
-
-// Returns the fields and formulas that `root` names, and those that they do, each after its parts.
-pub fn built_on(catalog: Catalog, root: Node) -> List<Text> {
-  var named = uses.Uses {}
-  named.add_formula(root)
-  uses.parts_first(
-    named.quantities,
-    name => catalog.quantities.read(name, it => it.uses.quantities),
-  )
-}
-
-// Returns a formula's expression, if its unit has degrees that may not come from differences.
-fn in_doubt(quantity: Quantity) -> Source? {
-  if known(quantity.unit.measure).is_of_differences { none } else { quantity.formula?.expression }
-}
-
-// `traced` is what `trace_differences` returned for the whole formula.
-pub fn infer(catalog: Catalog, traced: Set<Text>, node: Node) -> Inferred {
+pub fn infer(catalog: Catalog, traced: Traced, node: Node) -> Inferred {
   claim succeeds == textbook.is_sound(catalog, traced, node)
   claim if textbook.unlike_sum(catalog, traced, node) is some(sum) {
     fails failure and refusal.quotes(failure, sum.part)
@@ -106,7 +76,7 @@ pub fn infer(catalog: Catalog, traced: Set<Text>, node: Node) -> Inferred {
     :measured(_, written) => known(catalog.evaluate_unit(written).measure)
     :name(name) => {
       saved = catalog.quantity(name, node.part).unit.measure
-      if traced.has(name) {
+      if traced.is_of_differences(name) {
         from_parts(saved.dimension, are_of_differences: true)
       } else {
         known(saved)
@@ -228,7 +198,7 @@ pub fn define(
   }
 
   claim if syntax.parse(expression) returns root
-      and textbook.unlike_sum(catalog, trace_differences(catalog, root), root) is some(sum) {
+      and textbook.unlike_sum(catalog, tracing.trace(catalog, root), root) is some(sum) {
     fails failure and refusal.quotes(failure, sum.part)
   }
 
@@ -238,7 +208,7 @@ pub fn define(
   // Its unit is a temperature or a difference as the formula is. If that can't be told, it's as
   // the lead declared, and never a guess.
   claim if succeeds and syntax.parse(expression) returns root {
-    match net_temperatures(catalog, trace_differences(catalog, root), root) {
+    match net_temperatures(catalog, tracing.trace(catalog, root), root) {
       some(count) => temperatures_in(result.unit.measure.kind) == count
       none => result.unit.measure.kind is :ordinary or declared is not none
     }
@@ -247,7 +217,7 @@ pub fn define(
   // A formula whose degrees all come from differences is never accepted as a temperature.
   claim if succeeds
       and syntax.parse(expression) returns root
-      and textbook.is_of_differences(catalog, trace_differences(catalog, root), root) {
+      and textbook.is_of_differences(catalog, tracing.trace(catalog, root), root) {
     result.unit.measure.kind is not :temperature
   }
 
@@ -290,7 +260,7 @@ fn check(
   root: Node,
   choose_unit: fn(Inferred) -> Source fails error.Error,
 ) -> Checked {
-  traced = trace_differences(catalog, root)
+  traced = tracing.trace(catalog, root)
   inferred = infer(catalog, traced, root)
   unit_text = choose_unit(inferred)
   shown_in = catalog.parse_unit(unit_text)
@@ -305,10 +275,15 @@ fn check(
 
   measure.check_same(shown_in.measure, Measure { dimension: inferred.dimension, kind }, unit_text)
 
-  var compiled = program.compile(catalog, traced, root)
+  compiled = program.compile(catalog, root, traced.repairs.programs)
   step_count = compiled.steps.size
-  if kind is :temperature { compiled.steps.push(:check_temperature) }
-  Checked { written: root.part, unit_text, unit: shown_in, program: compiled, step_count }
+  Checked {
+    written: root.part,
+    unit_text,
+    unit: shown_in,
+    program: compiled.for_kind(kind),
+    step_count,
+  }
 }
 
 // Returns a run's value in this unit, or none if it has none or a float can't hold it.

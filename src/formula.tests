@@ -4,7 +4,8 @@ import ./samples
 import ./syntax { Source }
 
 fn inferred(source: Source) -> Inferred {
-  infer(samples.aerodynamics(), Set(), syntax.parse(source))
+  (sample, root) = (samples.aerodynamics(), syntax.parse(source))
+  infer(sample, tracing.trace(sample, root), root)
 }
 
 fn dimension_text(source: Source) -> Text { "{inferred(source).dimension}" }
@@ -104,8 +105,8 @@ fn reading_of(field: Quantity, si: F64) -> run.Reading {
 // dimensions grows by no one power. Floats scale exactly by 256 and its square roots.
 test "an accepted formula scales as its dimension says" (pieces: [Piece]) {
   (sample, root) = (samples.aerodynamics(), syntax.parse(written(pieces)))
-  found = infer(sample, Set(), root) catch _ { return }
-  (base, compiled) = (each(dimension.Base.all), program.compile(sample, Set(), root))
+  found = infer(sample, tracing.trace(sample, root), root) catch _ { return }
+  (base, compiled) = (each(dimension.Base.all), program.compile(sample, root))
 
   var before = Map<Text, run.Reading>(), after = Map<Text, run.Reading>()
   for i, leaf in Leaf.all {

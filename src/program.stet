@@ -2,10 +2,10 @@
 import ./catalog { Catalog }
 import ./estimate { Estimate }
 import ./formula { Function }
+import ./measure { Kind }
 import ./refusal
 import ./run { Reading }
 import ./syntax { Node, Operator }
-import ./uses
 
 pub type Step =
   | constant(F64)
@@ -21,61 +21,42 @@ pub const max_steps = 1_000
 
 pub data Program { steps: List<Step> }
 
-// `traced` is what `formula.trace_differences` returned for `root`.
-pub fn compile(catalog: Catalog, traced: Set<Text>, root: Node) -> Program {
+// Programs to use in place of those that some formulas were saved with, by name.
+pub type Replaced = Map<Text, Program>
+
+pub fn compile(catalog: Catalog, root: Node, replaced: Replaced = Map()) -> Program {
   var steps = List<Step>()
-  add_steps(edit steps, catalog, mend_formulas(catalog, traced, root), root)
+  add_steps(edit steps, catalog, replaced, root)
   Program { steps }
 }
 
-// Steps to use in place of those that some formulas were saved with, by name.
-type Mended = Map<Text, List<Step>>
-
-// An earlier release saved some differences as temperatures, so their steps refuse a negative
-// value, and so do those of each formula that they were written out in. This compiles all of those
-// again.
-fn mend_formulas(catalog: Catalog, traced: Set<Text>, root: Node) -> Mended {
-  var mended = Mended()
-  if traced.is_empty() { return mended }
-
-  for name in formula.built_on(catalog, root) {
-    quantity = catalog.quantities.get(name) else panic("it was just found")
-    saved = quantity.formula else continue
-    is_on_scale = quantity.unit.measure.kind is :temperature
-    is_difference = is_on_scale and traced.has(name)
-    if not (is_difference or quantity.uses.quantities.any(it => mended.has(it))) { continue }
-
-    // One whose text would now be refused keeps the steps that it was saved with.
-    var steps = List<Step>()
-    add_steps(edit steps, catalog, mended, syntax.parse(saved.expression)) catch _ { continue }
-    if is_on_scale and not is_difference { steps.push(:check_temperature) }
-    mended[name] = steps
-  }
-
-  mended
+// Returns the program for a result of this kind. A temperature has no value below absolute zero.
+pub fn Program.for_kind(take self, kind: Kind) -> Program {
+  if kind is :temperature { @steps.push(:check_temperature) }
+  self
 }
 
-fn add_steps(edit steps: List<Step>, catalog: Catalog, mended: Mended, node: Node) {
+fn add_steps(edit steps: List<Step>, catalog: Catalog, replaced: Replaced, node: Node) {
   match node.shape {
     :number(value) => steps.push(:constant(value))
     :measured(value, written) =>
       steps.push(:constant(catalog.evaluate_unit(written).amount(value).si))
     :name(name) => match catalog.quantity(name, node.part).formula {
-      some(named) => steps.extend(mended.get(name) else named.program.steps)
+      some(named) => steps.extend((replaced.get(name) else named.program).steps)
       none => steps.push(:field(name))
     }
     :call(name, argument) => {
-      add_steps(edit steps, catalog, mended, argument)
+      add_steps(edit steps, catalog, replaced, argument)
       steps.push(:call(formula.function_named(name, node)))
     }
     :negate(operand) => {
       check_sign(catalog, node, operand)
-      add_steps(edit steps, catalog, mended, operand)
+      add_steps(edit steps, catalog, replaced, operand)
       steps.push(:negate)
     }
     :binary(operator, left, right) => {
-      add_steps(edit steps, catalog, mended, left)
-      add_steps(edit steps, catalog, mended, right)
+      add_steps(edit steps, catalog, replaced, left)
+      add_steps(edit steps, catalog, replaced, right)
       steps.push(:binary(operator))
     }
   }

@@ -19,8 +19,7 @@ pub fn add_formula(edit sample: Catalog, name: Str, expression: Source) {
 
 // Doesn't check the expression's dimensions.
 pub fn compile(sample: Catalog, expression: Source) -> Program {
-  root = syntax.parse(expression)
-  program.compile(sample, formula.trace_differences(sample, root), root)
+  program.compile(sample, syntax.parse(expression))
 }
 
 pub fn aerodynamics() -> Catalog {

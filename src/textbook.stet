@@ -6,6 +6,7 @@ import ./formula { Function }
 import ./fraction
 import ./measure { Kind, Measure }
 import ./syntax { Node }
+import ./tracing { Traced }
 
 // A formula has no dimension if any sum in it, however deep, joins unlike dimensions.
 pub spec fn dimension_of(catalog: Catalog, node: Node) -> Dimension? {
@@ -40,9 +41,8 @@ fn unit_measure(catalog: Catalog, written: Node) -> Measure? {
 }
 
 // How many temperatures a formula adds, less those that it subtracts. That's 1 for a temperature,
-// and 0 for a difference. It's none if the formula isn't in degrees, or if that can't be told. Here
-// and below, `traced` names the formulas that are known to be made of differences.
-pub spec fn net_temperatures(catalog: Catalog, traced: Set<Text>, node: Node) -> Int? {
+// and 0 for a difference. It's none if the formula isn't in degrees, or if that can't be told.
+pub spec fn net_temperatures(catalog: Catalog, traced: Traced, node: Node) -> Int? {
   if dimension_of(catalog, node) == dimension.temperature
       and has_parts_of_differences(catalog, traced, node) {
     return 0
@@ -67,22 +67,22 @@ pub spec fn net_temperatures(catalog: Catalog, traced: Set<Text>, node: Node) ->
   }
 }
 
-pub spec fn is_negated_temperature(catalog: Catalog, traced: Set<Text>, node: Node) -> Bool {
+pub spec fn is_negated_temperature(catalog: Catalog, traced: Traced, node: Node) -> Bool {
   node.shape is :negate(operand) and net_temperatures(catalog, traced, operand) == 1
 }
 
 // Whether a formula is a difference, has no temperature in its dimension, or is built only from
 // parts that are one or the other.
-pub spec fn is_of_differences(catalog: Catalog, traced: Set<Text>, node: Node) -> Bool {
+pub spec fn is_of_differences(catalog: Catalog, traced: Traced, node: Node) -> Bool {
   net_temperatures(catalog, traced, node) == 0
     or dimension_of(catalog, node)?.temperature.numerator == 0
     or has_parts_of_differences(catalog, traced, node)
 }
 
-spec fn has_parts_of_differences(catalog: Catalog, traced: Set<Text>, node: Node) -> Bool {
+spec fn has_parts_of_differences(catalog: Catalog, traced: Traced, node: Node) -> Bool {
   match node.shape {
     :number(_) | :measured(_, _) => false
-    :name(name) => traced.has(name)
+    :name(name) => traced.is_of_differences(name)
     :negate(operand) | :call(_, operand) => is_of_differences(catalog, traced, operand)
     :binary(_, left, right) =>
       is_of_differences(catalog, traced, left) and is_of_differences(catalog, traced, right)
@@ -102,7 +102,7 @@ pub spec fn is_pure(catalog: Catalog, node: Node) -> Bool {
 }
 
 // Whether a formula has a dimension, and no part of it comes to two temperatures or to minus one.
-pub spec fn is_sound(catalog: Catalog, traced: Set<Text>, node: Node) -> Bool {
+pub spec fn is_sound(catalog: Catalog, traced: Traced, node: Node) -> Bool {
   dimension_of(catalog, node) is not none
     and net_temperatures(catalog, traced, node) is none | some(0 | 1)
     and match node.shape {
@@ -114,7 +114,7 @@ pub spec fn is_sound(catalog: Catalog, traced: Set<Text>, node: Node) -> Bool {
 }
 
 // The sum or difference whose sides are sound but unlike, if that's the formula's first mistake.
-pub spec fn unlike_sum(catalog: Catalog, traced: Set<Text>, node: Node) -> Node? {
+pub spec fn unlike_sum(catalog: Catalog, traced: Traced, node: Node) -> Node? {
   match node.shape {
     :number(_) | :measured(_, _) | :name(_) => none
     :call(name, _) if Function.from_name(name) is none => none
