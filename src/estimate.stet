@@ -1,5 +1,6 @@
 // Arithmetic that keeps track of a float's noise. Without it, what's left of 20.3 - 20.1 - 0.2
 // would pass for a value: a search wouldn't match it with 0, and a formula could divide by it.
+import ./floats { is_normal, kept_share }
 import ./formula { Function }
 import ./syntax { Operator }
 import ./unit { Amount }
@@ -10,9 +11,6 @@ import ./wide { Wide }
 pub type Estimate { value: Wide, error: F64 }
 
 const zero = Estimate { value: Wide { digits: 0.0 }, error: 0.0 }
-
-// Readings and constants are kept to 15 digits, and this share of one is at least its last place.
-const kept_share = 1e-14
 
 // However cold a temperature is, it has the noise of its scale's zero. This is in kelvins.
 const scale_error = 1e-12
@@ -57,7 +55,7 @@ pub fn Estimate.is_zero(self) -> Bool { @value.digits == 0.0 }
 pub fn Estimate.is_negative(self) -> Bool { @value.digits < 0.0 }
 
 // Whether it can be an expression's result.
-pub fn Estimate.fits_float(self) -> Bool { @is_zero() or unit.is_normal(@to_float()) }
+pub fn Estimate.fits_float(self) -> Bool { @is_zero() or is_normal(@to_float()) }
 
 // Whether it can be a step on the way: 0, or of a size from about 1e-1000000000 to 1e1000000000.
 pub fn Estimate.is_in_range(self) -> Bool { -max_twos <= @value.twos <= max_twos or @is_zero() }

@@ -1,7 +1,7 @@
+import ./floats
 import ./refusals { outcome }
 import ./samples
 import ./syntax { Source }
-import ./unit
 
 fn readings() -> Map<Text, Reading> {
   samples.run_with(samples.aerodynamics(), [
@@ -12,7 +12,7 @@ fn readings() -> Map<Text, Reading> {
 }
 
 fn compiled(source: Source) -> Program { samples.compile(samples.aerodynamics(), source) }
-fn value_of(source: Source) -> F64? { unit.shown(try compiled(source).value(readings())) }
+fn value_of(source: Source) -> F64? { floats.shown(try compiled(source).value(readings())) }
 
 test "a formula is worked out in SI units" {
   expect value_of("(10 [m] - chord^3 / 4 [m^2]) / -chord") == -4.0
@@ -29,7 +29,7 @@ test "a value that's undefined at any step is none" {
 test "a result that doesn't fit in a float is none" {
   expect value_of(each("1e200 * 1e200", "1e-200 * 1e-200", "0.1^400", "exp(-800)")) is none
   expect value_of(each("1e308 + 1e308", "3e-308 - 2.9e-308", "2^1024", "2^-1023")) is none
-  expect value_of("2^1024 / 2") == unit.shown(F64(2).pow(1023.0))
+  expect value_of("2^1024 / 2") == floats.shown(F64(2).pow(1023.0))
   expect compiled("2^-1023 * 2").value(readings()) == F64.smallest_normal()
 }
 
@@ -106,6 +106,6 @@ test "a temperature is the same in every place in a formula, or else is refused"
       continue
     }
 
-    expect bare.value(readings()).map(it => unit.shown(it)) == some(expected)
+    expect bare.value(readings()).map(it => floats.shown(it)) == some(expected)
   }
 }

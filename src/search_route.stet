@@ -4,6 +4,7 @@ import json { Json }
 import server/http { Request, SignedIn }
 import server/verbs { Verbs }
 import ./access
+import ./floats
 import ./paging { PageSize }
 import ./program
 import ./ranking { Hit }
@@ -12,7 +13,6 @@ import ./run { Run }
 import ./search { Target, Tolerance }
 import ./state { State }
 import ./syntax { Source }
-import ./unit
 
 pub fn add_routes(edit router: http.Router<Text>) { router.read("POST /search", find_similar) }
 
@@ -39,7 +39,7 @@ data SearchReply is Json {
 fn values_in(compared: Run, targets: [Target]) -> List<F64> {
   targets.map(target => {
     value = target.group.program.value(compared.readings) else panic("the run was compared")
-    unit.shown(value) else panic("a program's value is finite")
+    floats.shown(value) else panic("a program's value is finite")
   })
 }
 

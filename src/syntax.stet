@@ -1,10 +1,10 @@
 // The syntax that formulas and units share, as in `0.5 * density * speed^2` and `J/(kg*K)`.
 import error
 import scan { Scanner }
+import ./floats { is_normal }
 import ./fraction { Fraction }
 import ./names { word_bytes }
 import ./refusal { Part }
-import ./unit { is_normal }
 import ./uses
 
 pub type Source = Text where it.size <= 1_000, "can have at most 1,000 characters"

@@ -1,7 +1,7 @@
 // Units, and conversion between them. Values are floats, and are compared in SI units.
 import error
-import printf
 import ./dimension { Dimension }
+import ./floats { is_normal, kept, kept_digits, round_beside, shown, shown_digits }
 import ./fraction { Fraction }
 import ./measure { Measure }
 import ./refusal
@@ -18,23 +18,6 @@ pub const one = Unit { measure: measure.unitless, size: 1.0 }
 // A value in SI units, which remembers what it measures.
 pub data Amount { measure: Measure, si: F64 }
 
-// Floats are off in their last digits, so that 68 degF isn't quite 20 degC. Rounding takes that
-// noise out. What's kept has more digits than what's shown, so that its rounding doesn't show.
-const kept_digits = 15
-const shown_digits = 12
-
-fn round_to(value: F64, digits: Int) -> F64? {
-  require digits >= 1
-
-  printf.format_double(value, 'e', digits - 1).to_float()
-}
-
-// Rounds a value at the last place of `larger`, when that's written with this many digits.
-fn round_beside(value: F64, larger: F64, digits: Int) -> F64? {
-  magnitude = try larger.abs().log10().floor().to_int()
-  printf.format_double(value, 'f', max(digits - 1 - magnitude, 0)).to_float()
-}
-
 // A cold temperature is what's left of two larger floats, so their noise reaches its 15 digits, and
 // -268.95 degC isn't quite 4.2 K. `zero` is its scale's zero, in kelvins.
 fn without_noise(kelvins: F64, zero: F64) -> F64 {
@@ -46,25 +29,17 @@ fn without_noise(kelvins: F64, zero: F64) -> F64 {
   if (rounded - kelvins).abs() <= 2.0 * F64.epsilon() * zero.abs() { rounded } else { kelvins }
 }
 
-// Whether a value that shouldn't be 0 has neither overflowed nor lost digits by being too small.
-pub fn is_normal(value: F64) -> Bool { value.is_finite() and value.abs() >= F64.smallest_normal() }
-
-// Returns a value as it's shown, or none if it isn't finite. Adding 0 turns -0 into 0.
-pub fn shown(value: F64) -> F64? { round_to(value + 0.0, shown_digits) }
-
 // Returns what a value in this unit amounts to.
 pub fn Unit.amount(self, value: F64) -> Amount {
   claim if succeeds { result.measure == @measure }
 
   // A temperature is shifted and then scaled, and anything else is only scaled.
   claim if succeeds and @measure.kind is :temperature {
-    round_to(without_noise((value + @offset) * @size, @offset * @size), kept_digits) == result.si
+    kept(without_noise((value + @offset) * @size, @offset * @size)) == result.si
       and result.si >= 0.0
   }
 
-  claim if succeeds and @measure.kind is not :temperature {
-    round_to(value * @size, kept_digits) == result.si
-  }
+  claim if succeeds and @measure.kind is not :temperature { kept(value * @size) == result.si }
 
   unrounded = if @measure.kind is :temperature {
     without_noise((value + @offset) * @size, @offset * @size)
@@ -72,7 +47,7 @@ pub fn Unit.amount(self, value: F64) -> Amount {
     value * @size
   }
 
-  si = round_to(unrounded, kept_digits) else fail out_of_range()
+  si = kept(unrounded) else fail out_of_range()
   is_zero = si == 0.0 and (value == 0.0 or @offset != 0.0)
   if not (is_zero or is_normal(si)) { fail out_of_range() }
   if @measure.kind is :temperature and si < 0.0 {

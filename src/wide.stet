@@ -1,5 +1,5 @@
 // Numbers that have a float's digits and a far wider range, for the steps of an expression.
-import ./unit { is_normal }
+import ./floats { is_normal }
 
 // It's `digits * 2^twos`.
 pub data Wide { digits: F64, twos: Int = 0 }
