@@ -110,7 +110,6 @@ pub fn Program.estimate(self, readings: Map<Text, Reading>) -> Estimate? {
       }
     }
 
-    if not result.is_in_range() { return none }
     stack.push(result)
   }
 

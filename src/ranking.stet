@@ -19,9 +19,9 @@ pub inline fn distance(
   // In a narrow window, or a small difference of large readings, noise reaches the ninth place.
   // Rounding alone would then leave it to the units whether a run at the target or on the edge is
   // found.
-  gap = value.minus(target).abs()
+  gap = value.gap_to(target)
   if gap.is_zero() { return 0.0 }
-  if edge is some(widest) and gap.minus(widest).is_zero() { return limit }
+  if edge is some(widest) and gap.gap_to(widest).is_zero() { return limit }
 
   exact = unrounded(gap)
   billionths = exact * 1e9
