@@ -92,9 +92,9 @@ pub fn Catalog.has_all(self, used: Uses) -> Bool {
 }
 
 // Whether each unit in an expression is a standard one, or one that's defined here.
-pub spec fn Catalog.has_units_in(self, node: Node, is_unit: Bool) -> Bool {
+pub spec fn Catalog.has_units_in(self, node: Node, read_as: uses.ReadAs) -> Bool {
   every name: Text {
-    if uses.names_unit(node, is_unit, name) {
+    if uses.names_unit(node, read_as, name) {
       standard_units.all.has(name) or @units.row(name) is not none
     }
   }
@@ -111,7 +111,7 @@ spec fn Catalog.is_scale(self, name: Str) -> Bool {
 }
 
 pub fn Catalog.evaluate_unit(self, node: Node) -> Unit {
-  claim if succeeds { @has_units_in(node, true) }
+  claim if succeeds { @has_units_in(node, :unit) }
 
   // Only a scale's name on its own is a temperature.
   claim if succeeds {

@@ -43,13 +43,13 @@ pub spec fn run_fits(saved: Run, catalog: Catalog) -> Bool {
 // A row lists every definition that its text names. These are claimed where a row is made, and not
 // in `holds`, since a rule of the store can't call the parser, which isn't proved to end.
 pub spec fn lists_names_of_unit(defined: DefinedUnit) -> Bool {
-  lists_units(defined.uses.units, defined.base, true)
+  lists_units(defined.uses.units, defined.base, :unit)
 }
 
 pub spec fn lists_names_of_quantity(quantity: Quantity) -> Bool {
-  lists_units(quantity.uses.units, quantity.unit_text, true)
+  lists_units(quantity.uses.units, quantity.unit_text, :unit)
     and if quantity.formula is some(formula) {
-      lists_units(quantity.uses.units, formula.expression, false)
+      lists_units(quantity.uses.units, formula.expression, :formula)
         and syntax.parse(formula.expression) returns root
         and every name: Text {
           if uses.names_quantity(root, name) { quantity.uses.quantities.has(name) }
@@ -59,13 +59,13 @@ pub spec fn lists_names_of_quantity(quantity: Quantity) -> Bool {
 
 pub spec fn lists_names_of_run(saved: Run) -> Bool {
   every _, reading in saved.readings {
-    Source.of(reading.unit) is some(unit) and lists_units(saved.units, unit, true)
+    Source.of(reading.unit) is some(unit) and lists_units(saved.units, unit, :unit)
   }
 }
 
 // Whether `listed` has each unit in an expression, apart from the standard ones.
-pub spec fn lists_units(listed: [Text], source: Source, is_unit: Bool) -> Bool {
+pub spec fn lists_units(listed: [Text], source: Source, read_as: uses.ReadAs) -> Bool {
   syntax.parse(source) returns root and every name: Text {
-    if uses.names_unit(root, is_unit, name) { standard_units.all.has(name) or listed.has(name) }
+    if uses.names_unit(root, read_as, name) { standard_units.all.has(name) or listed.has(name) }
   }
 }

@@ -68,7 +68,7 @@ pub fn infer(catalog: Catalog, traced: Traced, node: Node) -> Inferred {
   }
 
   claim if succeeds {
-    catalog.has_units_in(node, false) and catalog.has_quantities_in(node)
+    catalog.has_units_in(node, :formula) and catalog.has_quantities_in(node)
   }
 
   match node.shape {

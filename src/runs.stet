@@ -97,7 +97,7 @@ fn NewRun.to_run(
     }
 
     invariant every _, it in readings {
-      Source.of(it.unit) is some(unit) and consistency.lists_units(used.units, unit, true)
+      Source.of(it.unit) is some(unit) and consistency.lists_units(used.units, unit, :unit)
     }
 
     readings[name] = run.reading(catalog, name, entered.value, entered.unit) catch failure {

@@ -154,7 +154,7 @@ fn expected(what: Str, input: Scanner) -> error.Error {
 // for anything else, or if a fraction doesn't fit.
 pub fn Node.exact_value(self) -> Fraction? {
   claim if result is not none {
-    every name: Text { not uses.names_unit(self, true, name) }
+    every name: Text { not uses.names_unit(self, :unit, name) }
   }
 
   match @shape {

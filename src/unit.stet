@@ -130,7 +130,7 @@ pub fn evaluate(node: Node, find: fn(Str) -> Unit?) -> Unit {
   claim if succeeds and node.shape is not :name(_) { result.measure.kind is not :temperature }
   claim if succeeds {
     every name: Text {
-      if uses.names_unit(node, true, name) { find(name) is not none }
+      if uses.names_unit(node, :unit, name) { find(name) is not none }
     }
   }
 
@@ -161,7 +161,7 @@ pub fn evaluate(node: Node, find: fn(Str) -> Unit?) -> Unit {
 fn factor(node: Node, find: fn(Str) -> Unit?) -> Unit {
   claim if succeeds {
     every name: Text {
-      if uses.names_unit(node, true, name) { find(name) is not none }
+      if uses.names_unit(node, :unit, name) { find(name) is not none }
     }
   }
 

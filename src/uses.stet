@@ -7,16 +7,18 @@ import ./unit
 // `units` leaves out the standard ones, which are always there.
 pub data Uses { units: List<Text> = [], quantities: List<Text> = [] }
 
-// Whether an expression has this unit in it, or the unit for its differences. In a formula, units
-// are only in brackets.
-pub spec fn names_unit(node: Node, is_unit: Bool, wanted: Str) -> Bool {
+// Every name in a unit is a unit's. In a formula, only those in brackets are.
+pub type ReadAs = unit | formula
+
+// Whether an expression has this unit in it, or the unit for its differences.
+pub spec fn names_unit(node: Node, read_as: ReadAs, wanted: Str) -> Bool {
   match node.shape {
     :number(_) => false
-    :name(name) => is_unit and name.trim_prefix("delta_") == wanted
-    :measured(_, written) => names_unit(written, true, wanted)
-    :call(_, operand) | :negate(operand) => names_unit(operand, is_unit, wanted)
+    :name(name) => read_as is :unit and name.trim_prefix("delta_") == wanted
+    :measured(_, written) => names_unit(written, :unit, wanted)
+    :call(_, operand) | :negate(operand) => names_unit(operand, read_as, wanted)
     :binary(_, left, right) =>
-      names_unit(left, is_unit, wanted) or names_unit(right, is_unit, wanted)
+      names_unit(left, read_as, wanted) or names_unit(right, read_as, wanted)
   }
 }
 
@@ -39,35 +41,35 @@ pub fn of_unit(node: Node) -> Uses {
   found
 }
 
-pub fn Uses.add_unit(edit self, node: Node) { @add_names(node, are_units: true) }
+pub fn Uses.add_unit(edit self, node: Node) { @add_names(node, :unit) }
 
-pub fn Uses.add_formula(edit self, node: Node) { @add_names(node, are_units: false) }
+pub fn Uses.add_formula(edit self, node: Node) { @add_names(node, :formula) }
 
-fn Uses.add_names(edit self, node: Node, are_units: Bool) {
+fn Uses.add_names(edit self, node: Node, read_as: ReadAs) {
   // It adds every name in the expression, and no others.
   claim every name: Text {
     @units.has(name)
       == ((old @units).has(name)
-        or (names_unit(node, are_units, name) and not standard_units.all.has(name)))
+        or (names_unit(node, read_as, name) and not standard_units.all.has(name)))
   }
 
   claim every name: Text {
     @quantities.has(name)
-      == ((old @quantities).has(name) or (not are_units and names_quantity(node, name)))
+      == ((old @quantities).has(name) or (read_as is :formula and names_quantity(node, name)))
   }
 
   match node.shape {
     :number(_) => {}
-    :name(name) if are_units => {
+    :name(name) if read_as is :unit => {
       defined = name.trim_prefix(unit.difference_prefix)
       if not standard_units.all.has(defined) { _ = @units.push_unique(defined) }
     }
     :name(name) => _ = @quantities.push_unique(name)
     :measured(_, written) => @add_unit(written)
-    :call(_, operand) | :negate(operand) => @add_names(operand, are_units)
+    :call(_, operand) | :negate(operand) => @add_names(operand, read_as)
     :binary(_, left, right) => {
-      @add_names(left, are_units)
-      @add_names(right, are_units)
+      @add_names(left, read_as)
+      @add_names(right, read_as)
     }
   }
 }
