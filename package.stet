@@ -7,7 +7,8 @@ limits src/main.stet
   // `including` lets an operator link a subfolder to another disk, which they name in MORE_DATA.
   may edit ($DATA or data) including $MORE_DATA
   nobody may use saved_state.Tx.skip_proof
-  // Every route reaches the State through src/access.stet, which asks for a role.
+  // Only src/access.stet, which asks for a role, reads or writes the State directly. The account
+  // routes can reach it too, through server/members, though they don't use it.
   only src/access may use saved_state.Database.read, saved_state.Database.write, saved_state.Database.state
   // So does setting someone else's password, which lets the caller log in as them.
   only src/access may use members.set_password, members.allowed_by_app

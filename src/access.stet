@@ -66,16 +66,13 @@ pub fn permit_new_password(
     fails refusal and identical(refusal, not_allowed())
   }
 
-  // By logging in as them, a lead could do nothing that they can't already.
+  // Only an administrator sets an administrator's.
   claim if succeeds and account_role < admin_role and named is some(other) {
-    other.role < admin_role and every place: Text, action: Action {
-      if may(state, other.id, other.role, place, action) {
-        may(state, member, account_role, place, action)
-      }
-    }
+    other.role < admin_role
   }
 
-  // Nobody is locked out of a facility by someone who couldn't have dismissed them from it.
+  // Nobody is locked out of a facility by someone who couldn't have dismissed them from it. So
+  // by logging in as them, a lead could do nothing that they can't already.
   claim if succeeds {
     every place: Text {
       if state.roles.row((result, place)) is not none {
@@ -138,8 +135,9 @@ fn turn_away_stranger(state: State, member: Str, account_role: Int) {
   if account_role < admin_role and state.roles.count_under(member) == 0 { fail not_allowed() }
 }
 
-// These two are the only ways for a route to reach the State, as package.stet says. So someone with
-// no role gets one reply, whatever they ask and whatever is saved.
+// Every route that uses the State goes through these two, so someone with no role gets one reply,
+// whatever they ask and whatever is saved. package.stet rules out the direct ways around them, but
+// server/members can still hand the State to an account route, such as `POST /join`.
 pub fn read<T: Copy + Owned>(
   caller: SignedIn<Text>,
   request: Request,

@@ -1,5 +1,5 @@
-// What a formula measures by the textbook's rules, for the claims in formula.stet. None of this
-// runs.
+// What an expression measures by the textbook's rules, for the claims about formulas, searches and
+// matches. None of this runs.
 import ./catalog { Catalog }
 import ./dimension { Dimension }
 import ./formula { Function }
