@@ -21,7 +21,7 @@ import ./search_route
 import ./state { admin_role, database }
 import ./units
 
-// Every read goes through the one function that asks for a role.
+// Every direct read of the State goes through the one function that asks for a role.
 claim never uses saved_state.Database.read except [access.read]
 
 fn add_routes(edit router: http.Router<Text>) {

@@ -39,6 +39,12 @@ pub data Ranking { hits: List<Hit> = [], not_comparable: Int = 0 }
 
 // The run is a hit if it has a distance, and that's within the limit.
 pub fn Ranking.consider(edit self, id: Str, distance: F64?, limit: F64) {
+  claim every other: Text {
+    @hits.any(it => it.id == other)
+      == ((old @hits).any(it => it.id == other)
+        or (other == id and distance is some(known) and known <= limit))
+  }
+
   match distance {
     some(known) => if known <= limit { @hits.push(Hit { id, distance: known }) }
     none => @not_comparable += 1
@@ -46,7 +52,13 @@ pub fn Ranking.consider(edit self, id: Str, distance: F64?, limit: F64) {
 }
 
 // Equals stay in the order that they were considered in.
-pub fn Ranking.sort(edit self) { @hits.sort_by(it => it.distance) }
+pub fn Ranking.sort(edit self) {
+  claim every id: Text {
+    @hits.any(it => it.id == id) == (old @hits).any(it => it.id == id)
+  }
+
+  @hits.sort_by(it => it.distance)
+}
 
 pub fn Ranking.page(self, skip: Size, limit: PageSize) -> [Hit] {
   @hits[min(skip, @hits.size)..].first_items(limit)
