@@ -1,5 +1,6 @@
 // Compares the handling of drawn formulas, from their text to the value that's shown, with a model
-// of the rules in NOTES.md. The model writes the text itself, so it knows where each part is.
+// of the rules in README.md and NOTES.md. The model writes the text itself, so it knows where each
+// part is.
 import ./catalog { Catalog, Quantity }
 import ./dimension { Base }
 import ./formula
