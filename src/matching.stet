@@ -48,6 +48,18 @@ pub fn find(state: State, scope: Scope, windows: [Window]) -> Tallied {
   own_facility = if scope.reference is some(id) { state.runs.get(id)?.facility } else { none }
   var found = Ranking {}, tallies = List.filled(windows.size, Tally {})
   for row in state.runs.all() {
+    invariant every id: Text {
+      found.hits.any(it => it.id == id)
+        == (not _rest.rows_left().has(id)
+          and state.runs.row(id) is some(run)
+          and is_searched(state, scope, id, run)
+          and is_inside_all(run, windows))
+    }
+
+    invariant every it in found.hits {
+      state.runs.row(it.id) is some(run) and largest(distances_of(run, windows)) == it.distance
+    }
+
     candidate = row.value()
     is_wanted = match scope.facilities {
       some(names) => names.has(candidate.facility)
@@ -57,7 +69,7 @@ pub fn find(state: State, scope: Scope, windows: [Window]) -> Tallied {
     if not is_wanted or scope.reference == row.key() { continue }
     distances = distances_of(candidate, windows)
     add_to_tallies(edit tallies, distances)
-    found.consider(row.key(), largest(distances), limit: 1.0)
+    found.consider(row, largest(distances), limit: 1.0)
   }
 
   found.sort()

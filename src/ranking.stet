@@ -4,15 +4,17 @@
 // A search (search.stet) takes its targets from a run, and has one tolerance for all of them. Its
 // distances are shares of the target, and its reply calls them deviations. A match (matching.stet)
 // has a window around each target, and its distances are shares of the window.
+import server/store
 import ./estimate { Estimate }
 import ./paging { PageSize }
+import ./run { Run }
 
-// Returns how far `value` is from `target`, to nine places. `edge` is the widest gap between them
-// that's near enough, and `limit` is the distance there. `unrounded` is given any other gap.
+// Returns how far `value` is from `target`, to nine places. `edge` returns the widest gap between
+// them that's near enough, and `limit` is the distance there. `unrounded` is given any other gap.
 pub inline fn distance(
   value: Estimate,
   target: Estimate,
-  edge: Estimate?,
+  edge: fn() -> Estimate?,
   limit: F64,
   unrounded: fn(Estimate) -> F64,
 ) -> F64 {
@@ -21,7 +23,7 @@ pub inline fn distance(
   // found.
   gap = value.gap_to(target)
   if gap.is_zero() { return 0.0 }
-  if edge is some(widest) and gap.gap_to(widest).is_zero() { return limit }
+  if edge() is some(widest) and gap.gap_to(widest).is_zero() { return limit }
 
   exact = unrounded(gap)
   billionths = exact * 1e9
@@ -37,16 +39,17 @@ pub data Hit { id: Text, distance: F64 }
 // `not_comparable` counts the runs that have no value for some target.
 pub data Ranking { hits: List<Hit> = [], not_comparable: Int = 0 }
 
-// The run is a hit if it has a distance, and that's within the limit.
-pub fn Ranking.consider(edit self, id: Str, distance: F64?, limit: F64) {
-  claim every other: Text {
-    @hits.any(it => it.id == other)
-      == ((old @hits).any(it => it.id == other)
-        or (other == id and distance is some(known) and known <= limit))
+// The run is a hit if it has a distance, and that's within the limit. This takes its row so that
+// only a hit's id is copied.
+pub fn Ranking.consider(edit self, row: store.IterRow<Text, Run>, distance: F64?, limit: F64) {
+  claim if distance is some(known) and known <= limit {
+    identical(@hits, old @hits + [Hit { id: row.key(), distance: known }])
+  } else {
+    identical(@hits, old @hits)
   }
 
   match distance {
-    some(known) => if known <= limit { @hits.push(Hit { id, distance: known }) }
+    some(known) => if known <= limit { @hits.push(Hit { id: row.key(), distance: known }) }
     none => @not_comparable += 1
   }
 }
@@ -55,6 +58,14 @@ pub fn Ranking.consider(edit self, id: Str, distance: F64?, limit: F64) {
 pub fn Ranking.sort(edit self) {
   claim every id: Text {
     @hits.any(it => it.id == id) == (old @hits).any(it => it.id == id)
+  }
+
+  claim every it in @hits {
+    any other in old @hits { identical(it, other) }
+  }
+
+  claim if every it in old @hits { not it.distance.is_nan() } {
+    every i in 1..@hits.size { @hits[i - 1].distance <= @hits[i].distance }
   }
 
   @hits.sort_by(it => it.distance)

@@ -48,9 +48,22 @@ pub fn similar(state: State, reference: Run, targets: [Target], tolerance: Toler
 
   var found = Ranking {}
   for row in state.runs.all() {
+    invariant every id: Text {
+      found.hits.any(it => it.id == id)
+        == (not _rest.rows_left().has(id)
+          and state.runs.row(id) is some(run)
+          and run.facility != reference.facility
+          and is_within(run, targets, tolerance, limit: tolerance))
+    }
+
+    invariant every it in found.hits {
+      state.runs.row(it.id) is some(run)
+        and largest_deviation(run, targets, tolerance) == it.distance
+    }
+
     candidate = row.value()
     if candidate.facility == reference.facility { continue }
-    found.consider(row.key(), largest_deviation(candidate, targets, tolerance), limit: tolerance)
+    found.consider(row, largest_deviation(candidate, targets, tolerance), limit: tolerance)
   }
 
   found.sort()
@@ -75,6 +88,11 @@ fn largest_deviation(candidate: Run, targets: [Target], tolerance: Tolerance) ->
 // Returns |value / wanted - 1| to nine places. Any value but 0 is infinitely far from a target
 // of 0.
 fn deviation(value: Estimate, wanted: Estimate, tolerance: Tolerance) -> F64 {
-  edge = wanted.part(tolerance)
-  ranking.distance(value, wanted, edge, tolerance, _ => (value.ratio_to(wanted) - 1.0).abs())
+  ranking.distance(
+    value,
+    wanted,
+    edge: () => wanted.part(tolerance),
+    limit: tolerance,
+    unrounded: _ => (value.ratio_to(wanted) - 1.0).abs(),
+  )
 }

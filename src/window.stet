@@ -55,5 +55,11 @@ pub fn Window.shown(self) -> (F64, F64) {
 // Returns |value - target| / within to nine places, or none if the run has no value.
 pub fn Window.distance(self, run: Run) -> F64? {
   value = try @column.program.estimate(run.readings)
-  ranking.distance(value, @target, @within, 1.0, gap => gap.ratio_to(@within))
+  ranking.distance(
+    value,
+    @target,
+    edge: () => @within,
+    limit: 1.0,
+    unrounded: gap => gap.ratio_to(@within),
+  )
 }
