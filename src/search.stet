@@ -56,6 +56,7 @@ pub fn similar(state: State, reference: Run, targets: [Target], tolerance: Toler
           and is_within(run, targets, tolerance, limit: tolerance))
     }
 
+    // Each hit so far has the deviation of its run, and sorting only moves them.
     invariant every it in found.hits {
       state.runs.row(it.id) is some(run)
         and largest_deviation(run, targets, tolerance) == it.distance
